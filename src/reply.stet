@@ -1,0 +1,41 @@
+// What the server sends. A reply is a result code and its message, a line for each field, and then
+// an empty line. The codes are EPP's (RFC 5730).
+
+// Each is a key, a space and a value.
+pub type Fields = List<Text>
+
+// Why a request was refused.
+pub table Refusal | code: Int | message: Str {
+  unknown_command | 2000      | "unknown command"
+  bad_arguments   | 2001      | "wrong arguments for this command"
+  not_signed_in   | 2002      | "sign in first"
+  signed_in       | 2002      | "already signed in"
+  bad_contact_id  | 2005      | "not a contact id"
+  bad_email       | 2005      | "not an e-mail address"
+  bad_person      | 2005      | "not a contact's name"
+  bad_token       | 2200      | "wrong account or token"
+  exists          | 2302      | "it already exists"
+}
+
+pub fn accepted(fields: [Text]) -> Text { format(1000, "ok", fields) }
+
+pub fn refused(refusal: Refusal) -> Text { format(refusal.code, refusal.message, []) }
+
+// The last reply on a connection, which the server then closes.
+pub table Farewell | code: Int | message: Str {
+  signed_out       | 1500      | "goodbye"
+  too_long         | 2500      | "the line is too long"
+  not_saved        | 2500      | "the change wasn't saved"
+  unsure           | 2500      | "the change may or may not have been saved"
+  try_later        | 2501      | "too many wrong tokens, try later"
+  full             | 2502      | "too many connections"
+}
+
+pub fn farewell(reason: Farewell) -> Text { format(reason.code, reason.message, []) }
+
+fn format(code: Int, message: Str, fields: [Text]) -> Text {
+  var text = "{code} {message}\n"
+  for field in fields { text.add("{field}\n") }
+
+  text + "\n"
+}

@@ -1,0 +1,85 @@
+// Handles one connection. A command gets its reply only once it's safely on disk, and a query sees
+// only what's on disk.
+import net
+import server/auth_throttle
+import server/config
+import server/listener
+import server/rules
+import ./desk { Session }
+import ./names { Registrar }
+import ./protocol { Command, Request }
+import ./reply { Farewell, Refusal }
+import ./state { database }
+
+const max_line_size = 8_192
+
+pub const options: listener.Options = listener.Options {
+  idle_timeout: 10m,
+  request_read_timeout: 30s,
+  shutdown_timeout: 4s,
+  files_per_connection: 0,
+}
+
+pub fn handle_connection(edit connection: listener.Connection, tokens: config.Tokens) {
+  connection.send(reply.accepted([]))
+  converse(edit connection, tokens) catch Farewell(reason) {
+    connection.send(reply.farewell(reason))
+  }
+}
+
+fn converse(edit connection: listener.Connection, tokens: config.Tokens) {
+  session = sign_in(edit connection, tokens) catch Refusal(refusal) {
+    // The client may be speaking another protocol, so its later lines mustn't run as commands.
+    return connection.send(reply.refused(refusal))
+  }
+
+  loop {
+    request = read_request(edit connection) catch Refusal(refusal) {
+      connection.send(reply.refused(refusal))
+      continue
+    }
+
+    connection.send(respond(session, request))
+  }
+}
+
+fn read_request(edit connection: listener.Connection) -> Request {
+  connection.mark_idle()  // A shutdown doesn't wait for a connection that is between requests.
+  protocol.parse(connection.read_line(max_line_size))
+}
+
+fn sign_in(edit connection: listener.Connection, tokens: config.Tokens) -> Session {
+  :login(account, token) = read_request(edit connection) else fail Refusal.not_signed_in
+  match auth_throttle.verify_token_text(connection.socket, token, tokens) {
+    :valid(owner) if owner == account => {}
+    :valid(_) | :invalid => fail Refusal.bad_token
+    :try_later => fail Farewell.try_later
+  }
+
+  registrar = Registrar.of(account) else panic("main has checked the accounts' names")
+  connection.send(reply.accepted(["registrar {registrar}"]))
+  Session { registrar }
+}
+
+fn respond(session: Session, request: Request) -> Text {
+  match request {
+    :login(_, _) => reply.refused(:signed_in)
+    :logout => fail Farewell.signed_out
+    :command(command) => save(session, command)
+  }
+}
+
+fn save(session: Session, command: Command) -> Text {
+  database.change(rules.no_caller(), (state, _) => desk.run(edit state, session, command)) catch e {
+    Log.line("can't save a change: {e}")
+    fail if e.had_no_effect() { Farewell.not_saved } else { Farewell.unsure }
+  }
+}
+
+pub fn send_goodbye(socket: net.Conn, reason: listener.EndReason) {
+  match reason {
+    :full => _ = Net.write(socket, reply.farewell(:full))
+    :too_long => _ = Net.write(socket, reply.farewell(:too_long))
+    :draining | :idle | :stopped(_) | :closed | :aborted => {}
+  }
+}
