@@ -1,9 +1,31 @@
-// Contacts are the people behind a name. Each belongs to the registrar that created it.
-import ./names { ContactId }
-import ./reply { Refusal }
+// Contacts are the people behind a name. Only the registrar that created one can see or change it.
+import ./names { ContactId, Registrar }
+import ./reply { Fields, Refusal }
 import ./state { Contact, State }
 
 pub fn create(edit state: State, id: ContactId, contact: Contact) {
   if state.contacts.has(id) { fail Refusal.exists }
   state.contacts.insert(id, contact)
+}
+
+pub fn update(edit state: State, id: ContactId, contact: Contact) {
+  _ = find(state, contact.sponsor, id)
+  state.contacts.put(id, contact)
+}
+
+pub fn delete(edit state: State, registrar: Registrar, id: ContactId) {
+  _ = find(state, registrar, id)
+  state.contacts.remove(id)
+}
+
+pub fn describe(state: State, registrar: Registrar, id: ContactId) -> Fields {
+  contact = find(state, registrar, id)
+  ["contact {id}", "email {contact.email}", "person {contact.person}"]
+}
+
+// Returns one of the registrar's own contacts.
+pub fn find(state: State, registrar: Registrar, id: ContactId) -> Contact {
+  contact = state.contacts.get(id) else fail Refusal.no_contact
+  if contact.sponsor != registrar { fail Refusal.not_yours }
+  contact
 }

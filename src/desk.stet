@@ -1,13 +1,18 @@
 // Carries out a signed-in registrar's requests, and words the replies. Nothing here waits.
 import ./contacts
 import ./names { Registrar }
-import ./protocol { Command }
+import ./protocol { Command, Query }
 import ./reply { Fields }
 import ./state { Contact, State }
 
 pub data Session { registrar: Registrar }
 
-// Returns the reply. The command works on a draft, so one that's refused changes nothing.
+// Returns the reply to a query.
+pub fn answer(state: State, session: Session, query: Query) -> Text {
+  reply.accepted(look_up(state, session, query)) catch refusal { reply.refused(refusal) }
+}
+
+// Returns the reply to a command. It works on a draft, so one that's refused changes nothing.
 pub fn run(edit state: State, session: Session, command: Command) -> Text {
   var draft = copy state
   fields = apply(edit draft, session, command) catch refusal { return reply.refused(refusal) }
@@ -15,11 +20,26 @@ pub fn run(edit state: State, session: Session, command: Command) -> Text {
   reply.accepted(fields)
 }
 
-fn apply(edit state: State, session: Session, command: Command) -> Fields {
-  match command {
-    :create_contact(id, email, person) =>
-      contacts.create(edit state, id, Contact { sponsor: session.registrar, email, person })
+fn look_up(state: State, session: Session, query: Query) -> Fields {
+  match query {
+    :contact(id) => contacts.describe(state, session.registrar, id)
   }
+}
 
-  []
+fn apply(edit state: State, session: Session, command: Command) -> Fields {
+  registrar = session.registrar
+  match command {
+    :create_contact(id, email, person) => {
+      contacts.create(edit state, id, Contact { sponsor: registrar, email, person })
+      contacts.describe(state, registrar, id)
+    }
+    :update_contact(id, email, person) => {
+      contacts.update(edit state, id, Contact { sponsor: registrar, email, person })
+      contacts.describe(state, registrar, id)
+    }
+    :delete_contact(id) => {
+      contacts.delete(edit state, registrar, id)
+      []
+    }
+  }
 }

@@ -3,10 +3,16 @@ import ./names { ContactId }
 import ./reply { Refusal }
 import ./state { Email, Person }
 
-pub type Request = login(account: Text, token: Text) | logout | command(Command)
+pub type Request = login(account: Text, token: Text) | logout | query(Query) | command(Command)
+
+// A request that only reads.
+pub type Query = contact(id: ContactId)
 
 // A request that changes the registry.
-pub type Command = create_contact(id: ContactId, email: Email, person: Person)
+pub type Command =
+  | create_contact(id: ContactId, email: Email, person: Person)
+  | update_contact(id: ContactId, email: Email, person: Person)
+  | delete_contact(id: ContactId)
 
 const verbs: List<Text> = ["LOGIN", "LOGOUT", "CONTACT"]
 
@@ -16,10 +22,21 @@ pub fn parse(line: [u8]) -> Request {
   match words[..] {
     ["LOGIN", account, token] => :login(account, token)
     ["LOGOUT"] => :logout
-    ["CONTACT", "CREATE", id, email, _, ..] =>
-      :command(:create_contact(parse_contact_id(id), parse_email(email), parse_person(words[4..])))
+    ["CONTACT", ..] => parse_contact_request(words[1..])
     [verb, ..] if verbs.has(verb) => fail Refusal.bad_arguments
     else => fail Refusal.unknown_command
+  }
+}
+
+fn parse_contact_request(words: [Str]) -> Request {
+  match words {
+    ["INFO", id] => :query(:contact(parse_contact_id(id)))
+    ["CREATE", id, email, _, ..] =>
+      :command(:create_contact(parse_contact_id(id), parse_email(email), parse_person(words[3..])))
+    ["UPDATE", id, email, _, ..] =>
+      :command(:update_contact(parse_contact_id(id), parse_email(email), parse_person(words[3..])))
+    ["DELETE", id] => :command(:delete_contact(parse_contact_id(id)))
+    else => fail Refusal.bad_arguments
   }
 }
 

@@ -14,7 +14,9 @@ pub table Refusal | code: Int | message: Str {
   bad_email       | 2005      | "not an e-mail address"
   bad_person      | 2005      | "not a contact's name"
   bad_token       | 2200      | "wrong account or token"
+  not_yours       | 2201      | "it belongs to another registrar"
   exists          | 2302      | "it already exists"
+  no_contact      | 2303      | "no such contact"
 }
 
 pub fn accepted(fields: [Text]) -> Text { format(1000, "ok", fields) }

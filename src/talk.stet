@@ -65,6 +65,7 @@ fn respond(session: Session, request: Request) -> Text {
   match request {
     :login(_, _) => reply.refused(:signed_in)
     :logout => fail Farewell.signed_out
+    :query(query) => desk.answer(database.state(), session, query)
     :command(command) => save(session, command)
   }
 }
