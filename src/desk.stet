@@ -4,6 +4,7 @@ import ./names { Registrar }
 import ./protocol { Command, Query }
 import ./reply { Fields }
 import ./state { Contact, State }
+import ./test_clock
 
 pub data Session { registrar: Registrar }
 
@@ -22,6 +23,7 @@ pub fn run(edit state: State, session: Session, command: Command) -> Text {
 
 fn look_up(state: State, session: Session, query: Query) -> Fields {
   match query {
+    :clock => test_clock.describe(state)
     :contact(id) => contacts.describe(state, session.registrar, id)
   }
 }
@@ -29,6 +31,10 @@ fn look_up(state: State, session: Session, query: Query) -> Fields {
 fn apply(edit state: State, session: Session, command: Command) -> Fields {
   registrar = session.registrar
   match command {
+    :advance(jump) => {
+      test_clock.advance(edit state, registrar, jump)
+      test_clock.describe(state)
+    }
     :create_contact(id, email, person) => {
       contacts.create(edit state, id, Contact { sponsor: registrar, email, person })
       contacts.describe(state, registrar, id)

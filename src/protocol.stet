@@ -1,20 +1,23 @@
 // Parses a line into a request. README.md lists the commands.
+import ./calendar { Day }
 import ./names { ContactId }
 import ./reply { Refusal }
 import ./state { Email, Person }
+import ./test_clock { Jump }
 
 pub type Request = login(account: Text, token: Text) | logout | query(Query) | command(Command)
 
 // A request that only reads.
-pub type Query = contact(id: ContactId)
+pub type Query = clock | contact(id: ContactId)
 
 // A request that changes the registry.
 pub type Command =
+  | advance(jump: Jump)
   | create_contact(id: ContactId, email: Email, person: Person)
   | update_contact(id: ContactId, email: Email, person: Person)
   | delete_contact(id: ContactId)
 
-const verbs: List<Text> = ["LOGIN", "LOGOUT", "CONTACT"]
+const verbs: List<Text> = ["LOGIN", "LOGOUT", "CONTACT", "CLOCK", "ADVANCE"]
 
 pub fn parse(line: [u8]) -> Request {
   text = line.utf8() else fail Refusal.unknown_command
@@ -22,6 +25,8 @@ pub fn parse(line: [u8]) -> Request {
   match words[..] {
     ["LOGIN", account, token] => :login(account, token)
     ["LOGOUT"] => :logout
+    ["CLOCK"] => :query(:clock)
+    ["ADVANCE", jump] => :command(:advance(parse_jump(jump)))
     ["CONTACT", ..] => parse_contact_request(words[1..])
     [verb, ..] if verbs.has(verb) => fail Refusal.bad_arguments
     else => fail Refusal.unknown_command
@@ -39,6 +44,12 @@ fn parse_contact_request(words: [Str]) -> Request {
     else => fail Refusal.bad_arguments
   }
 }
+
+fn parse_jump(word: Str) -> Jump {
+  if word.parse_digits(10) is some(days) { :by(days) } else { :to(parse_day(word)) }
+}
+
+fn parse_day(word: Str) -> Day { calendar.parse(word) else fail Refusal.bad_date }
 
 fn parse_contact_id(word: Str) -> ContactId {
   ContactId.read(word) else fail Refusal.bad_contact_id

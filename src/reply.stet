@@ -10,11 +10,15 @@ pub table Refusal | code: Int | message: Str {
   bad_arguments   | 2001      | "wrong arguments for this command"
   not_signed_in   | 2002      | "sign in first"
   signed_in       | 2002      | "already signed in"
+  backward        | 2004      | "the clock can't go back"
+  too_far         | 2004      | "the clock can't go that far"
   bad_contact_id  | 2005      | "not a contact id"
   bad_email       | 2005      | "not an e-mail address"
   bad_person      | 2005      | "not a contact's name"
+  bad_date        | 2005      | "not a date"
   bad_token       | 2200      | "wrong account or token"
   not_yours       | 2201      | "it belongs to another registrar"
+  not_operator    | 2201      | "only the operator may move the clock"
   exists          | 2302      | "it already exists"
   no_contact      | 2303      | "no such contact"
 }

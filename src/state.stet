@@ -1,6 +1,7 @@
 // The stored data, and the rules that every change to it has to follow.
 import server/saved_state
 import server/store
+import ./calendar { Day }
 import ./names { ContactId, Registrar }
 
 pub type Email = Text where names.is_word(it, 254) and is_email(it)
@@ -12,7 +13,10 @@ fn is_email(text: Str) -> Bool {
 
 pub data Contact { sponsor: Registrar, email: Email, person: Person }
 
-pub data State { contacts: store.Table<ContactId, Contact> = store.Table() }
+pub data State {
+  today: Day = calendar.first_day,
+  contacts: store.Table<ContactId, Contact> = store.Table(),
+}
 
 pub State is store.Tables
 
@@ -20,5 +24,7 @@ pub const database = saved_state.Database<State>.new()
 
 pub State is saved_state.Stored {
   // This runs after every change, and nothing is saved if a rule is broken.
-  fn rules(_before: State, _after: State, edit _tx: saved_state.Tx) {}
+  fn rules(before: State, after: State, edit tx: saved_state.Tx) {
+    tx.guard_rule("the clock never goes back", after.today >= before.today)
+  }
 }

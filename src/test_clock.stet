@@ -1,0 +1,26 @@
+// The test clock, which only moves when the operator says so.
+import ./calendar { Day }
+import ./names { Registrar }
+import ./reply { Fields, Refusal }
+import ./state { State }
+
+const operator: Registrar = "operator"
+
+// A jump is one change, which other commands wait for. This keeps it to a century.
+const max_jump = 36_525
+
+pub type Jump = by(days: Int) | to(day: Day)
+
+pub fn describe(state: State) -> Fields { ["today {calendar.format(state.today)}"] }
+
+pub fn advance(edit state: State, registrar: Registrar, jump: Jump) {
+  if registrar != operator { fail Refusal.not_operator }
+  days = match jump {
+    :by(count) => count
+    :to(day) => day - state.today
+  }
+
+  if days < 0 { fail Refusal.backward }
+  if days > min(max_jump, calendar.last_day - state.today) { fail Refusal.too_far }
+  state.today += days
+}
