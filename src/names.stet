@@ -2,6 +2,7 @@
 // they're equal.
 
 pub type Registrar = distinct Text where is_word(it, 64)
+pub type Zone = Text where is_label(it)  // A top-level domain, such as test.
 pub type ContactId = distinct Text where is_label(it)
 
 pub fn ContactId.read(text: Str) -> ContactId? { ContactId.of(text.lower_ascii()) }

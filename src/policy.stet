@@ -1,0 +1,19 @@
+// The policy that the operator supplies. The defaults are close to those of the large registries.
+import json { Json }
+import ./calendar { Years }
+import ./names { Zone }
+
+// A period is at most 180 days, so that a year's renewal always covers the periods that it follows.
+pub type Days = Int where 0 <= it <= 180
+pub type SomeDays = Int where 1 <= it <= 180
+
+pub data Policy is Json {
+  zones: List<Zone> = ["test"],
+  max_years: Years = 10,         // How far from today a name may be paid for.
+  new_days: Days = 5,            // How long a new name can be given up at once.
+  renewal_days: Days = 30,       // How long before it expires a name is due for renewal.
+  grace_days: Days = 45,         // How long an expired name can still be renewed.
+  auto_renew: Bool = false,      // Whether the end of grace renews a name, instead of deleting it.
+  recovery_days: SomeDays = 30,  // How long a deleted name can be restored.
+  release_days: SomeDays = 5,    // How long after that it becomes available.
+}
