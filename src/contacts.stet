@@ -15,6 +15,7 @@ pub fn update(edit state: State, id: ContactId, contact: Contact) {
 
 pub fn delete(edit state: State, registrar: Registrar, id: ContactId) {
   _ = find(state, registrar, id)
+  if state.names_using_contact(id) > 0 { fail Refusal.in_use }
   state.contacts.remove(id)
 }
 

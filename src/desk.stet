@@ -1,39 +1,51 @@
 // Carries out a signed-in registrar's requests, and words the replies. Nothing here waits.
 import ./contacts
+import ./domains
 import ./names { Registrar }
+import ./policy { Policy }
 import ./protocol { Command, Query }
 import ./reply { Fields }
 import ./state { Contact, State }
+import ./status
 import ./test_clock
 
 pub data Session { registrar: Registrar }
 
 // Returns the reply to a query.
-pub fn answer(state: State, session: Session, query: Query) -> Text {
-  reply.accepted(look_up(state, session, query)) catch refusal { reply.refused(refusal) }
+pub fn answer(state: State, policy: Policy, session: Session, query: Query) -> Text {
+  reply.accepted(look_up(state, policy, session, query)) catch refusal { reply.refused(refusal) }
 }
 
 // Returns the reply to a command. It works on a draft, so one that's refused changes nothing.
-pub fn run(edit state: State, session: Session, command: Command) -> Text {
+pub fn run(edit state: State, policy: Policy, session: Session, command: Command) -> Text {
   var draft = copy state
-  fields = apply(edit draft, session, command) catch refusal { return reply.refused(refusal) }
+  fields = apply(edit draft, policy, session, command) catch refusal {
+    return reply.refused(refusal)
+  }
+
   state = draft
   reply.accepted(fields)
 }
 
-fn look_up(state: State, session: Session, query: Query) -> Fields {
+fn look_up(state: State, policy: Policy, session: Session, query: Query) -> Fields {
   match query {
     :clock => test_clock.describe(state)
+    :name(name) =>
+      status.summary(state, policy, name) + status.details(state, session.registrar, name)
     :contact(id) => contacts.describe(state, session.registrar, id)
   }
 }
 
-fn apply(edit state: State, session: Session, command: Command) -> Fields {
+fn apply(edit state: State, policy: Policy, session: Session, command: Command) -> Fields {
   registrar = session.registrar
   match command {
     :advance(jump) => {
-      test_clock.advance(edit state, registrar, jump)
+      test_clock.advance(edit state, policy, registrar, jump)
       test_clock.describe(state)
+    }
+    :create(name, years, registrant) => {
+      domains.create(edit state, policy, registrar, name, years, registrant)
+      status.summary(state, policy, name)
     }
     :create_contact(id, email, person) => {
       contacts.create(edit state, id, Contact { sponsor: registrar, email, person })

@@ -1,19 +1,22 @@
-// registry --listen HOST:PORT [--data DIR]
+// registry --listen HOST:PORT [--policy FILE] [--data DIR]
 //
 // A practice registry for domain names. TOKENS lists the accounts, as in `ann:TOKEN,bo:TOKEN`.
 import cli
 import net
+import settings
 import system
 import tasks
 import server/config
 import server/listener
 import server/saved_state
 import ./names { Registrar }
+import ./policy { Policy }
 import ./state { database }
 import ./talk
 
 data Options is cli.Cli {
   listen: net.Address,  // where registrars connect
+  policy: cli.File?,    // a JSON file with the zones and the length of each period
   data: cli.File?,      // the folder that holds the registry (data by default)
 }
 
@@ -22,10 +25,16 @@ data Options is cli.Cli {
 fn main() {
   system.private_file_modes()  // so that this machine's other users can't read what it saves
   options = cli.read<Options>("registry")
+  policy = if options.policy is some(file) {
+    settings.json_file<Policy>(file.path())
+  } else {
+    Policy {}
+  }
+
   tokens = read_tokens()
   data: Path = options.data?.path() else "data"
   with saved_state.Store = database.open_in(data) {
-    database.upkeep().run(() => serve(options.listen, tokens))
+    database.upkeep().run(() => serve(options.listen, policy, tokens))
   }
 }
 
@@ -38,13 +47,13 @@ fn read_tokens() -> config.Tokens {
   tokens
 }
 
-fn serve(address: net.Address, tokens: config.Tokens) {
+fn serve(address: net.Address, policy: Policy, tokens: config.Tokens) {
   has_listened = listener.serve(
     address.host,
     address.port,
     talk.options,
     port => Console.line("listening on {address.line_with_port(port)}"),
-    connection => talk.handle_connection(edit connection, tokens),
+    connection => talk.handle_connection(edit connection, policy, tokens),
     talk.send_goodbye,
   )
   if not has_listened { tasks.quit(1) }

@@ -3,10 +3,18 @@ import server/scenarios { power_loss, start, write_bytes }
 
 with scenarios
 
-const tokens = "TOKENS=ann:ann-0123456789abcdef,bo:bo-0123456789abcdef"
+const tokens =
+  "TOKENS=ann:ann-0123456789abcdef,bo:bo-0123456789abcdef,operator:operator-0123456789abcdef"
 
-fn with_server(scenario: fn()) {
-  scenarios.run(main, settings: ["--listen", "127.0.0.1:8090", tokens], scenario)
+fn with_server(scenario: fn()) { with_policy("\{}", scenario) }
+
+fn with_policy(json: Str, scenario: fn()) {
+  scenarios.run(
+    main,
+    settings: ["--listen", "127.0.0.1:8090", "--policy", "policy.json", tokens],
+    files: [("policy.json", json)],
+    scenario,
+  )
 }
 
 // Sends a line on the named connection, which stays open. Returns the reply without its empty line.
@@ -65,5 +73,15 @@ test "a confirmed contact survives a power failure" {
     start([])
     sign_in("after", "bo")
     expect send("after", "CONTACT CREATE PAT x@example.com X") == "2302 it already exists"
+  })
+}
+
+test "the policy file sets the zones and the periods" {
+  with_policy(`{"zones": ["example", "invalid"], "new_days": 9}`, () => {
+    expect connect("stranger") == "1000 ok\nzones example invalid"
+    sign_in("ann", "ann")
+    _ = send("ann", "CONTACT CREATE pat pat@example.com Pat")
+    expect send("ann", "CREATE shop.example 1 pat").contains("status new\nuntil 2027-01-10\n")
+    expect send("ann", "CREATE shop.test 1 pat").starts_with("2306 ")
   })
 }

@@ -5,6 +5,11 @@ pub type Registrar = distinct Text where is_word(it, 64)
 pub type Zone = Text where is_label(it)  // A top-level domain, such as test.
 pub type ContactId = distinct Text where is_label(it)
 
+// A label and a zone, such as shop.test.
+pub type DomainName = distinct Text where it.count(".") == 1 and it.split('.').all(is_label)
+
+pub fn DomainName.read(text: Str) -> DomainName? { DomainName.of(text.lower_ascii()) }
+
 pub fn ContactId.read(text: Str) -> ContactId? { ContactId.of(text.lower_ascii()) }
 
 // Whether the text can be one word of a request or a reply.

@@ -1,7 +1,7 @@
 // The policy that the operator supplies. The defaults are close to those of the large registries.
 import json { Json }
 import ./calendar { Years }
-import ./names { Zone }
+import ./names { DomainName, Zone }
 
 // A period is at most 180 days, so that a year's renewal always covers the periods that it follows.
 pub type Days = Int where 0 <= it <= 180
@@ -16,4 +16,8 @@ pub data Policy is Json {
   auto_renew: Bool = false,      // Whether the end of grace renews a name, instead of deleting it.
   recovery_days: SomeDays = 30,  // How long a deleted name can be restored.
   release_days: SomeDays = 5,    // How long after that it becomes available.
+}
+
+pub fn Policy.serves(self, name: DomainName) -> Bool {
+  @zones.any(zone => Text(name).ends_with(".{zone}"))
 }

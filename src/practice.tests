@@ -1,19 +1,35 @@
 // A registry for tests, which answers lines as talk.stet does, but with no network or disk.
 import ./desk { Session }
 import ./names { Registrar }
+import ./policy { Policy }
 import ./protocol
 import ./reply
 import ./state { State }
 
-pub data Practice { state: State = State {} }
+pub data Practice { state: State = State {}, policy: Policy = Policy {} }
+
+// Ann has the contact pat, and Bo has sam.
+pub fn Practice.with_contacts(policy: Policy = Policy {}) -> Practice {
+  var registry = Practice { policy }
+  registry.prepare("ann", ["CONTACT CREATE pat pat@example.com Pat"])
+  registry.prepare("bo", ["CONTACT CREATE sam sam@example.com Sam"])
+  registry
+}
+
+// Ann also has shop.test, which expires on 2028-01-01.
+pub fn Practice.with_name(policy: Policy = Policy {}) -> Practice {
+  var registry = Practice.with_contacts(policy)
+  registry.prepare("ann", ["CREATE shop.test 1 pat"])
+  registry
+}
 
 // Returns the reply without its empty line.
 pub fn Practice.send(edit self, registrar: Str, line: Str) -> Text {
   session = Session { registrar: Registrar.of(registrar) else panic("not a registrar's name") }
   request = protocol.parse(line) catch refusal { return reply.refused(refusal).trim_end() }
   answer = match request {
-    :query(query) => desk.answer(@state, session, query)
-    :command(command) => desk.run(edit @state, session, command)
+    :query(query) => desk.answer(@state, @policy, session, query)
+    :command(command) => desk.run(edit @state, @policy, session, command)
     :login(_, _) | :logout => panic("main.tests covers signing in and out")
   }
 
@@ -24,6 +40,18 @@ pub fn Practice.send(edit self, registrar: Str, line: Str) -> Text {
 pub fn Practice.outcome(edit self, registrar: Str, line: Str) -> Text {
   @send(registrar, line).cut('\n').0
 }
+
+// Returns the value of one of the reply's fields.
+pub fn Practice.field(edit self, registrar: Str, line: Str, key: Str) -> Text? {
+  answer = @send(registrar, line)
+  for field in answer.lines() {
+    if field.strip_prefix("{key} ") is some(value) { return value }
+  }
+
+  none
+}
+
+pub fn Practice.advance(edit self, jump: Str) { @prepare("operator", ["ADVANCE {jump}"]) }
 
 // Sends lines that all have to be accepted.
 pub fn Practice.prepare(edit self, registrar: Str, lines: [Str]) {

@@ -1,6 +1,6 @@
 // Parses a line into a request. README.md lists the commands.
-import ./calendar { Day }
-import ./names { ContactId }
+import ./calendar { Day, Years }
+import ./names { ContactId, DomainName }
 import ./reply { Refusal }
 import ./state { Email, Person }
 import ./test_clock { Jump }
@@ -8,16 +8,17 @@ import ./test_clock { Jump }
 pub type Request = login(account: Text, token: Text) | logout | query(Query) | command(Command)
 
 // A request that only reads.
-pub type Query = clock | contact(id: ContactId)
+pub type Query = clock | name(name: DomainName) | contact(id: ContactId)
 
 // A request that changes the registry.
 pub type Command =
   | advance(jump: Jump)
+  | create(name: DomainName, years: Years, registrant: ContactId)
   | create_contact(id: ContactId, email: Email, person: Person)
   | update_contact(id: ContactId, email: Email, person: Person)
   | delete_contact(id: ContactId)
 
-const verbs: List<Text> = ["LOGIN", "LOGOUT", "CONTACT", "CLOCK", "ADVANCE"]
+const verbs: List<Text> = ["LOGIN", "LOGOUT", "CONTACT", "CLOCK", "ADVANCE", "INFO", "CREATE"]
 
 pub fn parse(line: [u8]) -> Request {
   text = line.utf8() else fail Refusal.unknown_command
@@ -27,6 +28,9 @@ pub fn parse(line: [u8]) -> Request {
     ["LOGOUT"] => :logout
     ["CLOCK"] => :query(:clock)
     ["ADVANCE", jump] => :command(:advance(parse_jump(jump)))
+    ["INFO", name] => :query(:name(parse_name(name)))
+    ["CREATE", name, years, registrant] =>
+      :command(:create(parse_name(name), parse_years(years), parse_contact_id(registrant)))
     ["CONTACT", ..] => parse_contact_request(words[1..])
     [verb, ..] if verbs.has(verb) => fail Refusal.bad_arguments
     else => fail Refusal.unknown_command
@@ -50,6 +54,12 @@ fn parse_jump(word: Str) -> Jump {
 }
 
 fn parse_day(word: Str) -> Day { calendar.parse(word) else fail Refusal.bad_date }
+
+fn parse_years(word: Str) -> Years {
+  Years.of(word.parse_digits(10) else fail Refusal.bad_years) else fail Refusal.bad_years
+}
+
+fn parse_name(word: Str) -> DomainName { DomainName.read(word) else fail Refusal.bad_name }
 
 fn parse_contact_id(word: Str) -> ContactId {
   ContactId.read(word) else fail Refusal.bad_contact_id

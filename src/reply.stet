@@ -12,15 +12,20 @@ pub table Refusal | code: Int | message: Str {
   signed_in       | 2002      | "already signed in"
   backward        | 2004      | "the clock can't go back"
   too_far         | 2004      | "the clock can't go that far"
+  bad_years       | 2004      | "not a number of years from 1 to 99"
   bad_contact_id  | 2005      | "not a contact id"
   bad_email       | 2005      | "not an e-mail address"
   bad_person      | 2005      | "not a contact's name"
   bad_date        | 2005      | "not a date"
+  bad_name        | 2005      | "not a domain name"
   bad_token       | 2200      | "wrong account or token"
   not_yours       | 2201      | "it belongs to another registrar"
   not_operator    | 2201      | "only the operator may move the clock"
   exists          | 2302      | "it already exists"
   no_contact      | 2303      | "no such contact"
+  in_use          | 2305      | "a name still uses it"
+  other_zone      | 2306      | "this registry doesn't serve that zone"
+  term_too_long   | 2306      | "the name would be paid for too far ahead"
 }
 
 pub fn accepted(fields: [Text]) -> Text { format(1000, "ok", fields) }

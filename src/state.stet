@@ -2,7 +2,8 @@
 import server/saved_state
 import server/store
 import ./calendar { Day }
-import ./names { ContactId, Registrar }
+import ./names { ContactId, DomainName, Registrar }
+import ./registration { Registration }
 
 pub type Email = Text where names.is_word(it, 254) and is_email(it)
 pub type Person = Text where 1 <= it.size <= 255 and not it.chars.any(c => c.is_unsafe_to_print())
@@ -13,8 +14,27 @@ fn is_email(text: Str) -> Bool {
 
 pub data Contact { sponsor: Registrar, email: Email, person: Person }
 
+// What a name refers to. It's kept apart from the Registration, which the clock rewrites often.
+pub data Links { registrant: ContactId }
+
+pub data RegistrationIndexes { ends: store.Index<Day> }
+pub data LinkIndexes { contact: store.Index<ContactId> }
+
+pub RegistrationIndexes is store.Indexes<DomainName, Registration> {
+  fn add_keys(edit self, _name: DomainName, registration: Registration) {
+    @ends.add(registration.ends)
+  }
+}
+
+pub LinkIndexes is store.Indexes<DomainName, Links> {
+  fn add_keys(edit self, _name: DomainName, links: Links) { @contact.add(links.registrant) }
+}
+
 pub data State {
   today: Day = calendar.first_day,
+  registrations: store.Table<DomainName, Registration, store.InMemory, RegistrationIndexes> =
+    store.Table(),
+  links: store.Table<DomainName, Links, store.InMemory, LinkIndexes> = store.Table(),
   contacts: store.Table<ContactId, Contact> = store.Table(),
 }
 
@@ -27,4 +47,19 @@ pub State is saved_state.Stored {
   fn rules(before: State, after: State, edit tx: saved_state.Tx) {
     tx.guard_rule("the clock never goes back", after.today >= before.today)
   }
+}
+
+// The name has to be registered.
+pub fn State.links_of(self, name: DomainName) -> Links {
+  @links.get(name) else panic("every registered name has links")
+}
+
+// Makes the name available, and frees what it referred to.
+pub fn State.release(edit self, name: DomainName) {
+  @registrations.remove(name)
+  @links.remove(name)
+}
+
+pub fn State.names_using_contact(self, id: ContactId) -> Int {
+  @links.count_by(it => it.contact, id)
 }

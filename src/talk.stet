@@ -7,6 +7,7 @@ import server/listener
 import server/rules
 import ./desk { Session }
 import ./names { Registrar }
+import ./policy { Policy }
 import ./protocol { Command, Request }
 import ./reply { Farewell, Refusal }
 import ./state { database }
@@ -20,14 +21,18 @@ pub const options: listener.Options = listener.Options {
   files_per_connection: 0,
 }
 
-pub fn handle_connection(edit connection: listener.Connection, tokens: config.Tokens) {
-  connection.send(reply.accepted([]))
-  converse(edit connection, tokens) catch Farewell(reason) {
+pub fn handle_connection(
+  edit connection: listener.Connection,
+  policy: Policy,
+  tokens: config.Tokens,
+) {
+  connection.send(reply.accepted(["zones {policy.zones.join(" ")}"]))
+  converse(edit connection, policy, tokens) catch Farewell(reason) {
     connection.send(reply.farewell(reason))
   }
 }
 
-fn converse(edit connection: listener.Connection, tokens: config.Tokens) {
+fn converse(edit connection: listener.Connection, policy: Policy, tokens: config.Tokens) {
   session = sign_in(edit connection, tokens) catch Refusal(refusal) {
     // The client may be speaking another protocol, so its later lines mustn't run as commands.
     return connection.send(reply.refused(refusal))
@@ -39,7 +44,7 @@ fn converse(edit connection: listener.Connection, tokens: config.Tokens) {
       continue
     }
 
-    connection.send(respond(session, request))
+    connection.send(respond(policy, session, request))
   }
 }
 
@@ -61,17 +66,20 @@ fn sign_in(edit connection: listener.Connection, tokens: config.Tokens) -> Sessi
   Session { registrar }
 }
 
-fn respond(session: Session, request: Request) -> Text {
+fn respond(policy: Policy, session: Session, request: Request) -> Text {
   match request {
     :login(_, _) => reply.refused(:signed_in)
     :logout => fail Farewell.signed_out
-    :query(query) => desk.answer(database.state(), session, query)
-    :command(command) => save(session, command)
+    :query(query) => desk.answer(database.state(), policy, session, query)
+    :command(command) => save(policy, session, command)
   }
 }
 
-fn save(session: Session, command: Command) -> Text {
-  database.change(rules.no_caller(), (state, _) => desk.run(edit state, session, command)) catch e {
+fn save(policy: Policy, session: Session, command: Command) -> Text {
+  database.change(
+    rules.no_caller(),
+    (state, _) => desk.run(edit state, policy, session, command),
+  ) catch e {
     Log.line("can't save a change: {e}")
     fail if e.had_no_effect() { Farewell.not_saved } else { Farewell.unsure }
   }

@@ -1,6 +1,7 @@
 // The test clock, which only moves when the operator says so.
 import ./calendar { Day }
 import ./names { Registrar }
+import ./policy { Policy }
 import ./reply { Fields, Refusal }
 import ./state { State }
 
@@ -13,7 +14,7 @@ pub type Jump = by(days: Int) | to(day: Day)
 
 pub fn describe(state: State) -> Fields { ["today {calendar.format(state.today)}"] }
 
-pub fn advance(edit state: State, registrar: Registrar, jump: Jump) {
+pub fn advance(edit state: State, policy: Policy, registrar: Registrar, jump: Jump) {
   if registrar != operator { fail Refusal.not_operator }
   days = match jump {
     :by(count) => count
@@ -23,4 +24,11 @@ pub fn advance(edit state: State, registrar: Registrar, jump: Jump) {
   if days < 0 { fail Refusal.backward }
   if days > min(max_jump, calendar.last_day - state.today) { fail Refusal.too_far }
   state.today += days
+  for name in state.registrations.all_by(it => it.ends).through(state.today).keys() {
+    registration = state.registrations.get(name) else panic("the index lists only stored names")
+    match registration.on(state.today, policy) {
+      some(later) => state.registrations.put(name, later)
+      none => state.release(name)
+    }
+  }
 }
