@@ -20,18 +20,23 @@ pub fn answer(state: State, policy: Policy, session: Session, query: Query) -> T
 pub fn run(edit state: State, policy: Policy, session: Session, command: Command) -> Text {
   var draft = copy state
   fields = apply(edit draft, policy, session, command) catch refusal {
-    return reply.refused(refusal)
+    return reply.refused(refusal, subject_status(state, policy, session, command))
   }
 
   state = draft
-  reply.accepted(fields)
+  reply.accepted(subject_status(state, policy, session, command) + fields)
+}
+
+// Every reply to a command on a name gives its status, even if the command was refused.
+fn subject_status(state: State, policy: Policy, session: Session, command: Command) -> Fields {
+  status.summary(state, policy, session.registrar, command.subject() else return [])
 }
 
 fn look_up(state: State, policy: Policy, session: Session, query: Query) -> Fields {
   match query {
     :clock => test_clock.describe(state)
-    :name(name) =>
-      status.summary(state, policy, name) + status.details(state, session.registrar, name)
+    :name(name) => status.summary(state, policy, session.registrar, name)
+      + status.details(state, session.registrar, name)
     :contact(id) => contacts.describe(state, session.registrar, id)
   }
 }
@@ -45,7 +50,11 @@ fn apply(edit state: State, policy: Policy, session: Session, command: Command) 
     }
     :create(name, years, registrant) => {
       domains.create(edit state, policy, registrar, name, years, registrant)
-      status.summary(state, policy, name)
+      []
+    }
+    :order(name, order) => {
+      domains.carry_out(edit state, policy, registrar, name, order)
+      []
     }
     :create_contact(id, email, person) => {
       contacts.create(edit state, id, Contact { sponsor: registrar, email, person })

@@ -3,7 +3,7 @@ import ./calendar { Years }
 import ./contacts
 import ./names { ContactId, DomainName, Registrar }
 import ./policy { Policy }
-import ./registration { Registration }
+import ./registration { Order, Registration }
 import ./reply { Refusal }
 import ./state { Links, State }
 
@@ -21,4 +21,15 @@ pub fn create(
   _ = contacts.find(state, registrar, registrant)
   state.registrations.insert(name, Registration(registrar, years, state.today, policy))
   state.links.insert(name, Links { registrant })
+}
+
+pub fn carry_out(
+  edit state: State,
+  policy: Policy,
+  registrar: Registrar,
+  name: DomainName,
+  order: Order,
+) {
+  registration = state.registrations.get(name) else fail Refusal.no_name
+  state.replace_registration(name, registration.after(order, registrar, state.today, policy))
 }

@@ -2,18 +2,22 @@ import ./practice { Practice }
 
 test "a new name has a status, and only its sponsor sees its contact" {
   var registry = Practice.with_contacts()
-  expect registry.send("bo", "INFO shop.test") == "1000 ok\nname shop.test\nstatus available"
+  expect registry.send("bo", "INFO shop.test")
+    == "1000 ok\nname shop.test\nstatus available\nnext CREATE"
   summary = """
     1000 ok
     name shop.test
     status new
     until 2027-01-06
     then active
+    next RENEW DELETE
+    changes 2027-01-06
     sponsor ann
     expires 2029-01-01
     """
   expect registry.send("ann", "CREATE Shop.TEST 2 pat") == summary
-  expect registry.send("bo", "INFO shop.test") == "{summary}\ncreated 2027-01-01"
+  expect registry.send("bo", "INFO shop.test")
+    == "{summary.replace("RENEW DELETE", "none")}\ncreated 2027-01-01"
   expect registry.field("ann", "INFO shop.test", "registrant") == "pat"
 }
 
@@ -45,4 +49,63 @@ test "a name keeps its contact until it's released, and then anyone can have it"
   registry.advance("1")
   registry.prepare("ann", ["CONTACT DELETE pat"])
   expect registry.field("bo", "CREATE shop.test 1 sam", "sponsor") == "bo"
+}
+
+test "a name in another zone is never available" {
+  var registry = Practice {}
+  expect registry.send("ann", "INFO shop.contest")
+    == "1000 ok\nname shop.contest\nstatus unserved\nnext none"
+}
+
+test "a renewal counts from the expiry date, and one that's sent twice is carried out once" {
+  (today, stage) = each(
+    ("2027-01-05", "new"),
+    ("2027-06-01", "active"),
+    ("2027-12-31", "active"),
+    ("2028-02-14", "active"),
+  )
+  var registry = Practice.with_name()
+  registry.advance(today)
+  expect registry.field("ann", "RENEW shop.test 2028-01-01 2", "status") == stage
+  expect registry.outcome("ann", "RENEW shop.test 2028-01-01 2")
+    == "2306 that isn't the name's expiry date"
+  expect registry.field("ann", "INFO shop.test", "expires") == "2030-01-01"
+}
+
+test "a name that's paid for as far ahead as it can be says when it can be renewed" {
+  var registry = Practice.with_name()
+  expect registry.outcome("ann", "RENEW shop.test 2028-01-01 10")
+    == "2306 the name would be paid for too far ahead"
+  registry.prepare("ann", ["RENEW shop.test 2028-01-01 9"])
+  registry.advance("2027-12-31")
+  expect registry.outcome("ann", "RENEW shop.test 2037-01-01 1") == "2304 it's too early for that"
+  expect registry.field("ann", "INFO shop.test", "changes") == "2028-01-01"
+  registry.advance("1")
+  expect registry.field("ann", "RENEW shop.test 2037-01-01 1", "expires") == "2038-01-01"
+}
+
+test "deleting a new name makes it available at once" {
+  var registry = Practice.with_name()
+  registry.advance("4")
+  expect registry.field("ann", "DELETE shop.test", "status") == "available"
+  expect registry.outcome("ann", "DELETE shop.test") == "2303 no such name"
+  registry.prepare("ann", ["CONTACT DELETE pat"])
+}
+
+test "deleting an older name starts its recovery period, and a refusal gives its status" {
+  var registry = Practice.with_name()
+  registry.advance("5")
+  expect registry.outcome("bo", "DELETE shop.test") == "2201 it belongs to another registrar"
+  registry.prepare("ann", ["DELETE shop.test"])
+  expect registry.send("ann", "RENEW shop.test 2028-01-01 1") == """
+    2304 the name's status doesn't allow that
+    name shop.test
+    status recovery
+    until 2027-02-05
+    then release
+    next none
+    changes 2027-02-05
+    sponsor ann
+    expires 2028-01-01
+    """
 }

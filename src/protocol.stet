@@ -1,6 +1,7 @@
 // Parses a line into a request. README.md lists the commands.
 import ./calendar { Day, Years }
 import ./names { ContactId, DomainName }
+import ./registration { Order }
 import ./reply { Refusal }
 import ./state { Email, Person }
 import ./test_clock { Jump }
@@ -14,11 +15,22 @@ pub type Query = clock | name(name: DomainName) | contact(id: ContactId)
 pub type Command =
   | advance(jump: Jump)
   | create(name: DomainName, years: Years, registrant: ContactId)
+  | order(name: DomainName, order: Order)
   | create_contact(id: ContactId, email: Email, person: Person)
   | update_contact(id: ContactId, email: Email, person: Person)
   | delete_contact(id: ContactId)
 
-const verbs: List<Text> = ["LOGIN", "LOGOUT", "CONTACT", "CLOCK", "ADVANCE", "INFO", "CREATE"]
+// The domain name that the command is about.
+pub fn Command.subject(self) -> DomainName? {
+  match self {
+    :create(name, _, _) | :order(name, _) => name
+    else => none
+  }
+}
+
+const verbs: List<Text> = [
+  "LOGIN", "LOGOUT", "CONTACT", "CLOCK", "ADVANCE", "INFO", "CREATE", "RENEW", "DELETE",
+]
 
 pub fn parse(line: [u8]) -> Request {
   text = line.utf8() else fail Refusal.unknown_command
@@ -31,11 +43,16 @@ pub fn parse(line: [u8]) -> Request {
     ["INFO", name] => :query(:name(parse_name(name)))
     ["CREATE", name, years, registrant] =>
       :command(:create(parse_name(name), parse_years(years), parse_contact_id(registrant)))
+    ["RENEW", name, expires, years] =>
+      order_for(name, :renew(parse_day(expires), parse_years(years)))
+    ["DELETE", name] => order_for(name, :delete)
     ["CONTACT", ..] => parse_contact_request(words[1..])
     [verb, ..] if verbs.has(verb) => fail Refusal.bad_arguments
     else => fail Refusal.unknown_command
   }
 }
+
+fn order_for(name: Str, order: Order) -> Request { :command(:order(parse_name(name), order)) }
 
 fn parse_contact_request(words: [Str]) -> Request {
   match words {

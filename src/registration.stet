@@ -3,14 +3,8 @@ import server/store
 import ./calendar { Day, Years }
 import ./names { Registrar }
 import ./policy { Policy }
-
-pub type Stage =
-  | new  // It has just been created.
-  | active
-  | renewal   // It expires soon.
-  | grace     // It has expired, but can still be renewed.
-  | recovery  // It has been deleted or has lapsed, but can still be restored.
-  | release   // Nothing can save it, and it's about to become available.
+import ./reply { Refusal }
+import ./stages { Action, Stage }
 
 pub type Registration {
   pub readonly sponsor: Registrar,
@@ -39,6 +33,88 @@ pub fn Registration.new(
   if policy.new_days == 0 { registration.staged_by_expiry(today, policy) } else { registration }
 }
 
+// ## What can be done
+
+// Returns why the registrar can't take this action today, or none if it can.
+pub fn Registration.refusal(
+  self,
+  action: Action,
+  registrar: Registrar,
+  today: Day,
+  policy: Policy,
+) -> Refusal? {
+  if registrar != @sponsor { return :not_yours }
+  if not stages.allows(@stage, action) { return :wrong_stage }
+  if @opens(action, policy) is some(day) and today < day { return :too_early }
+  none
+}
+
+// Returns the first day on which the stage, or what the registrar can do, changes by itself.
+pub fn Registration.next_change(self, registrar: Registrar, today: Day, policy: Policy) -> Day {
+  var earliest = @ends
+  for action in Action.all {
+    if @refusal(action, registrar, today, policy) is some(:too_early)
+        and @opens(action, policy) is some(day) {
+      earliest = min(earliest, day)
+    }
+  }
+
+  earliest
+}
+
+// For an action that has to wait for a date, returns that date.
+fn Registration.opens(self, action: Action, policy: Policy) -> Day? {
+  match action {
+    :renew => @first_day_to_add(1, policy)
+    :delete => none
+  }
+}
+
+// Before this day, adding the years would leave the name paid for too far ahead.
+fn Registration.first_day_to_add(self, years: Years, policy: Policy) -> Day {
+  calendar.add_years(@expires, years - policy.max_years)
+}
+
+// ## Orders
+
+// An action with its arguments. A renewal gives the current expiry date, so that one which is sent
+// twice is carried out once.
+pub type Order = renew(expires: Day, years: Years) | delete
+
+pub fn Order.action(self) -> Action {
+  match self {
+    :renew(_, _) => :renew
+    :delete => :delete
+  }
+}
+
+// Returns the registration after the order, or none if that makes the name available.
+pub fn Registration.after(
+  self,
+  order: Order,
+  registrar: Registrar,
+  today: Day,
+  policy: Policy,
+) -> Registration? {
+  if @refusal(order.action(), registrar, today, policy) is some(refusal) { fail refusal }
+  match order {
+    :renew(expires, years) => {
+      if expires != @expires { fail Refusal.wrong_expiry }
+      if today < @first_day_to_add(years, policy) { fail Refusal.term_too_long }
+      if @stage is :new {
+        @extended(years)
+      } else {
+        @extended(years).staged_by_expiry(today, policy)
+      }
+    }
+    :delete => if @stage is :new {
+      none
+    } else {
+      @entering(:recovery, today + policy.recovery_days)
+    }
+  }
+}
+
 // ## The clock
 
 // Returns the registration as it will be on a later day if nobody acts, or none if the name will
@@ -61,8 +137,13 @@ pub fn Registration.following(self, policy: Policy) -> Registration? {
 }
 
 fn Registration.renewed_if_automatic(self, today: Day, policy: Policy) -> Registration {
-  is_due = policy.auto_renew and today >= @expires + policy.grace_days
-  Registration { ..self, expires: if is_due { calendar.add_years(@expires, 1) } else { @expires } }
+  if policy.auto_renew and today >= @expires + policy.grace_days { @extended(1) } else { self }
+}
+
+// ## Steps that orders and the clock share
+
+fn Registration.extended(self, years: Years) -> Registration {
+  Registration { ..self, expires: calendar.add_years(@expires, years) }
 }
 
 // Puts the name in the stage that its expiry date calls for. This skips any period of no days.

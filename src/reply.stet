@@ -23,14 +23,20 @@ pub table Refusal | code: Int | message: Str {
   not_operator    | 2201      | "only the operator may move the clock"
   exists          | 2302      | "it already exists"
   no_contact      | 2303      | "no such contact"
+  no_name         | 2303      | "no such name"
+  wrong_stage     | 2304      | "the name's status doesn't allow that"
+  too_early       | 2304      | "it's too early for that"
   in_use          | 2305      | "a name still uses it"
   other_zone      | 2306      | "this registry doesn't serve that zone"
   term_too_long   | 2306      | "the name would be paid for too far ahead"
+  wrong_expiry    | 2306      | "that isn't the name's expiry date"
 }
 
 pub fn accepted(fields: [Text]) -> Text { format(1000, "ok", fields) }
 
-pub fn refused(refusal: Refusal) -> Text { format(refusal.code, refusal.message, []) }
+pub fn refused(refusal: Refusal, fields: [Text] = []) -> Text {
+  format(refusal.code, refusal.message, fields)
+}
 
 // The last reply on a connection, which the server then closes.
 pub table Farewell | code: Int | message: Str {

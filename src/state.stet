@@ -54,10 +54,14 @@ pub fn State.links_of(self, name: DomainName) -> Links {
   @links.get(name) else panic("every registered name has links")
 }
 
-// Makes the name available, and frees what it referred to.
-pub fn State.release(edit self, name: DomainName) {
-  @registrations.remove(name)
-  @links.remove(name)
+// With none, the name becomes available, and frees what it referred to.
+pub fn State.replace_registration(edit self, name: DomainName, replacement: Registration?) {
+  if replacement is some(registration) {
+    @registrations.put(name, registration)
+  } else {
+    @registrations.remove(name)
+    @links.remove(name)
+  }
 }
 
 pub fn State.names_using_contact(self, id: ContactId) -> Int {

@@ -2,23 +2,30 @@
 import ./calendar
 import ./names { DomainName, Registrar }
 import ./policy { Policy }
-import ./reply { Fields, Refusal }
+import ./reply { Fields }
+import ./stages { Action }
 import ./state { State }
 
-// The name's status, and when and how that will change if nobody acts.
-pub fn summary(state: State, policy: Policy, name: DomainName) -> Fields {
-  var fields: Fields = ["name {name}"]
+// The name's status, what this registrar can do next, and when that will change if nobody acts.
+pub fn summary(state: State, policy: Policy, registrar: Registrar, name: DomainName) -> Fields {
   registration = state.registrations.get(name) else {
-    if not policy.serves(name) { fail Refusal.other_zone }
-    return fields + ["status available"]
+    if not policy.serves(name) { return ["name {name}", "status unserved", "next none"] }
+    return ["name {name}", "status available", "next CREATE"]
   }
 
-  fields.push("status {registration.stage.name}")
-  fields.push("until {calendar.format(registration.ends)}")
-  fields.push("then {registration.following(policy)?.stage.name else "available"}")
-  fields.push("sponsor {registration.sponsor}")
-  fields.push("expires {calendar.format(registration.expires)}")
-  fields
+  verbs = Action.all
+    .filter(action => registration.refusal(action, registrar, state.today, policy) is none)
+    .map(action => action.verb())
+  [
+    "name {name}",
+    "status {registration.stage.name}",
+    "until {calendar.format(registration.ends)}",
+    "then {registration.following(policy)?.stage.name else "available"}",
+    "next {if verbs.is_empty() { "none" } else { verbs.join(" ") }}",
+    "changes {calendar.format(registration.next_change(registrar, state.today, policy))}",
+    "sponsor {registration.sponsor}",
+    "expires {calendar.format(registration.expires)}",
+  ]
 }
 
 // What INFO adds to the summary. Only the sponsor sees the contacts.

@@ -26,9 +26,6 @@ pub fn advance(edit state: State, policy: Policy, registrar: Registrar, jump: Ju
   state.today += days
   for name in state.registrations.all_by(it => it.ends).through(state.today).keys() {
     registration = state.registrations.get(name) else panic("the index lists only stored names")
-    match registration.on(state.today, policy) {
-      some(later) => state.registrations.put(name, later)
-      none => state.release(name)
-    }
+    state.replace_registration(name, registration.on(state.today, policy))
   }
 }
