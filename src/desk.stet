@@ -1,15 +1,13 @@
 // Carries out a signed-in registrar's requests, and words the replies. Nothing here waits.
 import ./contacts
 import ./domains
-import ./names { Registrar }
 import ./policy { Policy }
 import ./protocol { Command, Query }
-import ./reply { Fields }
+import ./reply { Fields, Refusal }
+import ./session { Session }
 import ./state { Contact, State }
 import ./status
 import ./test_clock
-
-pub data Session { registrar: Registrar }
 
 // Returns the reply to a query.
 pub fn answer(state: State, policy: Policy, session: Session, query: Query) -> Text {
@@ -29,14 +27,14 @@ pub fn run(edit state: State, policy: Policy, session: Session, command: Command
 
 // Every reply to a command on a name gives its status, even if the command was refused.
 fn subject_status(state: State, policy: Policy, session: Session, command: Command) -> Fields {
-  status.summary(state, policy, session.registrar, command.subject() else return [])
+  status.summary(state, policy, session, command.subject() else return [])
 }
 
 fn look_up(state: State, policy: Policy, session: Session, query: Query) -> Fields {
   match query {
     :clock => test_clock.describe(state)
-    :name(name) => status.summary(state, policy, session.registrar, name)
-      + status.details(state, session.registrar, name)
+    :name(name) =>
+      status.summary(state, policy, session, name) + status.details(state, session.registrar, name)
     :contact(id) => contacts.describe(state, session.registrar, id)
   }
 }
@@ -53,6 +51,7 @@ fn apply(edit state: State, policy: Policy, session: Session, command: Command) 
       []
     }
     :order(name, order) => {
+      if not session.has_feature_for(order.action()) { fail Refusal.not_negotiated }
       domains.carry_out(edit state, policy, registrar, name, order)
       []
     }

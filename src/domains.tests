@@ -10,14 +10,15 @@ test "a new name has a status, and only its sponsor sees its contact" {
     status new
     until 2027-01-06
     then active
-    next RENEW DELETE
+    next RENEW DELETE LOCK
     changes 2027-01-06
     sponsor ann
     expires 2029-01-01
+    locked no
     """
   expect registry.send("ann", "CREATE Shop.TEST 2 pat") == summary
   expect registry.send("bo", "INFO shop.test")
-    == "{summary.replace("RENEW DELETE", "none")}\ncreated 2027-01-01"
+    == "{summary.replace("RENEW DELETE LOCK", "none")}\ncreated 2027-01-01"
   expect registry.field("ann", "INFO shop.test", "registrant") == "pat"
 }
 
@@ -103,9 +104,51 @@ test "deleting an older name starts its recovery period, and a refusal gives its
     status recovery
     until 2027-02-05
     then release
-    next none
+    next RESTORE
     changes 2027-02-05
     sponsor ann
     expires 2028-01-01
+    locked no
     """
+}
+
+test "a restored name keeps its expiry date, or gets a year from today if that has passed" {
+  (deleted, restored, stage, expires) = each(
+    ("2027-06-01", "2027-06-30", "active", "2028-01-01"),
+    ("2027-12-20", "2027-12-31", "renewal", "2028-01-01"),
+    ("2027-12-20", "2028-01-01", "active", "2029-01-01"),
+    ("2028-02-14", "2028-03-14", "active", "2029-03-14"),
+  )
+  var registry = Practice.with_name()
+  registry.advance(deleted)
+  registry.prepare("ann", ["DELETE shop.test"])
+  registry.advance(restored)
+  expect registry.outcome("bo", "RESTORE shop.test") == "2201 it belongs to another registrar"
+  expect registry.field("ann", "RESTORE shop.test", "status") == stage
+  expect registry.field("ann", "INFO shop.test", "expires") == expires
+}
+
+test "a name can't be restored before or after its recovery period" {
+  var registry = Practice.with_name()
+  registry.advance(each("2028-02-14", "2028-03-16"))
+  expect registry.outcome("ann", "RESTORE shop.test") == "2304 the name's status doesn't allow that"
+}
+
+test "a lock prevents deletion, but not renewal" {
+  var registry = Practice.with_name()
+  expect registry.outcome("ann", "UNLOCK shop.test") == "2304 the name isn't locked"
+  expect registry.field("ann", "LOCK shop.test", "next") == "RENEW UNLOCK"
+  expect registry.outcome("ann", "DELETE shop.test") == "2304 the name is locked"
+  expect registry.field("ann", "RENEW shop.test 2028-01-01 1", "locked") == "yes"
+  registry.prepare("ann", ["UNLOCK shop.test", "DELETE shop.test"])
+}
+
+test "a session that lacks a feature isn't offered its commands, and can't use them" {
+  var registry = Practice.with_name()
+  registry.features = []
+  registry.advance("5")
+  expect registry.field("ann", "INFO shop.test", "next") == "RENEW DELETE"
+  expect registry.outcome("ann", "LOCK shop.test").starts_with("2103 ")
+  expect registry.field("ann", "DELETE shop.test", "next") == "none"
+  expect registry.outcome("ann", "RESTORE shop.test").starts_with("2103 ")
 }

@@ -78,10 +78,20 @@ test "a confirmed contact survives a power failure" {
 
 test "the policy file sets the zones and the periods" {
   with_policy(`{"zones": ["example", "invalid"], "new_days": 9}`, () => {
-    expect connect("stranger") == "1000 ok\nzones example invalid"
+    expect connect("stranger").starts_with("1000 ok\nzones example invalid\n")
     sign_in("ann", "ann")
     _ = send("ann", "CONTACT CREATE pat pat@example.com Pat")
     expect send("ann", "CREATE shop.example 1 pat").contains("status new\nuntil 2027-01-10\n")
     expect send("ann", "CREATE shop.test 1 pat").starts_with("2306 ")
+  })
+}
+
+test "a session gets the features that it asks for and the policy offers" {
+  (asked_for, agreed) =
+    each(("", "none"), ("lock", "none"), ("dnssec restore lock restore", "restore"))
+  with_policy(`{"features": ["restore"]}`, () => {
+    expect connect("ann") == "1000 ok\nzones test\nfeatures restore"
+    expect send("ann", "LOGIN ann ann-0123456789abcdef {asked_for}")
+      == "1000 ok\nregistrar ann\nfeatures {agreed}"
   })
 }

@@ -2,6 +2,7 @@
 import json { Json }
 import ./calendar { Years }
 import ./names { DomainName, Zone }
+import ./session { Feature }
 
 // A period is at most 180 days, so that a year's renewal always covers the periods that it follows.
 pub type Days = Int where 0 <= it <= 180
@@ -9,6 +10,7 @@ pub type SomeDays = Int where 1 <= it <= 180
 
 pub data Policy is Json {
   zones: List<Zone> = ["test"],
+  features: List<Feature> = [:restore, :lock],
   max_years: Years = 10,         // How far from today a name may be paid for.
   new_days: Days = 5,            // How long a new name can be given up at once.
   renewal_days: Days = 30,       // How long before it expires a name is due for renewal.

@@ -1,12 +1,17 @@
 // A registry for tests, which answers lines as talk.stet does, but with no network or disk.
-import ./desk { Session }
+import ./desk
 import ./names { Registrar }
 import ./policy { Policy }
 import ./protocol
 import ./reply
+import ./session { Feature, Session }
 import ./state { State }
 
-pub data Practice { state: State = State {}, policy: Policy = Policy {} }
+pub data Practice {
+  state: State = State {},
+  policy: Policy = Policy {},
+  features: List<Feature> = Feature.all,
+}
 
 // Ann has the contact pat, and Bo has sam.
 pub fn Practice.with_contacts(policy: Policy = Policy {}) -> Practice {
@@ -25,12 +30,16 @@ pub fn Practice.with_name(policy: Policy = Policy {}) -> Practice {
 
 // Returns the reply without its empty line.
 pub fn Practice.send(edit self, registrar: Str, line: Str) -> Text {
-  session = Session { registrar: Registrar.of(registrar) else panic("not a registrar's name") }
+  session = Session {
+    registrar: Registrar.of(registrar) else panic("not a registrar's name"),
+    features: @features,
+  }
+
   request = protocol.parse(line) catch refusal { return reply.refused(refusal).trim_end() }
   answer = match request {
     :query(query) => desk.answer(@state, @policy, session, query)
     :command(command) => desk.run(edit @state, @policy, session, command)
-    :login(_, _) | :logout => panic("main.tests covers signing in and out")
+    :login(_, _, _) | :logout => panic("main.tests covers signing in and out")
   }
 
   answer.trim_end()

@@ -6,7 +6,11 @@ import ./reply { Refusal }
 import ./state { Email, Person }
 import ./test_clock { Jump }
 
-pub type Request = login(account: Text, token: Text) | logout | query(Query) | command(Command)
+pub type Request =
+  | login(account: Text, token: Text, features: List<Text>)
+  | logout
+  | query(Query)
+  | command(Command)
 
 // A request that only reads.
 pub type Query = clock | name(name: DomainName) | contact(id: ContactId)
@@ -29,14 +33,15 @@ pub fn Command.subject(self) -> DomainName? {
 }
 
 const verbs: List<Text> = [
-  "LOGIN", "LOGOUT", "CONTACT", "CLOCK", "ADVANCE", "INFO", "CREATE", "RENEW", "DELETE",
+  "LOGIN", "LOGOUT", "CONTACT", "CLOCK", "ADVANCE", "INFO", "CREATE", "RENEW", "DELETE", "RESTORE",
+  "LOCK", "UNLOCK",
 ]
 
 pub fn parse(line: [u8]) -> Request {
   text = line.utf8() else fail Refusal.unknown_command
   words = text.words().list()
   match words[..] {
-    ["LOGIN", account, token] => :login(account, token)
+    ["LOGIN", account, token, ..] => :login(account, token, words[3..].map(word => Text(word)))
     ["LOGOUT"] => :logout
     ["CLOCK"] => :query(:clock)
     ["ADVANCE", jump] => :command(:advance(parse_jump(jump)))
@@ -46,6 +51,9 @@ pub fn parse(line: [u8]) -> Request {
     ["RENEW", name, expires, years] =>
       order_for(name, :renew(parse_day(expires), parse_years(years)))
     ["DELETE", name] => order_for(name, :delete)
+    ["RESTORE", name] => order_for(name, :restore)
+    ["LOCK", name] => order_for(name, :lock)
+    ["UNLOCK", name] => order_for(name, :unlock)
     ["CONTACT", ..] => parse_contact_request(words[1..])
     [verb, ..] if verbs.has(verb) => fail Refusal.bad_arguments
     else => fail Refusal.unknown_command

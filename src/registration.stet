@@ -12,6 +12,7 @@ pub type Registration {
   pub readonly ends: Day,  // The first day after this stage.
   pub readonly created: Day,
   pub readonly expires: Day,  // The first day that isn't paid for.
+  pub readonly is_locked: Bool = false,
 }
 
 pub Registration is store.Row
@@ -45,6 +46,8 @@ pub fn Registration.refusal(
 ) -> Refusal? {
   if registrar != @sponsor { return :not_yours }
   if not stages.allows(@stage, action) { return :wrong_stage }
+  if @is_locked and stages.lock_prevents(action) { return :locked }
+  if not @is_locked and action is :unlock { return :not_locked }
   if @opens(action, policy) is some(day) and today < day { return :too_early }
   none
 }
@@ -66,7 +69,7 @@ pub fn Registration.next_change(self, registrar: Registrar, today: Day, policy: 
 fn Registration.opens(self, action: Action, policy: Policy) -> Day? {
   match action {
     :renew => @first_day_to_add(1, policy)
-    :delete => none
+    :delete | :restore | :lock | :unlock => none
   }
 }
 
@@ -79,12 +82,15 @@ fn Registration.first_day_to_add(self, years: Years, policy: Policy) -> Day {
 
 // An action with its arguments. A renewal gives the current expiry date, so that one which is sent
 // twice is carried out once.
-pub type Order = renew(expires: Day, years: Years) | delete
+pub type Order = renew(expires: Day, years: Years) | delete | restore | lock | unlock
 
 pub fn Order.action(self) -> Action {
   match self {
     :renew(_, _) => :renew
     :delete => :delete
+    :restore => :restore
+    :lock => :lock
+    :unlock => :unlock
   }
 }
 
@@ -112,6 +118,12 @@ pub fn Registration.after(
     } else {
       @entering(:recovery, today + policy.recovery_days)
     }
+    :restore => {
+      expires = if @expires > today { @expires } else { calendar.add_years(today, 1) }
+      Registration { ..self, expires }.staged_by_expiry(today, policy)
+    }
+    :lock => Registration { ..self, is_locked: true }
+    :unlock => Registration { ..self, is_locked: false }
   }
 }
 

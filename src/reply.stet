@@ -4,6 +4,10 @@
 // Each is a key, a space and a value.
 pub type Fields = List<Text>
 
+pub fn list_field(key: Str, words: [Text]) -> Text {
+  "{key} {if words.is_empty() { "none" } else { words.join(" ") }}"
+}
+
 // Why a request was refused.
 pub table Refusal | code: Int | message: Str {
   unknown_command | 2000      | "unknown command"
@@ -18,6 +22,7 @@ pub table Refusal | code: Int | message: Str {
   bad_person      | 2005      | "not a contact's name"
   bad_date        | 2005      | "not a date"
   bad_name        | 2005      | "not a domain name"
+  not_negotiated  | 2103      | "that needs a feature which wasn't agreed at sign-in"
   bad_token       | 2200      | "wrong account or token"
   not_yours       | 2201      | "it belongs to another registrar"
   not_operator    | 2201      | "only the operator may move the clock"
@@ -26,6 +31,8 @@ pub table Refusal | code: Int | message: Str {
   no_name         | 2303      | "no such name"
   wrong_stage     | 2304      | "the name's status doesn't allow that"
   too_early       | 2304      | "it's too early for that"
+  locked          | 2304      | "the name is locked"
+  not_locked      | 2304      | "the name isn't locked"
   in_use          | 2305      | "a name still uses it"
   other_zone      | 2306      | "this registry doesn't serve that zone"
   term_too_long   | 2306      | "the name would be paid for too far ahead"

@@ -3,17 +3,20 @@ import ./calendar
 import ./names { DomainName, Registrar }
 import ./policy { Policy }
 import ./reply { Fields }
+import ./session { Session }
 import ./stages { Action }
 import ./state { State }
 
 // The name's status, what this registrar can do next, and when that will change if nobody acts.
-pub fn summary(state: State, policy: Policy, registrar: Registrar, name: DomainName) -> Fields {
+pub fn summary(state: State, policy: Policy, session: Session, name: DomainName) -> Fields {
+  registrar = session.registrar
   registration = state.registrations.get(name) else {
     if not policy.serves(name) { return ["name {name}", "status unserved", "next none"] }
     return ["name {name}", "status available", "next CREATE"]
   }
 
   verbs = Action.all
+    .filter(action => session.has_feature_for(action))
     .filter(action => registration.refusal(action, registrar, state.today, policy) is none)
     .map(action => action.verb())
   [
@@ -21,10 +24,11 @@ pub fn summary(state: State, policy: Policy, registrar: Registrar, name: DomainN
     "status {registration.stage.name}",
     "until {calendar.format(registration.ends)}",
     "then {registration.following(policy)?.stage.name else "available"}",
-    "next {if verbs.is_empty() { "none" } else { verbs.join(" ") }}",
+    reply.list_field("next", verbs),
     "changes {calendar.format(registration.next_change(registrar, state.today, policy))}",
     "sponsor {registration.sponsor}",
     "expires {calendar.format(registration.expires)}",
+    "locked {if registration.is_locked { "yes" } else { "no" }}",
   ]
 }
 

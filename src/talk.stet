@@ -5,11 +5,12 @@ import server/auth_throttle
 import server/config
 import server/listener
 import server/rules
-import ./desk { Session }
+import ./desk
 import ./names { Registrar }
 import ./policy { Policy }
 import ./protocol { Command, Request }
 import ./reply { Farewell, Refusal }
+import ./session { Session, features_field, negotiate }
 import ./state { database }
 
 const max_line_size = 8_192
@@ -26,14 +27,17 @@ pub fn handle_connection(
   policy: Policy,
   tokens: config.Tokens,
 ) {
-  connection.send(reply.accepted(["zones {policy.zones.join(" ")}"]))
+  connection.send(reply.accepted([
+    reply.list_field("zones", policy.zones.map(zone => Text(zone))),
+    features_field(policy.features),
+  ]))
   converse(edit connection, policy, tokens) catch Farewell(reason) {
     connection.send(reply.farewell(reason))
   }
 }
 
 fn converse(edit connection: listener.Connection, policy: Policy, tokens: config.Tokens) {
-  session = sign_in(edit connection, tokens) catch Refusal(refusal) {
+  session = sign_in(edit connection, policy, tokens) catch Refusal(refusal) {
     // The client may be speaking another protocol, so its later lines mustn't run as commands.
     return connection.send(reply.refused(refusal))
   }
@@ -53,8 +57,8 @@ fn read_request(edit connection: listener.Connection) -> Request {
   protocol.parse(connection.read_line(max_line_size))
 }
 
-fn sign_in(edit connection: listener.Connection, tokens: config.Tokens) -> Session {
-  :login(account, token) = read_request(edit connection) else fail Refusal.not_signed_in
+fn sign_in(edit connection: listener.Connection, policy: Policy, tokens: config.Tokens) -> Session {
+  :login(account, token, features) = read_request(edit connection) else fail Refusal.not_signed_in
   match auth_throttle.verify_token_text(connection.socket, token, tokens) {
     :valid(owner) if owner == account => {}
     :valid(_) | :invalid => fail Refusal.bad_token
@@ -62,13 +66,14 @@ fn sign_in(edit connection: listener.Connection, tokens: config.Tokens) -> Sessi
   }
 
   registrar = Registrar.of(account) else panic("main has checked the accounts' names")
-  connection.send(reply.accepted(["registrar {registrar}"]))
-  Session { registrar }
+  session = negotiate(registrar, features, policy.features)
+  connection.send(reply.accepted(session.describe()))
+  session
 }
 
 fn respond(policy: Policy, session: Session, request: Request) -> Text {
   match request {
-    :login(_, _) => reply.refused(:signed_in)
+    :login(_, _, _) => reply.refused(:signed_in)
     :logout => fail Farewell.signed_out
     :query(query) => desk.answer(database.state(), policy, session, query)
     :command(command) => save(policy, session, command)

@@ -1,0 +1,29 @@
+// Who has signed in on a connection, and the optional features that were agreed.
+import ./names { Registrar }
+import ./reply { Fields }
+import ./stages { Action }
+
+pub type Feature = restore | lock
+
+pub data Session { registrar: Registrar, features: List<Feature> }
+
+// Agrees to the features that are both asked for and offered. Any other word is left out and not
+// refused, so that one client can sign in to registries with different policies.
+pub fn negotiate(registrar: Registrar, asked_for: [Text], offered: [Feature]) -> Session {
+  features = Feature.all.filter(feature => offered.has(feature) and asked_for.has(feature.name))
+  Session { registrar, features }
+}
+
+pub fn Session.describe(self) -> Fields { ["registrar {@registrar}", features_field(@features)] }
+
+pub fn features_field(features: [Feature]) -> Text {
+  reply.list_field("features", features.map(feature => Text(feature.name)))
+}
+
+pub fn Session.has_feature_for(self, action: Action) -> Bool {
+  match action {
+    :restore => @features.has(:restore)
+    :lock | :unlock => @features.has(:lock)
+    :renew | :delete => true
+  }
+}
