@@ -46,8 +46,12 @@ fn apply(edit state: State, policy: Policy, session: Session, command: Command) 
       test_clock.advance(edit state, policy, registrar, jump)
       test_clock.describe(state)
     }
-    :create(name, years, registrant) => {
-      domains.create(edit state, policy, registrar, name, years, registrant)
+    :create(name, years, registrant, settings) => {
+      domains.create(edit state, policy, registrar, name, years, registrant, settings)
+      []
+    }
+    :update(name, settings) => {
+      domains.update(edit state, policy, registrar, name, settings)
       []
     }
     :order(name, order) => {

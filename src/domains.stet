@@ -7,6 +7,9 @@ import ./registration { Order, Registration }
 import ./reply { Refusal }
 import ./state { Links, State }
 
+// A change to one of the things that a name refers to.
+pub type Setting = registrant(ContactId) | admin(ContactId?) | tech(ContactId?)
+
 pub fn create(
   edit state: State,
   policy: Policy,
@@ -14,13 +17,26 @@ pub fn create(
   name: DomainName,
   years: Years,
   registrant: ContactId,
+  settings: [Setting],
 ) {
   if state.registrations.has(name) { fail Refusal.exists }
   if not policy.serves(name) { fail Refusal.other_zone }
   if years > policy.max_years { fail Refusal.term_too_long }
-  _ = contacts.find(state, registrar, registrant)
+  links = Links { registrant: own_contact(state, registrar, registrant) }
+  state.links.insert(name, changed(state, registrar, links, settings))
   state.registrations.insert(name, Registration(registrar, years, state.today, policy))
-  state.links.insert(name, Links { registrant })
+}
+
+pub fn update(
+  edit state: State,
+  policy: Policy,
+  registrar: Registrar,
+  name: DomainName,
+  settings: [Setting],
+) {
+  registration = state.registrations.get(name) else fail Refusal.no_name
+  if registration.refusal(:update, registrar, state.today, policy) is some(refusal) { fail refusal }
+  state.links.put(name, changed(state, registrar, state.links_of(name), settings))
 }
 
 pub fn carry_out(
@@ -32,4 +48,23 @@ pub fn carry_out(
 ) {
   registration = state.registrations.get(name) else fail Refusal.no_name
   state.replace_registration(name, registration.after(order, registrar, state.today, policy))
+}
+
+fn changed(state: State, registrar: Registrar, take links: Links, settings: [Setting]) -> Links {
+  for setting in settings {
+    match setting {
+      :registrant(id) => links.registrant = own_contact(state, registrar, id)
+      :admin(some(id)) => links.admin = own_contact(state, registrar, id)
+      :admin(none) => links.admin = none
+      :tech(some(id)) => links.tech = own_contact(state, registrar, id)
+      :tech(none) => links.tech = none
+    }
+  }
+
+  links
+}
+
+fn own_contact(state: State, registrar: Registrar, id: ContactId) -> ContactId {
+  _ = contacts.find(state, registrar, id)
+  id
 }

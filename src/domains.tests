@@ -10,7 +10,7 @@ test "a new name has a status, and only its sponsor sees its contact" {
     status new
     until 2027-01-06
     then active
-    next RENEW DELETE LOCK
+    next RENEW UPDATE DELETE LOCK
     changes 2027-01-06
     sponsor ann
     expires 2029-01-01
@@ -18,7 +18,7 @@ test "a new name has a status, and only its sponsor sees its contact" {
     """
   expect registry.send("ann", "CREATE Shop.TEST 2 pat") == summary
   expect registry.send("bo", "INFO shop.test")
-    == "{summary.replace("RENEW DELETE LOCK", "none")}\ncreated 2027-01-01"
+    == "{summary.replace("RENEW UPDATE DELETE LOCK", "none")}\ncreated 2027-01-01"
   expect registry.field("ann", "INFO shop.test", "registrant") == "pat"
 }
 
@@ -147,8 +147,50 @@ test "a session that lacks a feature isn't offered its commands, and can't use t
   var registry = Practice.with_name()
   registry.features = []
   registry.advance("5")
-  expect registry.field("ann", "INFO shop.test", "next") == "RENEW DELETE"
+  expect registry.field("ann", "INFO shop.test", "next") == "RENEW UPDATE DELETE"
   expect registry.outcome("ann", "LOCK shop.test").starts_with("2103 ")
   expect registry.field("ann", "DELETE shop.test", "next") == "none"
   expect registry.outcome("ann", "RESTORE shop.test").starts_with("2103 ")
+}
+
+test "a contact is in use for as long as it has any role" {
+  var registry = Practice.with_contacts()
+  registry.prepare("ann", [
+    "CONTACT CREATE kim kim@example.com Kim",
+    "CREATE shop.test 1 kim admin=kim tech=kim",
+  ])
+  roles = each(
+    ["registrant=pat", "admin=", "tech=pat"],
+    ["tech=", "registrant=pat", "admin=pat"],
+    ["admin=pat", "tech=", "registrant=pat"],
+  )
+  for setting in roles {
+    expect registry.outcome("ann", "CONTACT DELETE kim") == "2305 a name still uses it"
+    registry.prepare("ann", ["UPDATE shop.test {setting}"])
+  }
+
+  registry.prepare("ann", ["CONTACT DELETE kim"])
+}
+
+test "an update that's refused partway changes nothing" {
+  (setting, refusal) = each(
+    ("tech=nobody", "2303 no such contact"),
+    ("tech=sam", "2201 it belongs to another registrar"),
+    ("registrant=", "2005 not a contact id"),
+    ("owner=pat", "2005 not a setting that a name has"),
+  )
+  var registry = Practice.with_name()
+  expect registry.outcome("ann", "UPDATE shop.test admin=pat {setting}") == refusal
+  expect registry.field("ann", "INFO shop.test", "admin") is none
+}
+
+test "only the sponsor can update a name, and only while it's unlocked and in good standing" {
+  var registry = Practice.with_name()
+  expect registry.outcome("bo", "UPDATE shop.test admin=sam")
+    == "2201 it belongs to another registrar"
+  registry.prepare("ann", ["LOCK shop.test"])
+  expect registry.outcome("ann", "UPDATE shop.test admin=pat") == "2304 the name is locked"
+  registry.advance("2028-02-15")
+  expect registry.outcome("ann", "UPDATE shop.test admin=pat")
+    == "2304 the name's status doesn't allow that"
 }

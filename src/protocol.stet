@@ -1,5 +1,6 @@
 // Parses a line into a request. README.md lists the commands.
 import ./calendar { Day, Years }
+import ./domains { Setting }
 import ./names { ContactId, DomainName }
 import ./registration { Order }
 import ./reply { Refusal }
@@ -18,7 +19,8 @@ pub type Query = clock | name(name: DomainName) | contact(id: ContactId)
 // A request that changes the registry.
 pub type Command =
   | advance(jump: Jump)
-  | create(name: DomainName, years: Years, registrant: ContactId)
+  | create(name: DomainName, years: Years, registrant: ContactId, settings: List<Setting>)
+  | update(name: DomainName, settings: List<Setting>)
   | order(name: DomainName, order: Order)
   | create_contact(id: ContactId, email: Email, person: Person)
   | update_contact(id: ContactId, email: Email, person: Person)
@@ -27,14 +29,14 @@ pub type Command =
 // The domain name that the command is about.
 pub fn Command.subject(self) -> DomainName? {
   match self {
-    :create(name, _, _) | :order(name, _) => name
+    :create(name, _, _, _) | :update(name, _) | :order(name, _) => name
     else => none
   }
 }
 
 const verbs: List<Text> = [
   "LOGIN", "LOGOUT", "CONTACT", "CLOCK", "ADVANCE", "INFO", "CREATE", "RENEW", "DELETE", "RESTORE",
-  "LOCK", "UNLOCK",
+  "LOCK", "UNLOCK", "UPDATE",
 ]
 
 pub fn parse(line: [u8]) -> Request {
@@ -46,8 +48,15 @@ pub fn parse(line: [u8]) -> Request {
     ["CLOCK"] => :query(:clock)
     ["ADVANCE", jump] => :command(:advance(parse_jump(jump)))
     ["INFO", name] => :query(:name(parse_name(name)))
-    ["CREATE", name, years, registrant] =>
-      :command(:create(parse_name(name), parse_years(years), parse_contact_id(registrant)))
+    ["CREATE", name, years, registrant, ..] => :command(
+      :create(
+        parse_name(name),
+        parse_years(years),
+        parse_contact_id(registrant),
+        parse_settings(words[4..]),
+      )
+    )
+    ["UPDATE", name, _, ..] => :command(:update(parse_name(name), parse_settings(words[2..])))
     ["RENEW", name, expires, years] =>
       order_for(name, :renew(parse_day(expires), parse_years(years)))
     ["DELETE", name] => order_for(name, :delete)
@@ -72,6 +81,18 @@ fn parse_contact_request(words: [Str]) -> Request {
     ["DELETE", id] => :command(:delete_contact(parse_contact_id(id)))
     else => fail Refusal.bad_arguments
   }
+}
+
+// Each word is a key, an equals sign and a value. An empty value removes what the name had.
+fn parse_settings(words: [Str]) -> List<Setting> {
+  words.map(word => match word.cut('=') {
+    ("registrant", some(id)) => Setting.registrant(parse_contact_id(id))
+    ("admin", some("")) => Setting.admin(none)
+    ("admin", some(id)) => Setting.admin(parse_contact_id(id))
+    ("tech", some("")) => Setting.tech(none)
+    ("tech", some(id)) => Setting.tech(parse_contact_id(id))
+    else => fail Refusal.bad_setting
+  })
 }
 
 fn parse_jump(word: Str) -> Jump {

@@ -69,7 +69,7 @@ pub fn Registration.next_change(self, registrar: Registrar, today: Day, policy: 
 fn Registration.opens(self, action: Action, policy: Policy) -> Day? {
   match action {
     :renew => @first_day_to_add(1, policy)
-    :delete | :restore | :lock | :unlock => none
+    :update | :delete | :restore | :lock | :unlock => none
   }
 }
 

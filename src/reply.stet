@@ -22,6 +22,7 @@ pub table Refusal | code: Int | message: Str {
   bad_person      | 2005      | "not a contact's name"
   bad_date        | 2005      | "not a date"
   bad_name        | 2005      | "not a domain name"
+  bad_setting     | 2005      | "not a setting that a name has"
   not_negotiated  | 2103      | "that needs a feature which wasn't agreed at sign-in"
   bad_token       | 2200      | "wrong account or token"
   not_yours       | 2201      | "it belongs to another registrar"

@@ -24,6 +24,6 @@ pub fn Session.has_feature_for(self, action: Action) -> Bool {
   match action {
     :restore => @features.has(:restore)
     :lock | :unlock => @features.has(:lock)
-    :renew | :delete => true
+    :renew | :update | :delete => true
   }
 }

@@ -15,7 +15,15 @@ fn is_email(text: Str) -> Bool {
 pub data Contact { sponsor: Registrar, email: Email, person: Person }
 
 // What a name refers to. It's kept apart from the Registration, which the clock rewrites often.
-pub data Links { registrant: ContactId }
+pub data Links { registrant: ContactId, admin: ContactId? = none, tech: ContactId? = none }
+
+// Each contact that the name has, with its role.
+pub fn Links.contacts(self) -> List<(Text, ContactId)> {
+  var contacts: List<(Text, ContactId)> = [("registrant", @registrant)]
+  if @admin is some(id) { contacts.push(("admin", id)) }
+  if @tech is some(id) { contacts.push(("tech", id)) }
+  contacts
+}
 
 pub data RegistrationIndexes { ends: store.Index<Day> }
 pub data LinkIndexes { contact: store.Index<ContactId> }
@@ -27,7 +35,11 @@ pub RegistrationIndexes is store.Indexes<DomainName, Registration> {
 }
 
 pub LinkIndexes is store.Indexes<DomainName, Links> {
-  fn add_keys(edit self, _name: DomainName, links: Links) { @contact.add(links.registrant) }
+  fn add_keys(edit self, _name: DomainName, links: Links) {
+    @contact.add(links.registrant)
+    if links.admin is some(id) { @contact.add(id) }
+    if links.tech is some(id) { @contact.add(id) }
+  }
 }
 
 pub data State {

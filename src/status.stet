@@ -37,6 +37,9 @@ pub fn details(state: State, registrar: Registrar, name: DomainName) -> Fields {
   registration = state.registrations.get(name) else return []
   links = state.links_of(name)
   var fields: Fields = ["created {calendar.format(registration.created)}"]
-  if registrar == registration.sponsor { fields.push("registrant {links.registrant}") }
+  if registrar == registration.sponsor {
+    for (role, id) in links.contacts() { fields.push("{role} {id}") }
+  }
+
   fields
 }
