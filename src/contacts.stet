@@ -21,7 +21,12 @@ pub fn delete(edit state: State, registrar: Registrar, id: ContactId) {
 
 pub fn describe(state: State, registrar: Registrar, id: ContactId) -> Fields {
   contact = find(state, registrar, id)
-  ["contact {id}", "email {contact.email}", "person {contact.person}"]
+  [
+    "contact {id}",
+    "email {contact.email}",
+    "person {contact.person}",
+    "linked {state.names_using_contact(id)}",
+  ]
 }
 
 // Returns one of the registrar's own contacts.

@@ -3,10 +3,10 @@ import ./practice { Practice }
 test "a contact is created, changed and deleted" {
   var registry = Practice {}
   expect registry.send("ann", "CONTACT CREATE Pat pat@example.com Pat  Müller")
-    == "1000 ok\ncontact pat\nemail pat@example.com\nperson Pat Müller"
+    == "1000 ok\ncontact pat\nemail pat@example.com\nperson Pat Müller\nlinked 0"
   registry.prepare("ann", ["CONTACT UPDATE pat lee@example.com Pat Lee"])
   expect registry.send("ann", "CONTACT INFO pat")
-    == "1000 ok\ncontact pat\nemail lee@example.com\nperson Pat Lee"
+    == "1000 ok\ncontact pat\nemail lee@example.com\nperson Pat Lee\nlinked 0"
   registry.prepare("ann", ["CONTACT DELETE pat"])
   expect registry.send("ann", "CONTACT INFO pat") == "2303 no such contact"
 }

@@ -1,6 +1,7 @@
 // Carries out a signed-in registrar's requests, and words the replies. Nothing here waits.
 import ./contacts
 import ./domains
+import ./hosts
 import ./policy { Policy }
 import ./protocol { Command, Query }
 import ./reply { Fields, Refusal }
@@ -36,6 +37,7 @@ fn look_up(state: State, policy: Policy, session: Session, query: Query) -> Fiel
     :name(name) =>
       status.summary(state, policy, session, name) + status.details(state, session.registrar, name)
     :contact(id) => contacts.describe(state, session.registrar, id)
+    :host(name) => hosts.describe(state, name)
   }
 }
 
@@ -69,6 +71,18 @@ fn apply(edit state: State, policy: Policy, session: Session, command: Command) 
     }
     :delete_contact(id) => {
       contacts.delete(edit state, registrar, id)
+      []
+    }
+    :create_host(name, addresses) => {
+      hosts.create(edit state, policy, registrar, name, addresses)
+      hosts.describe(state, name)
+    }
+    :update_host(name, addresses) => {
+      hosts.update(edit state, policy, registrar, name, addresses)
+      hosts.describe(state, name)
+    }
+    :delete_host(name) => {
+      hosts.delete(edit state, registrar, name)
       []
     }
   }

@@ -5,10 +5,10 @@ import ./names { ContactId, DomainName, Registrar }
 import ./policy { Policy }
 import ./registration { Order, Registration }
 import ./reply { Refusal }
-import ./state { Links, State }
+import ./state { Links, Servers, State }
 
 // A change to one of the things that a name refers to.
-pub type Setting = registrant(ContactId) | admin(ContactId?) | tech(ContactId?)
+pub type Setting = registrant(ContactId) | admin(ContactId?) | tech(ContactId?) | servers(Servers)
 
 pub fn create(
   edit state: State,
@@ -58,6 +58,10 @@ fn changed(state: State, registrar: Registrar, take links: Links, settings: [Set
       :admin(none) => links.admin = none
       :tech(some(id)) => links.tech = own_contact(state, registrar, id)
       :tech(none) => links.tech = none
+      :servers(servers) => {
+        if not servers.all(host => state.hosts.has(host)) { fail Refusal.no_host }
+        links.servers = servers
+      }
     }
   }
 

@@ -18,7 +18,7 @@ test "a new name has a status, and only its sponsor sees its contact" {
     """
   expect registry.send("ann", "CREATE Shop.TEST 2 pat") == summary
   expect registry.send("bo", "INFO shop.test")
-    == "{summary.replace("RENEW UPDATE DELETE LOCK", "none")}\ncreated 2027-01-01"
+    == "{summary.replace("RENEW UPDATE DELETE LOCK", "none")}\ncreated 2027-01-01\nns none"
   expect registry.field("ann", "INFO shop.test", "registrant") == "pat"
 }
 

@@ -1,10 +1,11 @@
 // Parses a line into a request. README.md lists the commands.
+import addr
 import ./calendar { Day, Years }
 import ./domains { Setting }
-import ./names { ContactId, DomainName }
+import ./names { ContactId, DomainName, HostName }
 import ./registration { Order }
 import ./reply { Refusal }
-import ./state { Email, Person }
+import ./state { Addresses, Email, Person, Servers }
 import ./test_clock { Jump }
 
 pub type Request =
@@ -14,7 +15,7 @@ pub type Request =
   | command(Command)
 
 // A request that only reads.
-pub type Query = clock | name(name: DomainName) | contact(id: ContactId)
+pub type Query = clock | name(name: DomainName) | contact(id: ContactId) | host(name: HostName)
 
 // A request that changes the registry.
 pub type Command =
@@ -25,6 +26,9 @@ pub type Command =
   | create_contact(id: ContactId, email: Email, person: Person)
   | update_contact(id: ContactId, email: Email, person: Person)
   | delete_contact(id: ContactId)
+  | create_host(name: HostName, addresses: Addresses)
+  | update_host(name: HostName, addresses: Addresses)
+  | delete_host(name: HostName)
 
 // The domain name that the command is about.
 pub fn Command.subject(self) -> DomainName? {
@@ -36,7 +40,7 @@ pub fn Command.subject(self) -> DomainName? {
 
 const verbs: List<Text> = [
   "LOGIN", "LOGOUT", "CONTACT", "CLOCK", "ADVANCE", "INFO", "CREATE", "RENEW", "DELETE", "RESTORE",
-  "LOCK", "UNLOCK", "UPDATE",
+  "LOCK", "UNLOCK", "UPDATE", "HOST",
 ]
 
 pub fn parse(line: [u8]) -> Request {
@@ -64,6 +68,7 @@ pub fn parse(line: [u8]) -> Request {
     ["LOCK", name] => order_for(name, :lock)
     ["UNLOCK", name] => order_for(name, :unlock)
     ["CONTACT", ..] => parse_contact_request(words[1..])
+    ["HOST", ..] => parse_host_request(words[1..])
     [verb, ..] if verbs.has(verb) => fail Refusal.bad_arguments
     else => fail Refusal.unknown_command
   }
@@ -83,6 +88,16 @@ fn parse_contact_request(words: [Str]) -> Request {
   }
 }
 
+fn parse_host_request(words: [Str]) -> Request {
+  match words {
+    ["INFO", name] => :query(:host(parse_host(name)))
+    ["CREATE", name, ..] => :command(:create_host(parse_host(name), parse_addresses(words[2..])))
+    ["UPDATE", name, ..] => :command(:update_host(parse_host(name), parse_addresses(words[2..])))
+    ["DELETE", name] => :command(:delete_host(parse_host(name)))
+    else => fail Refusal.bad_arguments
+  }
+}
+
 // Each word is a key, an equals sign and a value. An empty value removes what the name had.
 fn parse_settings(words: [Str]) -> List<Setting> {
   words.map(word => match word.cut('=') {
@@ -91,8 +106,26 @@ fn parse_settings(words: [Str]) -> List<Setting> {
     ("admin", some(id)) => Setting.admin(parse_contact_id(id))
     ("tech", some("")) => Setting.tech(none)
     ("tech", some(id)) => Setting.tech(parse_contact_id(id))
+    ("ns", some("")) => Setting.servers([])
+    ("ns", some(list)) => Setting.servers(parse_servers(list))
     else => fail Refusal.bad_setting
   })
+}
+
+fn parse_servers(list: Str) -> Servers {
+  var servers = List<HostName>()
+  for word in list.split(',') { servers.push_unique(parse_host(word)) }
+
+  Servers.of(servers) else fail Refusal.too_many
+}
+
+fn parse_addresses(words: [Str]) -> Addresses {
+  var addresses = List<addr.Addr>()
+  for word in words {
+    addresses.push_unique(addr.parse(word) else fail Refusal.bad_address)
+  }
+
+  Addresses.of(addresses) else fail Refusal.too_many
 }
 
 fn parse_jump(word: Str) -> Jump {
@@ -106,6 +139,8 @@ fn parse_years(word: Str) -> Years {
 }
 
 fn parse_name(word: Str) -> DomainName { DomainName.read(word) else fail Refusal.bad_name }
+
+fn parse_host(word: Str) -> HostName { HostName.read(word) else fail Refusal.bad_host }
 
 fn parse_contact_id(word: Str) -> ContactId {
   ContactId.read(word) else fail Refusal.bad_contact_id

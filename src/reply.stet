@@ -14,15 +14,19 @@ pub table Refusal | code: Int | message: Str {
   bad_arguments   | 2001      | "wrong arguments for this command"
   not_signed_in   | 2002      | "sign in first"
   signed_in       | 2002      | "already signed in"
+  needs_address   | 2003      | "a host in this zone needs an address"
   backward        | 2004      | "the clock can't go back"
   too_far         | 2004      | "the clock can't go that far"
   bad_years       | 2004      | "not a number of years from 1 to 99"
+  too_many        | 2004      | "more than 13 hosts or addresses"
   bad_contact_id  | 2005      | "not a contact id"
   bad_email       | 2005      | "not an e-mail address"
   bad_person      | 2005      | "not a contact's name"
   bad_date        | 2005      | "not a date"
   bad_name        | 2005      | "not a domain name"
   bad_setting     | 2005      | "not a setting that a name has"
+  bad_host        | 2005      | "not a host name"
+  bad_address     | 2005      | "not an IP address"
   not_negotiated  | 2103      | "that needs a feature which wasn't agreed at sign-in"
   bad_token       | 2200      | "wrong account or token"
   not_yours       | 2201      | "it belongs to another registrar"
@@ -30,6 +34,8 @@ pub table Refusal | code: Int | message: Str {
   exists          | 2302      | "it already exists"
   no_contact      | 2303      | "no such contact"
   no_name         | 2303      | "no such name"
+  no_host         | 2303      | "no such host"
+  no_parent       | 2303      | "the name that the host is under isn't registered"
   wrong_stage     | 2304      | "the name's status doesn't allow that"
   too_early       | 2304      | "it's too early for that"
   locked          | 2304      | "the name is locked"
@@ -38,6 +44,7 @@ pub table Refusal | code: Int | message: Str {
   other_zone      | 2306      | "this registry doesn't serve that zone"
   term_too_long   | 2306      | "the name would be paid for too far ahead"
   wrong_expiry    | 2306      | "that isn't the name's expiry date"
+  foreign_address | 2306      | "a host in another zone can't have addresses"
 }
 
 pub fn accepted(fields: [Text]) -> Text { format(1000, "ok", fields) }

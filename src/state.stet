@@ -1,8 +1,9 @@
 // The stored data, and the rules that every change to it has to follow.
+import addr
 import server/saved_state
 import server/store
 import ./calendar { Day }
-import ./names { ContactId, DomainName, Registrar }
+import ./names { ContactId, DomainName, HostName, Registrar }
 import ./registration { Registration }
 
 pub type Email = Text where names.is_word(it, 254) and is_email(it)
@@ -14,8 +15,19 @@ fn is_email(text: Str) -> Bool {
 
 pub data Contact { sponsor: Registrar, email: Email, person: Person }
 
+// 13 is the usual limit, since that many fit in a small DNS reply.
+pub type Addresses = List<addr.Addr> where it.size <= 13
+pub type Servers = List<HostName> where it.size <= 13
+
+pub data Host { creator: Registrar, addresses: Addresses }
+
 // What a name refers to. It's kept apart from the Registration, which the clock rewrites often.
-pub data Links { registrant: ContactId, admin: ContactId? = none, tech: ContactId? = none }
+pub data Links {
+  registrant: ContactId,
+  admin: ContactId? = none,
+  tech: ContactId? = none,
+  servers: Servers = [],
+}
 
 // Each contact that the name has, with its role.
 pub fn Links.contacts(self) -> List<(Text, ContactId)> {
@@ -26,7 +38,7 @@ pub fn Links.contacts(self) -> List<(Text, ContactId)> {
 }
 
 pub data RegistrationIndexes { ends: store.Index<Day> }
-pub data LinkIndexes { contact: store.Index<ContactId> }
+pub data LinkIndexes { contact: store.Index<ContactId>, host: store.Index<HostName> }
 
 pub RegistrationIndexes is store.Indexes<DomainName, Registration> {
   fn add_keys(edit self, _name: DomainName, registration: Registration) {
@@ -39,6 +51,7 @@ pub LinkIndexes is store.Indexes<DomainName, Links> {
     @contact.add(links.registrant)
     if links.admin is some(id) { @contact.add(id) }
     if links.tech is some(id) { @contact.add(id) }
+    for host in links.servers { @host.add(host) }
   }
 }
 
@@ -48,6 +61,7 @@ pub data State {
     store.Table(),
   links: store.Table<DomainName, Links, store.InMemory, LinkIndexes> = store.Table(),
   contacts: store.Table<ContactId, Contact> = store.Table(),
+  hosts: store.Table<HostName, Host> = store.Table(),
 }
 
 pub State is store.Tables
@@ -79,3 +93,5 @@ pub fn State.replace_registration(edit self, name: DomainName, replacement: Regi
 pub fn State.names_using_contact(self, id: ContactId) -> Int {
   @links.count_by(it => it.contact, id)
 }
+
+pub fn State.names_using_host(self, name: HostName) -> Int { @links.count_by(it => it.host, name) }

@@ -36,7 +36,10 @@ pub fn summary(state: State, policy: Policy, session: Session, name: DomainName)
 pub fn details(state: State, registrar: Registrar, name: DomainName) -> Fields {
   registration = state.registrations.get(name) else return []
   links = state.links_of(name)
-  var fields: Fields = ["created {calendar.format(registration.created)}"]
+  var fields: Fields = [
+    "created {calendar.format(registration.created)}",
+    reply.list_field("ns", links.servers.map(host => Text(host))),
+  ]
   if registrar == registration.sponsor {
     for (role, id) in links.contacts() { fields.push("{role} {id}") }
   }

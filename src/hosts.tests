@@ -1,0 +1,68 @@
+import ./practice { Practice }
+
+test "a host is created, changed and deleted" {
+  var registry = Practice.with_name()
+  registry.prepare("ann", ["HOST CREATE NS1.shop.test 192.0.2.1"])
+  expect registry.send("ann", "HOST UPDATE ns1.shop.test 192.0.2.2 2001:DB8:0::1 2001:db8::1")
+    == "1000 ok\nhost ns1.shop.test\nsponsor ann\naddresses 192.0.2.2 2001:db8::1\nlinked 0"
+  for line in ["HOST UPDATE ns1.shop.test 192.0.2.3", "HOST DELETE ns1.shop.test"] {
+    expect registry.send("bo", line) == "2201 it belongs to another registrar"
+  }
+
+  registry.prepare("ann", ["HOST DELETE ns1.shop.test"])
+  expect registry.send("ann", "HOST INFO ns1.shop.test") == "2303 no such host"
+}
+
+test "a host has addresses exactly when it's under one of the registrar's names" {
+  (registrar, host, outcome) = each(
+    ("bo", "ns.example.com", "1000 ok"),
+    ("bo", "ns.example.com 192.0.2.1", "2306 a host in another zone can't have addresses"),
+    ("bo", "a.b.shop.test 192.0.2.1", "2201 it belongs to another registrar"),
+    ("ann", "ns.shop.test", "2003 a host in this zone needs an address"),
+    ("ann", "ns.cafe.test 192.0.2.1", "2303 the name that the host is under isn't registered"),
+    ("ann", "ns.shop.test 192.0.2.256", "2005 not an IP address"),
+    ("ann", "192.0.2.1", "2005 not a host name"),
+    ("ann", "localhost", "2005 not a host name"),
+  )
+  var registry = Practice.with_name()
+  expect registry.outcome(registrar, "HOST CREATE {host}") == outcome
+}
+
+test "a host can't be deleted while any registrar's name uses it" {
+  var registry = Practice.with_name()
+  registry.prepare("ann", [
+    "HOST CREATE ns.example.com",
+    "UPDATE shop.test ns=ns.example.com,NS.example.com",
+  ])
+  registry.prepare("bo", ["CREATE cafe.test 1 sam ns=ns.example.com"])
+  expect registry.field("bo", "INFO shop.test", "ns") == "ns.example.com"
+  registry.prepare("ann", ["UPDATE shop.test ns="])
+  expect registry.outcome("ann", "HOST DELETE ns.example.com") == "2305 a name still uses it"
+  registry.prepare("bo", ["DELETE cafe.test"])
+  registry.prepare("ann", ["HOST DELETE ns.example.com"])
+  expect registry.outcome("ann", "UPDATE shop.test ns=ns.example.com") == "2303 no such host"
+}
+
+test "a host outlives the name that it's under, and passes to whoever registers that next" {
+  var registry = Practice.with_name()
+  registry.prepare("ann", [
+    "HOST CREATE ns.shop.test 192.0.2.1",
+    "CREATE cafe.test 5 pat ns=ns.shop.test",
+  ])
+  registry.advance("2029-01-01")
+  expect registry.outcome("ann", "HOST UPDATE ns.shop.test 192.0.2.2").starts_with("2303 ")
+  expect registry.outcome("ann", "HOST DELETE ns.shop.test") == "2305 a name still uses it"
+  registry.prepare("bo", ["CREATE shop.test 1 sam", "HOST UPDATE ns.shop.test 192.0.2.3"])
+  expect registry.field("ann", "HOST INFO ns.shop.test", "sponsor") == "bo"
+}
+
+test "a name has up to 13 hosts, and a host up to 13 addresses" {
+  (count, outcome) = each((13, "1000 ok"), (14, "2004 more than 13 hosts or addresses"))
+  var registry = Practice.with_name()
+  hosts = List.filled_by(count, i => "ns{i}.example.com")
+  for host in hosts { registry.prepare("ann", ["HOST CREATE {host}"]) }
+
+  expect registry.outcome("ann", "UPDATE shop.test ns={hosts.join(",")}") == outcome
+  addresses = List.filled_by(count, i => "192.0.2.{i}")
+  expect registry.outcome("ann", "HOST CREATE ns.shop.test {addresses.join(" ")}") == outcome
+}
