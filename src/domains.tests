@@ -10,7 +10,7 @@ test "a new name has a status, and only its sponsor sees its contact" {
     status new
     until 2027-01-06
     then active
-    next RENEW UPDATE DELETE LOCK
+    next RENEW UPDATE CODE DELETE LOCK
     changes 2027-01-06
     sponsor ann
     expires 2029-01-01
@@ -18,7 +18,7 @@ test "a new name has a status, and only its sponsor sees its contact" {
     """
   expect registry.send("ann", "CREATE Shop.TEST 2 pat") == summary
   expect registry.send("bo", "INFO shop.test")
-    == "{summary.replace("RENEW UPDATE DELETE LOCK", "none")}\ncreated 2027-01-01\nns none"
+    == "{summary.replace("RENEW UPDATE CODE DELETE LOCK", "none")}\ncreated 2027-01-01\nns none"
   expect registry.field("ann", "INFO shop.test", "registrant") == "pat"
 }
 
@@ -147,7 +147,7 @@ test "a session that lacks a feature isn't offered its commands, and can't use t
   var registry = Practice.with_name()
   registry.features = []
   registry.advance("5")
-  expect registry.field("ann", "INFO shop.test", "next") == "RENEW UPDATE DELETE"
+  expect registry.field("ann", "INFO shop.test", "next") == "RENEW UPDATE CODE DELETE"
   expect registry.outcome("ann", "LOCK shop.test").starts_with("2103 ")
   expect registry.field("ann", "DELETE shop.test", "next") == "none"
   expect registry.outcome("ann", "RESTORE shop.test").starts_with("2103 ")
@@ -193,4 +193,101 @@ test "only the sponsor can update a name, and only while it's unlocked and in go
   registry.advance("2028-02-15")
   expect registry.outcome("ann", "UPDATE shop.test admin=pat")
     == "2304 the name's status doesn't allow that"
+}
+
+// ## Transfers
+
+test "a name stays with its sponsor while a transfer is pending" {
+  var registry = Practice.with_transfer("2027-06-01")
+  expect registry.field("ann", "INFO shop.test", "next") == "APPROVE REJECT"
+  expect registry.field("cy", "INFO shop.test", "next") == "none"
+  expect registry.send("bo", "APPROVE shop.test") == """
+    2201 it belongs to another registrar
+    name shop.test
+    status transfer
+    until 2027-06-06
+    then active
+    next CANCEL
+    changes 2027-06-06
+    sponsor ann
+    expires 2028-01-01
+    locked no
+    gaining bo
+    """
+  expect registry.outcome("cy", "CANCEL shop.test") == "2201 you haven't asked for this name"
+  expect registry.outcome("cy", "TRANSFER shop.test open-sesame").starts_with("2304 ")
+  expect registry.outcome("ann", "DELETE shop.test").starts_with("2304 ")
+}
+
+test "a transfer that's approved or left unanswered moves the name and its hosts, and adds a year" {
+  var registry = Practice.with_name()
+  registry.advance("2027-06-01")
+  registry.prepare("ann", ["HOST CREATE ns.shop.test 192.0.2.1", "CODE shop.test open-sesame"])
+  registry.prepare("bo", ["TRANSFER shop.test open-sesame"])
+  if each(true, false) {
+    registry.prepare("ann", ["APPROVE shop.test"])
+  } else {
+    registry.advance("5")
+  }
+
+  expect registry.field("bo", "INFO shop.test", "sponsor") == "bo"
+  expect registry.field("bo", "INFO shop.test", "expires") == "2029-01-01"
+  expect registry.field("bo", "HOST INFO ns.shop.test", "sponsor") == "bo"
+  expect registry.field("ann", "INFO shop.test", "next") == "none"
+
+  // The name keeps its contacts until the new sponsor replaces them.
+  expect registry.outcome("ann", "CONTACT DELETE pat") == "2305 a name still uses it"
+  registry.prepare("bo", ["UPDATE shop.test registrant=sam"])
+  registry.prepare("ann", ["CONTACT DELETE pat"])
+}
+
+test "a transfer that's rejected or canceled leaves the name where it was, and uses up the code" {
+  (registrar, verb) = each(("ann", "REJECT"), ("bo", "CANCEL"))
+  var registry = Practice.with_transfer("2027-06-01")
+  expect registry.field(registrar, "{verb} shop.test", "status") == "active"
+  expect registry.outcome("bo", "TRANSFER shop.test open-sesame")
+    == "2106 the sponsor hasn't set a transfer code"
+  registry.advance("10")
+  expect registry.field("ann", "INFO shop.test", "sponsor") == "ann"
+  expect registry.field("ann", "INFO shop.test", "expires") == "2028-01-01"
+}
+
+test "a transfer needs the code, an unlocked name and the end of the waiting period" {
+  var registry = Practice.with_name()
+  expect registry.outcome("ann", "CODE shop.test short")
+    == "2005 a code is 8 to 64 ASCII characters"
+  registry.prepare("ann", ["CODE shop.test open-sesame"])
+  registry.advance("59")
+  expect registry.outcome("bo", "TRANSFER shop.test open-sesame") == "2304 it's too early for that"
+  expect registry.field("bo", "INFO shop.test", "changes") == "2027-03-02"
+  expect registry.field("ann", "INFO shop.test", "changes") == "2027-12-02"
+
+  registry.advance("1")
+  expect registry.outcome("bo", "TRANSFER shop.test Open-sesame") == "2202 wrong transfer code"
+  expect registry.outcome("ann", "TRANSFER shop.test open-sesame")
+    == "2106 you already sponsor the name"
+  registry.prepare("ann", ["LOCK shop.test"])
+  expect registry.outcome("bo", "TRANSFER shop.test open-sesame") == "2304 the name is locked"
+  expect registry.field("ann", "UNLOCK shop.test", "locked") == "no"
+  expect registry.field("bo", "INFO shop.test", "next") == "TRANSFER"
+  registry.prepare("ann", ["CODE shop.test"])
+  expect registry.field("bo", "INFO shop.test", "next") == "none"
+}
+
+test "a transfer adds no year to a name that would then be paid for too far ahead" {
+  var registry = Practice.with_transfer("2027-06-01", Policy { max_years: 1 })
+  expect registry.field("ann", "APPROVE shop.test", "expires") == "2028-01-01"
+}
+
+test "a transfer can outlast the grace period" {
+  (verb, auto_renew, stage, until) = each(
+    ("APPROVE", false, "active", "2028-12-02"),
+    ("APPROVE", true, "active", "2028-12-02"),
+    ("REJECT", false, "recovery", "2028-03-19"),
+    ("REJECT", true, "active", "2028-12-02"),
+  )
+  var registry = Practice.with_transfer("2028-02-14", Policy { auto_renew })
+  registry.advance("4")
+  expect registry.field("ann", "{verb} shop.test", "status") == stage
+  expect registry.field("ann", "INFO shop.test", "until") == until
 }

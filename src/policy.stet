@@ -11,13 +11,15 @@ pub type SomeDays = Int where 1 <= it <= 180
 pub data Policy is Json {
   zones: List<Zone> = ["test"],
   features: List<Feature> = [:restore, :lock],
-  max_years: Years = 10,         // How far from today a name may be paid for.
-  new_days: Days = 5,            // How long a new name can be given up at once.
-  renewal_days: Days = 30,       // How long before it expires a name is due for renewal.
-  grace_days: Days = 45,         // How long an expired name can still be renewed.
-  auto_renew: Bool = false,      // Whether the end of grace renews a name, instead of deleting it.
-  recovery_days: SomeDays = 30,  // How long a deleted name can be restored.
-  release_days: SomeDays = 5,    // How long after that it becomes available.
+  max_years: Years = 10,          // How far from today a name may be paid for.
+  new_days: Days = 5,             // How long a new name can be given up at once.
+  renewal_days: Days = 30,        // How long before it expires a name is due for renewal.
+  grace_days: Days = 45,          // How long an expired name can still be renewed.
+  auto_renew: Bool = false,       // Whether the end of grace renews a name, instead of deleting it.
+  recovery_days: SomeDays = 30,   // How long a deleted name can be restored.
+  release_days: SomeDays = 5,     // How long after that it becomes available.
+  transfer_days: SomeDays = 5,    // How long a sponsor has to answer, before a transfer goes ahead.
+  transfer_wait_days: Days = 60,  // How long a name stays put after it's created or transferred.
 }
 
 pub fn Policy.serves(self, name: DomainName) -> Bool {

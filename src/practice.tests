@@ -28,6 +28,15 @@ pub fn Practice.with_name(policy: Policy = Policy {}) -> Practice {
   registry
 }
 
+// Bo has also asked for shop.test, on the given day.
+pub fn Practice.with_transfer(today: Str, policy: Policy = Policy {}) -> Practice {
+  var registry = Practice.with_name(policy)
+  registry.advance(today)
+  registry.prepare("ann", ["CODE shop.test open-sesame"])
+  registry.prepare("bo", ["TRANSFER shop.test open-sesame"])
+  registry
+}
+
 // Returns the reply without its empty line.
 pub fn Practice.send(edit self, registrar: Str, line: Str) -> Text {
   session = Session {

@@ -7,6 +7,7 @@ import ./registration { Order }
 import ./reply { Refusal }
 import ./state { Addresses, Email, Person, Servers }
 import ./test_clock { Jump }
+import ./transfer_code { TransferCode }
 
 pub type Request =
   | login(account: Text, token: Text, features: List<Text>)
@@ -40,7 +41,7 @@ pub fn Command.subject(self) -> DomainName? {
 
 const verbs: List<Text> = [
   "LOGIN", "LOGOUT", "CONTACT", "CLOCK", "ADVANCE", "INFO", "CREATE", "RENEW", "DELETE", "RESTORE",
-  "LOCK", "UNLOCK", "UPDATE", "HOST",
+  "LOCK", "UNLOCK", "UPDATE", "HOST", "CODE", "TRANSFER", "APPROVE", "REJECT", "CANCEL",
 ]
 
 pub fn parse(line: [u8]) -> Request {
@@ -67,6 +68,12 @@ pub fn parse(line: [u8]) -> Request {
     ["RESTORE", name] => order_for(name, :restore)
     ["LOCK", name] => order_for(name, :lock)
     ["UNLOCK", name] => order_for(name, :unlock)
+    ["CODE", name] => order_for(name, :code(none))
+    ["CODE", name, code] => order_for(name, :code(parse_code(code)))
+    ["TRANSFER", name, code] => order_for(name, :transfer(parse_code(code)))
+    ["APPROVE", name] => order_for(name, :approve)
+    ["REJECT", name] => order_for(name, :reject)
+    ["CANCEL", name] => order_for(name, :cancel)
     ["CONTACT", ..] => parse_contact_request(words[1..])
     ["HOST", ..] => parse_host_request(words[1..])
     [verb, ..] if verbs.has(verb) => fail Refusal.bad_arguments
@@ -137,6 +144,8 @@ fn parse_day(word: Str) -> Day { calendar.parse(word) else fail Refusal.bad_date
 fn parse_years(word: Str) -> Years {
   Years.of(word.parse_digits(10) else fail Refusal.bad_years) else fail Refusal.bad_years
 }
+
+fn parse_code(word: Str) -> TransferCode { TransferCode.read(word) else fail Refusal.bad_code }
 
 fn parse_name(word: Str) -> DomainName { DomainName.read(word) else fail Refusal.bad_name }
 

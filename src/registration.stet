@@ -5,6 +5,7 @@ import ./names { Registrar }
 import ./policy { Policy }
 import ./reply { Refusal }
 import ./stages { Action, Stage }
+import ./transfer_code { TransferCode }
 
 pub type Registration {
   pub readonly sponsor: Registrar,
@@ -13,6 +14,9 @@ pub type Registration {
   pub readonly created: Day,
   pub readonly expires: Day,  // The first day that isn't paid for.
   pub readonly is_locked: Bool = false,
+  pub readonly transferable: Day,  // The first day on which another registrar may ask for it.
+  pub readonly gaining: Registrar? = none,  // Who has asked for it.
+  code: TransferCode? = none,
 }
 
 pub Registration is store.Row
@@ -29,6 +33,7 @@ pub fn Registration.new(
     ends: today + policy.new_days,
     created: today,
     expires: calendar.add_years(today, years),
+    transferable: today + policy.transfer_wait_days,
   }
 
   if policy.new_days == 0 { registration.staged_by_expiry(today, policy) } else { registration }
@@ -44,10 +49,16 @@ pub fn Registration.refusal(
   today: Day,
   policy: Policy,
 ) -> Refusal? {
-  if registrar != @sponsor { return :not_yours }
+  match action.by {
+    :sponsor => if registrar != @sponsor { return :not_yours }
+    :other => if registrar == @sponsor { return :already_yours }
+    :gaining => if @gaining != registrar { return :not_gaining }
+  }
+
   if not stages.allows(@stage, action) { return :wrong_stage }
-  if @is_locked and stages.lock_prevents(action) { return :locked }
+  if @is_locked and action.needs_unlocked { return :locked }
   if not @is_locked and action is :unlock { return :not_locked }
+  if @code is none and action is :transfer { return :no_code }
   if @opens(action, policy) is some(day) and today < day { return :too_early }
   none
 }
@@ -69,7 +80,8 @@ pub fn Registration.next_change(self, registrar: Registrar, today: Day, policy: 
 fn Registration.opens(self, action: Action, policy: Policy) -> Day? {
   match action {
     :renew => @first_day_to_add(1, policy)
-    :update | :delete | :restore | :lock | :unlock => none
+    :transfer => @transferable
+    :update | :code | :delete | :restore | :lock | :unlock | :approve | :reject | :cancel => none
   }
 }
 
@@ -82,15 +94,30 @@ fn Registration.first_day_to_add(self, years: Years, policy: Policy) -> Day {
 
 // An action with its arguments. A renewal gives the current expiry date, so that one which is sent
 // twice is carried out once.
-pub type Order = renew(expires: Day, years: Years) | delete | restore | lock | unlock
+pub type Order =
+  | renew(expires: Day, years: Years)
+  | code(TransferCode?)
+  | delete
+  | restore
+  | lock
+  | unlock
+  | transfer(TransferCode)
+  | approve
+  | reject
+  | cancel
 
 pub fn Order.action(self) -> Action {
   match self {
     :renew(_, _) => :renew
+    :code(_) => :code
     :delete => :delete
     :restore => :restore
     :lock => :lock
     :unlock => :unlock
+    :transfer(_) => :transfer
+    :approve => :approve
+    :reject => :reject
+    :cancel => :cancel
   }
 }
 
@@ -113,6 +140,7 @@ pub fn Registration.after(
         @extended(years).staged_by_expiry(today, policy)
       }
     }
+    :code(code) => Registration { ..self, code }
     :delete => if @stage is :new {
       none
     } else {
@@ -124,6 +152,20 @@ pub fn Registration.after(
     }
     :lock => Registration { ..self, is_locked: true }
     :unlock => Registration { ..self, is_locked: false }
+    :transfer(code) => {
+      if @code != code { fail Refusal.wrong_code }
+
+      // The request uses up the code, so that a rejection is final.
+      Registration {
+        ..self,
+        stage: :transfer,
+        ends: today + policy.transfer_days,
+        gaining: registrar,
+        code: none,
+      }
+    }
+    :approve => @transferred(today, policy)
+    :reject | :cancel => @resumed(today, policy)
   }
 }
 
@@ -141,18 +183,35 @@ pub fn Registration.on(self, day: Day, policy: Policy) -> Registration? {
 // Returns the registration as it will be on the day that its stage ends.
 pub fn Registration.following(self, policy: Policy) -> Registration? {
   match @stage {
-    :new | :active | :renewal | :grace =>
-      @renewed_if_automatic(@ends, policy).staged_by_expiry(@ends, policy)
+    :new | :active | :renewal | :grace => @resumed(@ends, policy)
+    :transfer => @transferred(@ends, policy)
     :recovery => @entering(:release, @ends + policy.release_days)
     :release => none
   }
 }
 
-fn Registration.renewed_if_automatic(self, today: Day, policy: Policy) -> Registration {
-  if policy.auto_renew and today >= @expires + policy.grace_days { @extended(1) } else { self }
+// ## Steps that orders and the clock share
+
+// Carries on with the name's ordinary life, renewing it first if the policy says to.
+fn Registration.resumed(self, today: Day, policy: Policy) -> Registration {
+  renews = policy.auto_renew and today >= @expires + policy.grace_days
+  if renews {
+    @extended(1).staged_by_expiry(today, policy)
+  } else {
+    @staged_by_expiry(today, policy)
+  }
 }
 
-// ## Steps that orders and the clock share
+// Hands the name over. That adds a year, unless the name would then be paid for too far ahead.
+fn Registration.transferred(self, today: Day, policy: Policy) -> Registration {
+  sponsor = @gaining else panic("a name in transfer has a gaining registrar")
+  paid = if today >= @first_day_to_add(1, policy) { @extended(1) } else { copy self }
+  Registration {
+    ..paid.staged_by_expiry(today, policy),
+    sponsor,
+    transferable: today + policy.transfer_wait_days,
+  }
+}
 
 fn Registration.extended(self, years: Years) -> Registration {
   Registration { ..self, expires: calendar.add_years(@expires, years) }
@@ -172,5 +231,5 @@ fn Registration.staged_by_expiry(self, today: Day, policy: Policy) -> Registrati
 }
 
 fn Registration.entering(self, stage: Stage, ends: Day) -> Registration {
-  Registration { ..self, stage, ends }
+  Registration { ..self, stage, ends, gaining: none }
 }

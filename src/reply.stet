@@ -27,10 +27,15 @@ pub table Refusal | code: Int | message: Str {
   bad_setting     | 2005      | "not a setting that a name has"
   bad_host        | 2005      | "not a host name"
   bad_address     | 2005      | "not an IP address"
+  bad_code        | 2005      | "a code is 8 to 64 ASCII characters"
   not_negotiated  | 2103      | "that needs a feature which wasn't agreed at sign-in"
+  already_yours   | 2106      | "you already sponsor the name"
+  no_code         | 2106      | "the sponsor hasn't set a transfer code"
   bad_token       | 2200      | "wrong account or token"
   not_yours       | 2201      | "it belongs to another registrar"
   not_operator    | 2201      | "only the operator may move the clock"
+  not_gaining     | 2201      | "you haven't asked for this name"
+  wrong_code      | 2202      | "wrong transfer code"
   exists          | 2302      | "it already exists"
   no_contact      | 2303      | "no such contact"
   no_name         | 2303      | "no such name"

@@ -24,6 +24,6 @@ pub fn Session.has_feature_for(self, action: Action) -> Bool {
   match action {
     :restore => @features.has(:restore)
     :lock | :unlock => @features.has(:lock)
-    :renew | :update | :delete => true
+    :renew | :update | :code | :delete | :transfer | :approve | :reject | :cancel => true
   }
 }

@@ -19,7 +19,7 @@ pub fn summary(state: State, policy: Policy, session: Session, name: DomainName)
     .filter(action => session.has_feature_for(action))
     .filter(action => registration.refusal(action, registrar, state.today, policy) is none)
     .map(action => action.verb())
-  [
+  var fields: Fields = [
     "name {name}",
     "status {registration.stage.name}",
     "until {calendar.format(registration.ends)}",
@@ -30,6 +30,9 @@ pub fn summary(state: State, policy: Policy, session: Session, name: DomainName)
     "expires {calendar.format(registration.expires)}",
     "locked {if registration.is_locked { "yes" } else { "no" }}",
   ]
+
+  if registration.gaining is some(gaining) { fields.push("gaining {gaining}") }
+  fields
 }
 
 // What INFO adds to the summary. Only the sponsor sees the contacts.
