@@ -2,6 +2,7 @@
 import ./contacts
 import ./domains
 import ./hosts
+import ./notices
 import ./policy { Policy }
 import ./protocol { Command, Query }
 import ./reply { Fields, Refusal }
@@ -38,6 +39,10 @@ fn look_up(state: State, policy: Policy, session: Session, query: Query) -> Fiel
       status.summary(state, policy, session, name) + status.details(state, session.registrar, name)
     :contact(id) => contacts.describe(state, session.registrar, id)
     :host(name) => hosts.describe(state, name)
+    :poll => {
+      if not session.features.has(:notices) { fail Refusal.not_negotiated }
+      notices.describe_oldest(state, session.registrar)
+    }
   }
 }
 
@@ -84,6 +89,11 @@ fn apply(edit state: State, policy: Policy, session: Session, command: Command) 
     :delete_host(name) => {
       hosts.delete(edit state, registrar, name)
       []
+    }
+    :acknowledge(id) => {
+      if not session.features.has(:notices) { fail Refusal.not_negotiated }
+      notices.acknowledge(edit state, registrar, id)
+      notices.describe_oldest(state, registrar)
     }
   }
 }

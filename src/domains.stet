@@ -2,6 +2,7 @@
 import ./calendar { Years }
 import ./contacts
 import ./names { ContactId, DomainName, Registrar }
+import ./notices
 import ./policy { Policy }
 import ./registration { Order, Registration }
 import ./reply { Refusal }
@@ -47,7 +48,17 @@ pub fn carry_out(
   order: Order,
 ) {
   registration = state.registrations.get(name) else fail Refusal.no_name
-  state.replace_registration(name, registration.after(order, registrar, state.today, policy))
+  today = state.today
+  replacement = registration.after(order, registrar, today, policy)
+  match (order, replacement) {
+    (:transfer(_), some(pending)) => notices.post(edit state, name, pending, :requested, today)
+    (:approve, _) => notices.post(edit state, name, registration, :approved, today)
+    (:reject, _) => notices.post(edit state, name, registration, :rejected, today)
+    (:cancel, _) => notices.post(edit state, name, registration, :canceled, today)
+    else => {}
+  }
+
+  state.replace_registration(name, replacement)
 }
 
 fn changed(state: State, registrar: Registrar, take links: Links, settings: [Setting]) -> Links {

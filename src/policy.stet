@@ -10,7 +10,7 @@ pub type SomeDays = Int where 1 <= it <= 180
 
 pub data Policy is Json {
   zones: List<Zone> = ["test"],
-  features: List<Feature> = [:restore, :lock],
+  features: List<Feature> = [:restore, :lock, :notices],
   max_years: Years = 10,          // How far from today a name may be paid for.
   new_days: Days = 5,             // How long a new name can be given up at once.
   renewal_days: Days = 30,        // How long before it expires a name is due for renewal.

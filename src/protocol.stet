@@ -16,7 +16,12 @@ pub type Request =
   | command(Command)
 
 // A request that only reads.
-pub type Query = clock | name(name: DomainName) | contact(id: ContactId) | host(name: HostName)
+pub type Query =
+  | clock
+  | name(name: DomainName)
+  | contact(id: ContactId)
+  | host(name: HostName)
+  | poll
 
 // A request that changes the registry.
 pub type Command =
@@ -30,6 +35,7 @@ pub type Command =
   | create_host(name: HostName, addresses: Addresses)
   | update_host(name: HostName, addresses: Addresses)
   | delete_host(name: HostName)
+  | acknowledge(id: Int)
 
 // The domain name that the command is about.
 pub fn Command.subject(self) -> DomainName? {
@@ -41,7 +47,8 @@ pub fn Command.subject(self) -> DomainName? {
 
 const verbs: List<Text> = [
   "LOGIN", "LOGOUT", "CONTACT", "CLOCK", "ADVANCE", "INFO", "CREATE", "RENEW", "DELETE", "RESTORE",
-  "LOCK", "UNLOCK", "UPDATE", "HOST", "CODE", "TRANSFER", "APPROVE", "REJECT", "CANCEL",
+  "LOCK", "UNLOCK", "UPDATE", "HOST", "CODE", "TRANSFER", "APPROVE", "REJECT", "CANCEL", "POLL",
+  "ACK",
 ]
 
 pub fn parse(line: [u8]) -> Request {
@@ -76,6 +83,8 @@ pub fn parse(line: [u8]) -> Request {
     ["CANCEL", name] => order_for(name, :cancel)
     ["CONTACT", ..] => parse_contact_request(words[1..])
     ["HOST", ..] => parse_host_request(words[1..])
+    ["POLL"] => :query(:poll)
+    ["ACK", id] => :command(:acknowledge(id.parse_digits(10) else fail Refusal.bad_notice_id))
     [verb, ..] if verbs.has(verb) => fail Refusal.bad_arguments
     else => fail Refusal.unknown_command
   }

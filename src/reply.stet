@@ -28,6 +28,7 @@ pub table Refusal | code: Int | message: Str {
   bad_host        | 2005      | "not a host name"
   bad_address     | 2005      | "not an IP address"
   bad_code        | 2005      | "a code is 8 to 64 ASCII characters"
+  bad_notice_id   | 2005      | "not a notice's number"
   not_negotiated  | 2103      | "that needs a feature which wasn't agreed at sign-in"
   already_yours   | 2106      | "you already sponsor the name"
   no_code         | 2106      | "the sponsor hasn't set a transfer code"
@@ -41,6 +42,7 @@ pub table Refusal | code: Int | message: Str {
   no_name         | 2303      | "no such name"
   no_host         | 2303      | "no such host"
   no_parent       | 2303      | "the name that the host is under isn't registered"
+  no_notice       | 2303      | "no such notice"
   wrong_stage     | 2304      | "the name's status doesn't allow that"
   too_early       | 2304      | "it's too early for that"
   locked          | 2304      | "the name is locked"

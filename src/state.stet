@@ -37,6 +37,16 @@ pub fn Links.contacts(self) -> List<(Text, ContactId)> {
   contacts
 }
 
+pub type TransferEvent = requested | approved | rejected | canceled
+
+pub data Notice {
+  day: Day,
+  name: DomainName,
+  event: TransferEvent,
+  losing: Registrar,
+  gaining: Registrar,
+}
+
 pub data RegistrationIndexes { ends: store.Index<Day> }
 pub data LinkIndexes { contact: store.Index<ContactId>, host: store.Index<HostName> }
 
@@ -62,6 +72,8 @@ pub data State {
   links: store.Table<DomainName, Links, store.InMemory, LinkIndexes> = store.Table(),
   contacts: store.Table<ContactId, Contact> = store.Table(),
   hosts: store.Table<HostName, Host> = store.Table(),
+  notices: store.Table<(Registrar, Int), Notice> = store.Table(),
+  last_notice_id: Int = 0,
 }
 
 pub State is store.Tables

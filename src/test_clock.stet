@@ -1,6 +1,7 @@
 // The test clock, which only moves when the operator says so.
 import ./calendar { Day }
 import ./names { Registrar }
+import ./notices
 import ./policy { Policy }
 import ./reply { Fields, Refusal }
 import ./state { State }
@@ -24,8 +25,15 @@ pub fn advance(edit state: State, policy: Policy, registrar: Registrar, jump: Ju
   if days < 0 { fail Refusal.backward }
   if days > min(max_jump, calendar.last_day - state.today) { fail Refusal.too_far }
   state.today += days
+
+  // No name's life depends on another's, so each is taken straight to the new day. Only the notices
+  // depend on the order, which is by the day that a stage ends, as it would be day by day.
   for name in state.registrations.all_by(it => it.ends).through(state.today).keys() {
     registration = state.registrations.get(name) else panic("the index lists only stored names")
+    if registration.stage is :transfer {
+      notices.post(edit state, name, registration, :approved, registration.ends)
+    }
+
     state.replace_registration(name, registration.on(state.today, policy))
   }
 }

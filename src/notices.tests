@@ -1,0 +1,65 @@
+import ./practice { Practice }
+
+// Reads and acknowledges all of a registrar's notices.
+fn drain(edit registry: Practice, registrar: Str) -> List<Text> {
+  var events = List<Text>()
+  while registry.field(registrar, "POLL", "notice") is some(id) {
+    parts = ["date", "name", "transfer"].filter_map(key => registry.field(registrar, "POLL", key))
+    events.push(parts.join(" "))
+    registry.prepare(registrar, ["ACK {id}"])
+  }
+
+  events
+}
+
+test "a notice stays until its own registrar acknowledges it" {
+  var registry = Practice.with_transfer("2027-06-01")
+  expect registry.send("bo", "ACK 1") == "2303 no such notice"
+  expect registry.send("cy", "POLL") == "1000 ok\nwaiting 0"
+  expect registry.send("ann", "POLL") == """
+    1000 ok
+    waiting 1
+    notice 1
+    date 2027-06-01
+    name shop.test
+    transfer requested
+    losing ann
+    gaining bo
+    """
+  expect registry.send("ann", "ACK 1") == "1000 ok\nwaiting 0"
+  expect registry.send("ann", "ACK 1") == "2303 no such notice"
+}
+
+test "both sides hear how a transfer ended, and on which day" {
+  (registrar, line, ending) = each(
+    ("ann", "APPROVE shop.test", "2027-06-01 shop.test approved"),
+    ("ann", "REJECT shop.test", "2027-06-01 shop.test rejected"),
+    ("bo", "CANCEL shop.test", "2027-06-01 shop.test canceled"),
+    ("operator", "ADVANCE 2040-01-01", "2027-06-06 shop.test approved"),
+  )
+  var registry = Practice.with_transfer("2027-06-01")
+  registry.prepare(registrar, [line])
+  for side in ["ann", "bo"] {
+    expect drain(edit registry, side) == ["2027-06-01 shop.test requested", ending]
+  }
+}
+
+test "the notices from one jump are in the order that things happened" {
+  var registry = Practice.with_name()
+  registry.prepare("ann", ["CREATE cafe.test 1 pat"])
+  for (name, today) in [("shop.test", "2027-06-01"), ("cafe.test", "2027-06-02")] {
+    registry.advance(today)
+    registry.prepare("ann", ["CODE {name} open-sesame"])
+    registry.prepare("bo", ["TRANSFER {name} open-sesame"])
+  }
+
+  registry.advance("30")
+  expect drain(edit registry, "bo")[2..]
+    == ["2027-06-06 shop.test approved", "2027-06-07 cafe.test approved"]
+}
+
+test "notices need their feature" {
+  var registry = Practice.with_transfer("2027-06-01")
+  registry.features = [:restore, :lock]
+  expect registry.outcome("ann", each("POLL", "ACK 1")).starts_with("2103 ")
+}
