@@ -37,6 +37,7 @@ fn look_up(state: State, policy: Policy, session: Session, query: Query) -> Fiel
     :clock => test_clock.describe(state)
     :name(name) =>
       status.summary(state, policy, session, name) + status.details(state, session.registrar, name)
+    :names(after) => status.list(state, session.registrar, after)
     :contact(id) => contacts.describe(state, session.registrar, id)
     :host(name) => hosts.describe(state, name)
     :poll => {

@@ -19,6 +19,7 @@ pub type Request =
 pub type Query =
   | clock
   | name(name: DomainName)
+  | names(after: DomainName?)
   | contact(id: ContactId)
   | host(name: HostName)
   | poll
@@ -48,7 +49,7 @@ pub fn Command.subject(self) -> DomainName? {
 const verbs: List<Text> = [
   "LOGIN", "LOGOUT", "CONTACT", "CLOCK", "ADVANCE", "INFO", "CREATE", "RENEW", "DELETE", "RESTORE",
   "LOCK", "UNLOCK", "UPDATE", "HOST", "CODE", "TRANSFER", "APPROVE", "REJECT", "CANCEL", "POLL",
-  "ACK",
+  "ACK", "LIST",
 ]
 
 pub fn parse(line: [u8]) -> Request {
@@ -60,6 +61,8 @@ pub fn parse(line: [u8]) -> Request {
     ["CLOCK"] => :query(:clock)
     ["ADVANCE", jump] => :command(:advance(parse_jump(jump)))
     ["INFO", name] => :query(:name(parse_name(name)))
+    ["LIST"] => :query(:names(none))
+    ["LIST", after] => :query(:names(parse_name(after)))
     ["CREATE", name, years, registrant, ..] => :command(
       :create(
         parse_name(name),

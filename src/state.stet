@@ -47,12 +47,14 @@ pub data Notice {
   gaining: Registrar,
 }
 
-pub data RegistrationIndexes { ends: store.Index<Day> }
+pub data RegistrationIndexes { ends: store.Index<Day>, registrar: store.Index<Registrar> }
 pub data LinkIndexes { contact: store.Index<ContactId>, host: store.Index<HostName> }
 
 pub RegistrationIndexes is store.Indexes<DomainName, Registration> {
   fn add_keys(edit self, _name: DomainName, registration: Registration) {
     @ends.add(registration.ends)
+    @registrar.add(registration.sponsor)
+    if registration.gaining is some(gaining) { @registrar.add(gaining) }
   }
 }
 

@@ -7,6 +7,8 @@ import ./session { Session }
 import ./stages { Action }
 import ./state { State }
 
+const page_size = 100
+
 // The name's status, what this registrar can do next, and when that will change if nobody acts.
 pub fn summary(state: State, policy: Policy, session: Session, name: DomainName) -> Fields {
   registrar = session.registrar
@@ -47,5 +49,20 @@ pub fn details(state: State, registrar: Registrar, name: DomainName) -> Fields {
     for (role, id) in links.contacts() { fields.push("{role} {id}") }
   }
 
+  fields
+}
+
+// One page of the names that the registrar sponsors or has asked for, in alphabetical order.
+pub fn list(state: State, registrar: Registrar, after: DomainName?) -> Fields {
+  rows = state.registrations
+    .all_with_key(it => it.registrar, registrar)
+    .after(after)
+    .limit(page_size + 1)
+    .to_list()
+  var fields = rows.first_items(page_size).map(((name, registration)) => {
+    "name {name} {registration.stage.name} {calendar.format(registration.ends)}"
+  })
+
+  fields.push("more {if rows.size > page_size { "yes" } else { "no" }}")
   fields
 }
