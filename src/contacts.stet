@@ -1,10 +1,15 @@
 // Contacts are the people behind a name. Only the registrar that created one can see or change it.
 import ./names { ContactId, Registrar }
+import ./policy { Policy }
 import ./reply { Fields, Refusal }
 import ./state { Contact, State }
 
-pub fn create(edit state: State, id: ContactId, contact: Contact) {
+pub fn create(edit state: State, policy: Policy, id: ContactId, contact: Contact) {
   if state.contacts.has(id) { fail Refusal.exists }
+  if state.contacts.count_by(it => it.sponsor, contact.sponsor) >= policy.quota {
+    fail Refusal.over_quota
+  }
+
   state.contacts.insert(id, contact)
 }
 

@@ -68,7 +68,7 @@ fn apply(edit state: State, policy: Policy, session: Session, command: Command) 
       []
     }
     :create_contact(id, email, person) => {
-      contacts.create(edit state, id, Contact { sponsor: registrar, email, person })
+      contacts.create(edit state, policy, id, Contact { sponsor: registrar, email, person })
       contacts.describe(state, registrar, id)
     }
     :update_contact(id, email, person) => {

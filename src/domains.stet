@@ -6,7 +6,7 @@ import ./notices
 import ./policy { Policy }
 import ./registration { Order, Registration }
 import ./reply { Refusal }
-import ./state { Links, Servers, State }
+import ./state { Links, Servers, State, max_names }
 
 // A change to one of the things that a name refers to.
 pub type Setting = registrant(ContactId) | admin(ContactId?) | tech(ContactId?) | servers(Servers)
@@ -23,6 +23,8 @@ pub fn create(
   if state.registrations.has(name) { fail Refusal.exists }
   if not policy.serves(name) { fail Refusal.other_zone }
   if years > policy.max_years { fail Refusal.term_too_long }
+  check_quota(state, policy, registrar)
+  if state.registrations.size() >= max_names { fail Refusal.registry_full }
   links = Links { registrant: own_contact(state, registrar, registrant) }
   state.links.insert(name, changed(state, registrar, links, settings))
   state.registrations.insert(name, Registration(registrar, years, state.today, policy))
@@ -50,15 +52,25 @@ pub fn carry_out(
   registration = state.registrations.get(name) else fail Refusal.no_name
   today = state.today
   replacement = registration.after(order, registrar, today, policy)
+  if order is :transfer(_) { check_quota(state, policy, registrar) }
   match (order, replacement) {
-    (:transfer(_), some(pending)) => notices.post(edit state, name, pending, :requested, today)
-    (:approve, _) => notices.post(edit state, name, registration, :approved, today)
-    (:reject, _) => notices.post(edit state, name, registration, :rejected, today)
-    (:cancel, _) => notices.post(edit state, name, registration, :canceled, today)
+    (:transfer(_), some(pending)) =>
+      notices.post(edit state, policy, name, pending, :requested, today)
+    (:approve, _) => notices.post(edit state, policy, name, registration, :approved, today)
+    (:reject, _) => notices.post(edit state, policy, name, registration, :rejected, today)
+    (:cancel, _) => notices.post(edit state, policy, name, registration, :canceled, today)
     else => {}
   }
 
   state.replace_registration(name, replacement)
+}
+
+// A name that the registrar has asked for counts already, so a transfer never fails for lack of
+// room.
+fn check_quota(state: State, policy: Policy, registrar: Registrar) {
+  if state.registrations.count_by(it => it.registrar, registrar) >= policy.quota {
+    fail Refusal.over_quota
+  }
 }
 
 fn changed(state: State, registrar: Registrar, take links: Links, settings: [Setting]) -> Links {

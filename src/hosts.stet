@@ -14,6 +14,7 @@ pub fn create(
 ) {
   if state.hosts.has(name) { fail Refusal.exists }
   check_addresses(state, policy, registrar, name, addresses)
+  if state.hosts.count_by(it => it.creator, registrar) >= policy.quota { fail Refusal.over_quota }
   state.hosts.insert(name, Host { creator: registrar, addresses })
 }
 

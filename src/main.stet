@@ -20,6 +20,9 @@ data Options is cli.Cli {
   data: cli.File?,      // the folder that holds the registry (data by default)
 }
 
+// The largest change is a jump that completes a transfer of every name, with two notices for each.
+const store_options = saved_state.Options { max_change_bytes: 256 << 20 }
+
 // The exit code is 2 for a bad setting, 3 if the data is in use, 4 if it's damaged, and 1 for any
 // other failure.
 fn main() {
@@ -33,7 +36,7 @@ fn main() {
 
   tokens = read_tokens()
   data: Path = options.data?.path() else "data"
-  with saved_state.Store = database.open_in(data) {
+  with saved_state.Store = database.open_in(data, store_options) {
     database.upkeep().run(() => serve(options.listen, policy, tokens))
   }
 }

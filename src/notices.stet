@@ -2,6 +2,7 @@
 // to the feature, so that a later session can read them.
 import ./calendar { Day }
 import ./names { DomainName, Registrar }
+import ./policy { Policy }
 import ./registration { Registration }
 import ./reply { Fields, Refusal }
 import ./state { Notice, State, TransferEvent }
@@ -9,6 +10,7 @@ import ./state { Notice, State, TransferEvent }
 // Tells both sides what has happened. `pending` is the name as it is while the transfer is pending.
 pub fn post(
   edit state: State,
+  policy: Policy,
   name: DomainName,
   pending: Registration,
   event: TransferEvent,
@@ -24,6 +26,15 @@ pub fn post(
       losing: pending.sponsor,
       gaining,
     })
+
+    // A registrar that never reads its notices mustn't hold up a transfer, so its oldest are
+    // dropped.
+    excess = state.notices.count_under(registrar) - policy.quota
+    if excess > 0 {
+      for key in state.notices.all().under(registrar).limit(excess).keys() {
+        state.notices.remove(key)
+      }
+    }
   }
 }
 

@@ -63,3 +63,9 @@ test "notices need their feature" {
   registry.features = [:restore, :lock]
   expect registry.outcome("ann", each("POLL", "ACK 1")).starts_with("2103 ")
 }
+
+test "a full queue drops its oldest notice" {
+  var registry = Practice.with_transfer("2027-06-01", Policy { quota: 1 })
+  registry.advance("5")
+  expect drain(edit registry, "ann") == ["2027-06-06 shop.test approved"]
+}

@@ -8,6 +8,8 @@ import ./session { Feature }
 pub type Days = Int where 0 <= it <= 180
 pub type SomeDays = Int where 1 <= it <= 180
 
+pub type Quota = Int where 1 <= it <= 100_000
+
 pub data Policy is Json {
   zones: List<Zone> = ["test"],
   features: List<Feature> = [:restore, :lock, :notices],
@@ -20,6 +22,8 @@ pub data Policy is Json {
   release_days: SomeDays = 5,     // How long after that it becomes available.
   transfer_days: SomeDays = 5,    // How long a sponsor has to answer, before a transfer goes ahead.
   transfer_wait_days: Days = 60,  // How long a name stays put after it's created or transferred.
+  // How many names, contacts, hosts and notices a registrar may have, of each.
+  quota: Quota = 25_000,
 }
 
 pub fn Policy.serves(self, name: DomainName) -> Bool {

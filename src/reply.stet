@@ -52,6 +52,8 @@ pub table Refusal | code: Int | message: Str {
   term_too_long   | 2306      | "the name would be paid for too far ahead"
   wrong_expiry    | 2306      | "that isn't the name's expiry date"
   foreign_address | 2306      | "a host in another zone can't have addresses"
+  over_quota      | 2308      | "you have reached your quota"
+  registry_full   | 2308      | "the registry has no room for another name"
 }
 
 pub fn accepted(fields: [Text]) -> Text { format(1000, "ok", fields) }

@@ -6,6 +6,9 @@ import ./calendar { Day }
 import ./names { ContactId, DomainName, HostName, Registrar }
 import ./registration { Registration }
 
+// One jump of the clock may rewrite every name, in a single change.
+pub const max_names = 100_000
+
 pub type Email = Text where names.is_word(it, 254) and is_email(it)
 pub type Person = Text where 1 <= it.size <= 255 and not it.chars.any(c => c.is_unsafe_to_print())
 
@@ -49,6 +52,8 @@ pub data Notice {
 
 pub data RegistrationIndexes { ends: store.Index<Day>, registrar: store.Index<Registrar> }
 pub data LinkIndexes { contact: store.Index<ContactId>, host: store.Index<HostName> }
+pub data ContactIndexes { sponsor: store.Index<Registrar> }
+pub data HostIndexes { creator: store.Index<Registrar> }
 
 pub RegistrationIndexes is store.Indexes<DomainName, Registration> {
   fn add_keys(edit self, _name: DomainName, registration: Registration) {
@@ -67,13 +72,21 @@ pub LinkIndexes is store.Indexes<DomainName, Links> {
   }
 }
 
+pub ContactIndexes is store.Indexes<ContactId, Contact> {
+  fn add_keys(edit self, _id: ContactId, contact: Contact) { @sponsor.add(contact.sponsor) }
+}
+
+pub HostIndexes is store.Indexes<HostName, Host> {
+  fn add_keys(edit self, _name: HostName, host: Host) { @creator.add(host.creator) }
+}
+
 pub data State {
   today: Day = calendar.first_day,
   registrations: store.Table<DomainName, Registration, store.InMemory, RegistrationIndexes> =
     store.Table(),
   links: store.Table<DomainName, Links, store.InMemory, LinkIndexes> = store.Table(),
-  contacts: store.Table<ContactId, Contact> = store.Table(),
-  hosts: store.Table<HostName, Host> = store.Table(),
+  contacts: store.Table<ContactId, Contact, store.InMemory, ContactIndexes> = store.Table(),
+  hosts: store.Table<HostName, Host, store.InMemory, HostIndexes> = store.Table(),
   notices: store.Table<(Registrar, Int), Notice> = store.Table(),
   last_notice_id: Int = 0,
 }

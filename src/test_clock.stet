@@ -31,7 +31,7 @@ pub fn advance(edit state: State, policy: Policy, registrar: Registrar, jump: Ju
   for name in state.registrations.all_by(it => it.ends).through(state.today).keys() {
     registration = state.registrations.get(name) else panic("the index lists only stored names")
     if registration.stage is :transfer {
-      notices.post(edit state, name, registration, :approved, registration.ends)
+      notices.post(edit state, policy, name, registration, :approved, registration.ends)
     }
 
     state.replace_registration(name, registration.on(state.today, policy))
