@@ -13,6 +13,8 @@ pub const last_day: Day = time.Date { year: 9800, month: 12, day: 31 }.day_numbe
 
 // Returns the same date in another year, or February 28 for a February 29 that the year lacks.
 pub fn add_years(day: Day, years: Int) -> Day {
+  claim if years >= 1 { result > day }
+
   date = time.Date.from_day_number(day).plus_months(12 * years)
     else panic("the clock stops long before the calendar does")
   date.day_number()

@@ -174,14 +174,98 @@ pub fn Registration.after(
 // Returns the registration as it will be on a later day if nobody acts, or none if the name will
 // have been released.
 pub fn Registration.on(self, day: Day, policy: Policy) -> Registration? {
+  claim result == jump(self, day, policy)
+
+  // No stage outlasts its end.
+  claim if result is some(later) { day < later.ends }
+
+  // The clock hands a name over only to the registrar that has asked for it.
+  claim if result is some(later) { later.sponsor == @sponsor or @gaining == later.sponsor }
+
+  // **Lapsing.** A name stays in good standing until its grace period is over, and then can be
+  // restored for the whole recovery period.
+  claim if in_good_standing(@stage) and day < @expires + policy.grace_days {
+    result is some(later) and in_good_standing(later.stage)
+  }
+
+  claim if in_good_standing(@stage) and day < @expires + policy.grace_days + policy.recovery_days {
+    result is some(later) and later.stage is not :release
+  }
+
   var current = copy self
-  while current.ends <= day { current = try current.following(policy) }
+  while current.ends <= day {
+    invariant jump(current, day, policy) == jump(self, day, policy)
+    invariant current.sponsor == @sponsor or @gaining == current.sponsor
+    invariant current.gaining is none or current.gaining == @gaining
+    invariant current.expires >= @expires
+    invariant if in_good_standing(@stage) {
+      lapses = @expires + policy.grace_days
+      match current.stage {
+        :recovery => day >= lapses and current.ends >= lapses + policy.recovery_days
+        :release => day >= lapses + policy.recovery_days
+        else => true
+      }
+    }
+
+    current = try current.following(policy)
+  }
 
   current
 }
 
+spec fn in_good_standing(stage: Stage) -> Bool { stage is not :recovery | :release }
+
+// What one jump of the clock does to a name.
+spec fn jump(start: Registration, last: Int, policy: Policy) -> Registration? {
+  decreases last + 1 - start.ends
+
+  if last < start.ends { start } else { jump(try start.following(policy), last, policy) }
+}
+
+// What moving the clock one day at a time does to a name.
+spec fn day_by_day(start: Registration, today: Int, last: Int, policy: Policy) -> Registration? {
+  decreases last - today
+
+  if last <= today { return start }
+  tomorrow = if start.ends == today + 1 { try start.following(policy) } else { start }
+  day_by_day(tomorrow, today + 1, last, policy)
+}
+
+// **Jumps.** One jump does to a name what moving the clock day by day would.
+pub proof fn a_jump_is_day_by_day(start: Registration, today: Int, last: Int, policy: Policy) {
+  require today < start.ends, today <= last
+  decreases last - today
+
+  claim jump(start, last, policy) == day_by_day(start, today, last, policy)
+
+  if today < last {
+    if start.ends > today + 1 {
+      a_jump_is_day_by_day(start, today + 1, last, policy)
+    } else if start.following(policy) is some(next) {
+      a_jump_is_day_by_day(next, today + 1, last, policy)
+    }
+  }
+}
+
+// Stopping on the way makes no difference.
+pub proof fn two_jumps_are_one(start: Registration, stop: Int, last: Int, policy: Policy) {
+  require stop <= last
+  decreases stop + 1 - start.ends
+
+  claim jump(start, last, policy) == match jump(start, stop, policy) {
+    some(halfway) => jump(halfway, last, policy)
+    none => none
+  }
+
+  if start.ends <= stop and start.following(policy) is some(next) {
+    two_jumps_are_one(next, stop, last, policy)
+  }
+}
+
 // Returns the registration as it will be on the day that its stage ends.
 pub fn Registration.following(self, policy: Policy) -> Registration? {
+  claim if result is some(next) { next.ends > @ends }
+
   match @stage {
     :new | :active | :renewal | :grace => @resumed(@ends, policy)
     :transfer => @transferred(@ends, policy)
