@@ -18,6 +18,9 @@ pub type Registration {
   pub readonly gaining: Registrar? = none,  // Who has asked for it.
   code: TransferCode? = none,
 }
+  // A name is in transfer exactly when some other registrar has asked for it.
+  claim (@stage is :transfer) == (@gaining is not none)
+  claim @gaining != @sponsor
 
 pub Registration is store.Row
 
@@ -65,6 +68,24 @@ pub fn Registration.refusal(
 
 // Returns the first day on which the stage, or what the registrar can do, changes by itself.
 pub fn Registration.next_change(self, registrar: Registrar, today: Day, policy: Policy) -> Day {
+  claim result <= @ends
+
+  // Until that day, the same actions are on offer.
+  claim every day: Day {
+    every action: Action {
+      if today <= day < result {
+        @refusal(action, registrar, day, policy) == @refusal(action, registrar, today, policy)
+      }
+    }
+  }
+
+  // It isn't a false alarm.
+  claim result == @ends
+    or (result > today and any action: Action {
+      @refusal(action, registrar, today, policy) is not none
+        and @refusal(action, registrar, result, policy) is none
+    })
+
   var earliest = @ends
   for action in Action.all {
     if @refusal(action, registrar, today, policy) is some(:too_early)
@@ -129,6 +150,40 @@ pub fn Registration.after(
   today: Day,
   policy: Policy,
 ) -> Registration? {
+  // An order goes through exactly when its action is on offer and its arguments are right.
+  claim succeeds
+    == (@refusal(order.action(), registrar, today, policy) is none and match order {
+      :renew(expires, years) =>
+        expires == @expires and (years == 1 or today >= @first_day_to_add(years, policy))
+      :transfer(code) => @code == code
+      else => true
+    })
+
+  // **Strangers.** Another registrar can only ask for the name, with its code, or take that back.
+  claim if succeeds and registrar != @sponsor {
+    result is some(next) and next.sponsor == @sponsor and next.expires >= @expires and match order {
+      :transfer(code) => @code == code and not @is_locked and next.gaining == registrar
+      :cancel => @gaining == registrar and next.gaining is none
+      else => false
+    }
+  }
+
+  // **One sponsor.** A name passes to the registrar that asked for it when that's approved, and no
+  // other order moves it.
+  claim if succeeds and result is some(next) {
+    if order is :approve { @gaining == next.sponsor } else { next.sponsor == @sponsor }
+  }
+
+  claim if succeeds and result is some(next) and next.gaining is not none { order is :transfer(_) }
+
+  // Only deleting a new name skips the recovery period, and no order takes away what's paid for.
+  claim if succeeds {
+    match result {
+      none => order is :delete and @stage is :new
+      some(next) => next.expires >= @expires and next.stage is not :release
+    }
+  }
+
   if @refusal(order.action(), registrar, today, policy) is some(refusal) { fail refusal }
   match order {
     :renew(expires, years) => {
@@ -315,5 +370,7 @@ fn Registration.staged_by_expiry(self, today: Day, policy: Policy) -> Registrati
 }
 
 fn Registration.entering(self, stage: Stage, ends: Day) -> Registration {
+  proved require stage is not :transfer
+
   Registration { ..self, stage, ends, gaining: none }
 }
