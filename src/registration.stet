@@ -271,7 +271,7 @@ pub fn Registration.on(self, day: Day, policy: Policy) -> Registration? {
 spec fn in_good_standing(stage: Stage) -> Bool { stage is not :recovery | :release }
 
 // What one jump of the clock does to a name.
-spec fn jump(start: Registration, last: Int, policy: Policy) -> Registration? {
+pub spec fn jump(start: Registration, last: Int, policy: Policy) -> Registration? {
   decreases last + 1 - start.ends
 
   if last < start.ends { start } else { jump(try start.following(policy), last, policy) }

@@ -98,9 +98,54 @@ pub const database = saved_state.Database<State>.new()
 pub State is saved_state.Stored {
   // This runs after every change, and nothing is saved if a rule is broken.
   fn rules(before: State, after: State, edit tx: saved_state.Tx) {
-    tx.guard_rule("the clock never goes back", after.today >= before.today)
+    kept_clock = tx.keeps_rule("the clock never goes back", after.today >= before.today)
+    proved require kept_clock
+
+    sponsors_stay = after.registrations.all_changes(before.registrations, (_, earlier, later) => {
+      match (earlier, later) {
+        (some(was), some(now)) => now.sponsor == was.sponsor or was.gaining == now.sponsor
+        else => true
+      }
+    })
+
+    kept_sponsors =
+      tx.keeps_rule("a name only passes to the registrar that asked for it", sponsors_stay)
+    proved require kept_sponsors
+
+    is_paired = after.registrations.all_changes(
+      before.registrations,
+      (name, _, _) => after.is_paired(name),
+    ) and after.links.all_changes(before.links, (name, _, _) => after.is_paired(name))
+    tx.guard_rule("a name has links exactly while it's registered", is_paired)
+
+    targets_exist = after.links.all_changes(before.links, (_, _, later) => {
+      links = later else return true
+      links.contacts().all(((_, id)) => after.contacts.has(id))
+        and links.servers.all(host => after.hosts.has(host))
+    })
+
+    tx.guard_rule("a name only uses contacts and hosts that exist", targets_exist)
+
+    contacts_stay = after.contacts.all_changes(before.contacts, (id, _, _) => {
+      after.contacts.has(id) or after.names_using_contact(id) == 0
+    })
+
+    kept_contacts = tx.keeps_rule("a contact that's in use isn't deleted", contacts_stay)
+    proved require kept_contacts
+
+    hosts_stay = after.hosts.all_changes(before.hosts, (name, _, _) => {
+      after.hosts.has(name) or after.names_using_host(name) == 0
+    })
+
+    kept_hosts = tx.keeps_rule("a host that's in use isn't deleted", hosts_stay)
+    proved require kept_hosts
+
+    is_up_to_date = after.registrations.all_by(it => it.ends).through(after.today).count() == 0
+    tx.guard_rule("no name stays in a stage that has ended", is_up_to_date)
   }
 }
+
+fn State.is_paired(self, name: DomainName) -> Bool { @registrations.has(name) == @links.has(name) }
 
 // The name has to be registered.
 pub fn State.links_of(self, name: DomainName) -> Links {

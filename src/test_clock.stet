@@ -1,8 +1,9 @@
 // The test clock, which only moves when the operator says so.
 import ./calendar { Day }
-import ./names { Registrar }
+import ./names { DomainName, Registrar }
 import ./notices
 import ./policy { Policy }
+import ./registration as life
 import ./reply { Fields, Refusal }
 import ./state { State }
 
@@ -25,15 +26,54 @@ pub fn advance(edit state: State, policy: Policy, registrar: Registrar, jump: Ju
   if days < 0 { fail Refusal.backward }
   if days > min(max_jump, calendar.last_day - state.today) { fail Refusal.too_far }
   state.today += days
+  catch_up(edit state, policy)
+}
 
-  // No name's life depends on another's, so each is taken straight to the new day. Only the notices
-  // depend on the order, which is by the day that a stage ends, as it would be day by day.
-  for name in state.registrations.all_by(it => it.ends).through(state.today).keys() {
-    registration = state.registrations.get(name) else panic("the index lists only stored names")
+// No name's life depends on another's, so each is taken straight to the new day. Only the notices
+// depend on the order, which is by the day that a stage ends, as it would be day by day.
+fn catch_up(edit state: State, policy: Policy) {
+  // Every name makes the jump, and none is skipped.
+  claim every name: DomainName {
+    match (old state).registrations.row(name) {
+      some(was) => state.registrations.row(name) == life.jump(was, state.today, policy)
+      none => state.registrations.row(name) is none
+    }
+  }
+
+  // The clock never hands a name to a registrar that didn't ask for it.
+  claim every name: DomainName { has_rightful_sponsor(old state, state, name) }
+
+  due = state.registrations.all_by(it => it.ends).through(state.today).to_list()
+  prove every name: DomainName {
+    if state.registrations.row(name) is some(was) and was.ends <= state.today {
+      any i in 0..due.size { due[i].0 == name }
+    }
+  }
+
+  prove every i in 0..due.size { state.registrations.row(due[i].0) == due[i].1 }
+
+  for done, (name, registration) in due {
+    invariant state.today == (old state).today
+    invariant every other: DomainName { has_rightful_sponsor(old state, state, other) }
+    invariant every i in 0..done {
+      state.registrations.row(due[i].0) == life.jump(due[i].1, state.today, policy)
+    }
+
+    invariant every other: DomainName {
+      state.registrations.row(other) == (old state).registrations.row(other)
+        or any i in 0..done { due[i].0 == other }
+    }
+
     if registration.stage is :transfer {
       notices.post(edit state, policy, name, registration, :approved, registration.ends)
     }
 
     state.replace_registration(name, registration.on(state.today, policy))
   }
+}
+
+spec fn has_rightful_sponsor(before: State, after: State, name: DomainName) -> Bool {
+  now = after.registrations.row(name) else return true
+  before.registrations.row(name) is some(was)
+    and (now.sponsor == was.sponsor or was.gaining == now.sponsor)
 }
