@@ -1,5 +1,6 @@
 // These tests run the real main on a simulated network, disk and clock.
-import server/scenarios { power_loss, start, write_bytes }
+import tasks
+import server/scenarios { power_loss, send_sigterm, set_disk_fault, start, write_bytes }
 
 with scenarios
 
@@ -29,7 +30,7 @@ fn connect(connection: Str) -> Text {
 
 fn sign_in(connection: Str, account: Str) {
   _ = connect(connection)
-  expect send(connection, "LOGIN {account} {account}-0123456789abcdef").starts_with("1000 ")
+  expect send(connection, "LOGIN {account} {account}-0123456789abcdef notices").starts_with("1000 ")
 }
 
 test "anything but a valid sign-in closes the connection, and the lines after it aren't run" {
@@ -93,5 +94,108 @@ test "a session gets the features that it asks for and the policy offers" {
     expect connect("ann") == "1000 ok\nzones test\nfeatures restore"
     expect send("ann", "LOGIN ann ann-0123456789abcdef {asked_for}")
       == "1000 ok\nregistrar ann\nfeatures {agreed}"
+  })
+}
+
+// ## Races and failures
+
+// Signs in everyone. Ann has shop.test, which can be transferred, and a spare contact and host.
+fn prepare() {
+  for account in ["ann", "bo", "operator"] { sign_in(account, account) }
+
+  for (account, line) in [
+    ("ann", "CONTACT CREATE pat pat@example.com Pat"),
+    ("ann", "CONTACT CREATE kim kim@example.com Kim"),
+    ("ann", "HOST CREATE ns.example.com"),
+    ("ann", "CREATE shop.test 1 pat"),
+    ("ann", "CODE shop.test open-sesame"),
+    ("bo", "CONTACT CREATE sam sam@example.com Sam"),
+    ("operator", "ADVANCE 2027-06-01"),
+  ] {
+    expect send(account, line).starts_with("1000 ")
+  }
+}
+
+// Sends each line on its connection at the same time, and returns the result codes.
+fn race(requests: [(Str, Str)]) -> List<Text> {
+  simulate(only: [], () => {
+    tasks.map(requests, ((connection, line)) => Text(send(connection, line).first_bytes(4)))
+  })
+}
+
+test "when two registrars create a name at once, one gets it" {
+  with_server(() => {
+    prepare()
+    codes = race([("ann", "CREATE cafe.test 1 pat"), ("bo", "CREATE cafe.test 1 sam")])
+    expect codes.sorted() == ["1000", "2302"]
+    winner = if codes[0] == "1000" { "ann" } else { "bo" }
+    expect send("ann", "INFO cafe.test").contains("\nsponsor {winner}\n")
+  })
+}
+
+test "a contact or a host can't be deleted just as a name starts to use it" {
+  (delete, connection, use) = each(
+    ("CONTACT DELETE kim", "ann-2", "UPDATE shop.test tech=kim"),
+    ("HOST DELETE ns.example.com", "bo", "CREATE cafe.test 1 sam ns=ns.example.com"),
+  )
+  with_server(() => {
+    prepare()
+    sign_in("ann-2", "ann")
+    codes = race([("ann", delete), (connection, use)])
+    expect codes == ["1000", "2303"] or codes == ["2305", "1000"]
+  })
+}
+
+test "a rejection, a cancellation and the deadline at once end a transfer just one way" {
+  with_server(() => {
+    prepare()
+    expect send("bo", "TRANSFER shop.test open-sesame").starts_with("1000 ")
+    codes =
+      race([("ann", "REJECT shop.test"), ("bo", "CANCEL shop.test"), ("operator", "ADVANCE 5")])
+    withdrawals = codes[..2].count(code => code == "1000")
+    expect withdrawals <= 1 and codes[2] == "1000"
+    outcome = if withdrawals == 1 { "ann\nexpires 2028-01-01" } else { "bo\nexpires 2029-01-01" }
+    expect send("ann", "INFO shop.test").contains("\nsponsor {outcome}\n")
+    expect send("ann", "POLL").starts_with("1000 ok\nwaiting 2\n")
+  })
+}
+
+test "whatever fails, a jump happens whole or not at all, and a confirmed one is kept" {
+  with_server(() => {
+    prepare()
+    expect send("bo", "TRANSFER shop.test open-sesame").starts_with("1000 ")
+    answer = simulate(() => send("operator", "ADVANCE 2028-01-01"))
+
+    sign_in("reader", "bo")
+    (clock, info, poll) =
+      (send("reader", "CLOCK"), send("reader", "INFO shop.test"), send("reader", "POLL"))
+    if clock == "1000 ok\ntoday 2028-01-01" {
+      expect info.contains("\nsponsor bo\n") and poll.contains("\nwaiting 2\n")
+    } else {
+      expect clock == "1000 ok\ntoday 2027-06-01" and not answer.starts_with("1000 ")
+      expect info.contains("\nsponsor ann\n") and poll.contains("\nwaiting 1\n")
+    }
+  })
+}
+
+test "a command that can't be saved ends its session, and isn't seen by others" {
+  with_server(() => {
+    prepare()
+    set_disk_fault(:full)
+    answer = write_bytes("ann", "DELETE shop.test\n", 10s)
+    expect answer.bytes() == "2500 the change wasn't saved\n\n"
+    expect answer.is_closed()
+    expect send("bo", "INFO shop.test").contains("\nstatus active\n")
+  })
+}
+
+test "a new policy leaves the current stage to end when it was promised to" {
+  with_policy(`{"renewal_days": 1}`, () => {
+    prepare()
+    send_sigterm()
+    start(["--listen", "127.0.0.1:8090"])
+    sign_in("later", "operator")
+    _ = send("later", "ADVANCE 2027-12-30")
+    expect send("later", "INFO shop.test").contains("\nstatus active\nuntil 2027-12-31\n")
   })
 }
