@@ -1,0 +1,88 @@
+// Fills the built server with as many names as it allows, from many connections at once. Then it
+// makes the longest jump, kills the server, and checks that everything is still there.
+import exec
+import io
+import net
+import settings
+import tasks
+import server/listener
+
+const connections = 200
+const names_each = 500
+const accounts: List<Text> = ["ann", "bo", "cy", "di", "operator"]
+
+fn token(account: Str) -> Text { "{account}-0123456789abcdef" }
+
+// Sends a line, and returns the reply without its empty line.
+fn ask(edit connection: listener.Connection, line: Str) -> Text {
+  connection.send("{line}\n")
+  read_reply(edit connection)
+}
+
+fn read_reply(edit connection: listener.Connection) -> Text {
+  var answer = ""
+  loop {
+    line = connection.read_line(8_192).utf8_lossy()
+    if line.is_empty() { return answer }
+    answer.add("{line}\n")
+  }
+}
+
+fn check(edit connection: listener.Connection, line: Str, wanted: Str) {
+  answer = ask(edit connection, line)
+  if not answer.contains(wanted) { panic("{line} gave {answer}") }
+}
+
+fn with_session(
+  port: net.Port,
+  account: Str,
+  work: fn(edit listener.Connection) fails listener.EndReason,
+) {
+  socket = net.connect("127.0.0.1", port)
+  var connection = listener.wrap_outgoing(socket.id(), 120s)
+  _ = read_reply(edit connection)
+  check(edit connection, "LOGIN {account} {token(account)}", "1000 ok")
+  work(edit connection)
+}
+
+fn start_server(port: net.Port) -> exec.Child {
+  program = Env.get("PROGRAM") else panic("PROGRAM isn't set")
+  command = exec.any_program(program, ["--listen", "127.0.0.1:{port}", "--policy", "policy.json"])
+  tokens = accounts.map(account => "{account}:{token(account)}").join(",")
+  :started(server) = exec.start(command, exec.Start {
+    output: :pipe,
+    error: :inherit,
+    env: [exec.Variable { name: "TOKENS", value: tokens }],
+  }) else panic("the server didn't start")
+
+  if Exec.stream(server, :output)?.next() is none { panic("the server didn't start") }
+  server
+}
+
+fn main() {
+  port = settings.port("PORT") else panic("PORT isn't set")
+  io.save("policy.json", `{"auto_renew": true}`)
+  server = start_server(port)
+  _ = tasks.map_index(connections, i => with_session(port, accounts[i % 4], connection => {
+    check(edit connection, "CONTACT CREATE c{i} c@example.com C", "1000 ok")
+    for n in 0..names_each {
+      check(edit connection, "CREATE n{i}-{n}.test 1 c{i}", "1000 ok")
+    }
+  }))
+
+  with_session(port, "operator", connection => {
+    check(edit connection, "CONTACT CREATE last c@example.com C", "1000 ok")
+    check(edit connection, "CREATE last.test 1 last", "2308 the registry has no room")
+    check(edit connection, "ADVANCE 36525", "today 2127-01-02")
+  })
+
+  _ = exec.stop(server, :kill, 10s)
+  restarted = start_server(port)
+  with_session(port, "ann", connection => {
+    check(edit connection, "INFO n0-0.test", "status grace\nuntil 2127-02-15\nthen active\n")
+    check(edit connection, "CONTACT INFO c0", "linked {names_each}")
+    check(edit connection, "LIST", "more yes")
+  })
+
+  if exec.stop(restarted, :term, 30s) is not :exited(0) { panic("the server didn't stop cleanly") }
+}
