@@ -1,3 +1,4 @@
+import ./calendar
 import ./practice { Practice }
 
 test "a new name has a status, and only its sponsor sees its contact" {
@@ -159,6 +160,7 @@ test "a contact is in use for as long as it has any role" {
     "CONTACT CREATE kim kim@example.com Kim",
     "CREATE shop.test 1 kim admin=kim tech=kim",
   ])
+  expect registry.send("ann", "INFO shop.test").ends_with("registrant kim\nadmin kim\ntech kim")
   roles = each(
     ["registrant=pat", "admin=", "tech=pat"],
     ["tech=", "registrant=pat", "admin=pat"],
@@ -290,4 +292,14 @@ test "a transfer can outlast the grace period" {
   registry.advance("4")
   expect registry.field("ann", "{verb} shop.test", "status") == stage
   expect registry.field("ann", "INFO shop.test", "until") == until
+}
+
+// ## Extremes
+
+test "the longest term works on the clock's last day, even if the policy then shortens it" {
+  var registry = Practice.with_contacts(Policy { max_years: 99 })
+  registry.state.today = calendar.last_day
+  expect registry.field("ann", "CREATE shop.test 99 pat", "expires") == "9899-12-31"
+  registry.policy.max_years = 1
+  expect registry.outcome("ann", "RENEW shop.test 9899-12-31 99") == "2304 it's too early for that"
 }

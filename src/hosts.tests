@@ -9,7 +9,9 @@ test "a host is created, changed and deleted" {
     expect registry.send("bo", line) == "2201 it belongs to another registrar"
   }
 
+  expect registry.send("ann", "HOST CREATE ns1.shop.test 192.0.2.3") == "2302 it already exists"
   registry.prepare("ann", ["HOST DELETE ns1.shop.test"])
+  expect registry.send("ann", "HOST DELETE ns1.shop.test") == "2303 no such host"
   expect registry.send("ann", "HOST INFO ns1.shop.test") == "2303 no such host"
 }
 

@@ -1,6 +1,6 @@
 // These tests run the real main on a simulated network, disk and clock.
 import tasks
-import server/scenarios { power_loss, send_sigterm, set_disk_fault, start, write_bytes }
+import server/scenarios { checkpoint, power_loss, send_sigterm, set_disk_fault, start, write_bytes }
 
 with scenarios
 
@@ -197,5 +197,20 @@ test "a new policy leaves the current stage to end when it was promised to" {
     sign_in("later", "operator")
     _ = send("later", "ADVANCE 2027-12-30")
     expect send("later", "INFO shop.test").contains("\nstatus active\nuntil 2027-12-31\n")
+  })
+}
+
+test "the server doesn't start with a mistake in its policy or its accounts" {
+  (policy, accounts) = each(
+    (`{"grace_day": 1}`, tokens),
+    (`{"grace_days": 181}`, tokens),
+    (`{"recovery_days": 0}`, tokens),
+    (`{"zones": ["co.uk"]}`, tokens),
+    ("\{}", "TOKENS=ann lee:ann-0123456789abcdef"),
+  )
+  scenarios.run(main, autostart: false, files: [("policy.json", policy)], () => {
+    since = checkpoint()
+    start(["--listen", "127.0.0.1:8090", "--policy", "policy.json", accounts])
+    expect since.exit_codes() == [2]
   })
 }
