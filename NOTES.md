@@ -15,3 +15,34 @@ SPEC.md is a short brief, so these were decided without the owner.
 5. The clock never takes a name that's paid for, and a lapsed name gets its whole recovery period.
 6. What a reply says I can do next is what the registry accepts, until the day that the reply gives.
 7. What the registry has confirmed survives a crash, and a refused command changes nothing.
+
+## Other rules
+Names
+- A name is one label and a zone, in ASCII. Names, hosts and contact ids are read in any case, and shown in lower case. Commands are in capitals.
+- A year from February 29 ends on February 28.
+- A restored name keeps its expiry date. If that has come, it gets a year from the day that it's restored.
+- A lock stays on through recovery and restoring, and doesn't stop a name from lapsing. It binds sessions that didn't agree to the feature too.
+- A name uses its contacts and hosts until it becomes available, so also during recovery and release.
+- Nothing is billed.
+
+Transfers
+- A request uses up the code, so after a rejection or a cancellation the sponsor has to set a new one. No reply shows a code.
+- A transfer adds a year, unless the name would then be paid for more than `max_years` ahead.
+- A name can't be renewed while a transfer is pending, and doesn't lapse. If the transfer is rejected or canceled after the grace period, the name is treated as if that had ended on that day.
+- A transferred name keeps the old registrar's contacts until the new sponsor replaces them.
+- Both registrars get a notice when a transfer is requested and when it ends, whatever their features. A queue that's over the quota drops its oldest.
+- A name that a registrar has asked for counts toward its quota.
+
+Contacts and hosts
+- All registrars share one set of contact ids, but only a contact's creator can read it, change it or give it to a name.
+- Any registrar can read any host, and give it to a name. A name has up to 13 hosts, and a host up to 13 addresses.
+- A host in one of the registry's zones needs an address, and any other can't have one. Creating or updating the first kind takes the right to UPDATE the name that it's under.
+- A host under a registered name belongs to that name's sponsor, and otherwise to its creator, whose quota it always counts toward.
+- A name can be deleted or released while hosts are under it. They stay, and can't be updated until someone registers the name again.
+
+The clock and the server
+- The `operator` account is an ordinary registrar too.
+- A jump is at most 36,525 days, and the clock stops at 9800-12-31.
+- A jump happens whole or not at all, and other changes wait for it. The registry holds at most 100,000 names, which bounds that wait.
+- After a restart with another policy, each name's current stage and transfer wait end when they were going to. Later ones follow the new policy.
+- A line is at most 8,192 bytes, and a connection that's silent for ten minutes is closed.
