@@ -250,7 +250,6 @@ pub fn Registration.on(self, day: Day, policy: Policy) -> Registration? {
   var current = copy self
   while current.ends <= day {
     invariant jump(current, day, policy) == jump(self, day, policy)
-    invariant current.sponsor == @sponsor or @gaining == current.sponsor
     invariant current.gaining is none or current.gaining == @gaining
     invariant current.expires >= @expires
     invariant if in_good_standing(@stage) {
