@@ -112,7 +112,7 @@ These hold for calls that return, and take the store's word for how its tables w
 
 Three more rules are checked at every change, and nothing is saved if one is broken: a name only uses contacts and hosts that exist, it has a record of them exactly while it's registered, and it never stays in a stage that has ended.
 
-The rest is only tested. That includes signing in, features, quotas, parsing, the wording of replies, who may use UPDATE or change contacts and hosts, clients that act at once, and that confirmed changes survive a crash. Random sessions are compared with a plain model that moves a day at a time, and test/run.stet fills the built server with 100,000 names.
+The rest is only tested. That includes signing in, that each command reaches the checks above as the registrar who sent it, features, quotas, parsing, the wording of replies, who may use UPDATE or change contacts and hosts, clients that act at once, and that confirmed changes survive a crash. Random sessions are compared with a plain model that moves a day at a time, and test/run.stet fills the built server with 100,000 names.
 
 ## How it's built
 All of these are in src/.
