@@ -174,6 +174,15 @@ test "a contact is in use for as long as it has any role" {
   registry.prepare("ann", ["CONTACT DELETE kim"])
 }
 
+test "each role only takes a contact that exists and is the registrar's own" {
+  role = each("registrant", "admin", "tech")
+  (id, refusal) =
+    each(("nobody", "2303 no such contact"), ("sam", "2201 it belongs to another registrar"))
+  var registry = Practice.with_name()
+  expect registry.outcome("ann", "UPDATE shop.test {role}={id}") == refusal
+  expect registry.outcome("ann", "CREATE cafe.test 1 pat {role}={id}") == refusal
+}
+
 test "an update that's refused partway changes nothing" {
   (setting, refusal) = each(
     ("tech=nobody", "2303 no such contact"),
@@ -219,6 +228,15 @@ test "a name stays with its sponsor while a transfer is pending" {
   expect registry.outcome("cy", "CANCEL shop.test") == "2201 you haven't asked for this name"
   expect registry.outcome("cy", "TRANSFER shop.test open-sesame").starts_with("2304 ")
   expect registry.outcome("ann", "DELETE shop.test").starts_with("2304 ")
+}
+
+test "a registrar that has asked for a name doesn't see its contacts until it gets it" {
+  var registry = Practice.with_transfer("2027-06-01")
+  expect registry.send("bo", "INFO shop.test").ends_with("gaining bo\ncreated 2027-01-01\nns none")
+  registry.prepare("ann", ["APPROVE shop.test"])
+  expect registry.send("ann", "INFO shop.test").ends_with("\nns none")
+  expect registry.field("bo", "INFO shop.test", "registrant") == "pat"
+  expect registry.send("bo", "CONTACT INFO pat") == "2201 it belongs to another registrar"
 }
 
 test "a transfer that's approved or left unanswered moves the name and its hosts, and adds a year" {

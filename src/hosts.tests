@@ -30,6 +30,35 @@ test "a host has addresses exactly when it's under one of the registrar's names"
   expect registry.outcome(registrar, "HOST CREATE {host}") == outcome
 }
 
+test "a host can't be created or updated under a name that can't be updated" {
+  wrong_stage = "2304 the name's status doesn't allow that"
+  (registrar, line, refusal) = each(
+    ("ann", "LOCK shop.test", "2304 the name is locked"),
+    ("bo", "TRANSFER shop.test open-sesame", wrong_stage),
+    ("ann", "DELETE shop.test", wrong_stage),
+    ("operator", "ADVANCE 2028-03-16", wrong_stage),
+  )
+  var registry = Practice.with_name()
+  registry.advance("2027-06-01")
+  registry.prepare("ann", ["HOST CREATE ns1.shop.test 192.0.2.1", "CODE shop.test open-sesame"])
+  registry.prepare(registrar, [line])
+  expect registry.send("ann", "HOST CREATE ns2.shop.test 192.0.2.2") == refusal
+  expect registry.send("ann", "HOST UPDATE ns1.shop.test 192.0.2.2") == refusal
+}
+
+test "a host that another registrar updates stays in its creator's quota, and goes back to it" {
+  var registry = Practice.with_name(Policy { quota: 1 })
+  registry.prepare("ann", ["HOST CREATE ns.shop.test 192.0.2.1", "DELETE shop.test"])
+  registry.prepare("bo", [
+    "CREATE shop.test 1 sam",
+    "HOST UPDATE ns.shop.test 192.0.2.2",
+    "HOST CREATE bo.example.com",
+  ])
+  expect registry.send("ann", "HOST CREATE ann.example.com") == "2308 you have reached your quota"
+  registry.advance("2028-03-21")
+  expect registry.field("bo", "HOST INFO ns.shop.test", "sponsor") == "ann"
+}
+
 test "a host can't be deleted while any registrar's name uses it" {
   var registry = Practice.with_name()
   registry.prepare("ann", [
