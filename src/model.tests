@@ -1,33 +1,154 @@
-// A slow, plain registry, written from README.md. It moves one day at a time, counts down each
-// period, and calls nothing of the real one's. Random sessions are run on both.
-import random
+// A slow, plain registry, written from README.md and NOTES.md. It moves one day at a time, counts
+// down each period, searches in place of indexes, and calls nothing of the real one's.
+// sessions.tests compares the two.
 import time { Date }
 import ./policy { Policy }
-import ./practice { Practice }
 
-const domain_names: List<Text> = ["a.test", "b.test"]
-const registrars: List<Text> = ["ann", "bo", "cy"]
+pub const roles: List<Text> = ["registrant", "admin", "tech"]
 
-const verbs: List<Text> = [
+pub const verbs: List<Text> = [
   "CREATE", "RENEW", "UPDATE", "CODE", "DELETE", "RESTORE", "LOCK", "UNLOCK", "TRANSFER", "APPROVE",
   "REJECT", "CANCEL",
 ]
 
-data Name {
+pub data Name {
   sponsor: Text,
+  created: Date,
   expires: Date,
-  registrant: Text,
   new_left: Int,
   wait_left: Int,
   transfer_left: Int = 0,
   deleted_left: Int = 0,  // of recovery and release together
   gaining: Text = "",
-  has_code: Bool = false,
+  code: Text? = none,
   is_locked: Bool = false,
-  has_host: Bool = false,
+  contacts: Map<Text, Text> = Map(),  // by role
+  hosts: List<Text> = [],
 }
 
-data Model { policy: Policy, today: Date, names: Map<Text, Name> = Map() }
+pub data Contact { creator: Text, email: Text, person: Text }
+pub data Host { creator: Text, addresses: List<Text> }
+
+pub data Model {
+  policy: Policy,
+  today: Date,
+  names: Map<Text, Name> = Map(),
+  contacts: Map<Text, Contact> = Map(),
+  hosts: Map<Text, Host> = Map(),
+}
+
+// ## Requests
+
+// README.md doesn't say which reason is given if several apply, so the model gives none.
+type Refused {}
+
+fn need(condition: Bool) {
+  if not condition { fail Refused {} }
+}
+
+// Carries out a well-formed command, and returns whether it was accepted.
+pub fn Model.run(edit self, registrar: Str, line: Str) -> Bool {
+  var draft = copy self
+  words = line.words().map(word => Text(word))
+  draft.apply(registrar, words) catch _ { return false }
+  self = draft
+  true
+}
+
+fn Model.apply(edit self, registrar: Str, words: [Text]) {
+  match words {
+    ["CONTACT", verb, id, ..] => @change_contact(registrar, verb, id, words[3..])
+    ["HOST", verb, key, ..] => @change_host(registrar, verb, key, words[3..])
+    [verb, key, ..] => @change_name(registrar, verb, key, words[2..])
+    else => panic("not a command")
+  }
+}
+
+// Returns the fields of the reply to a query, or to a command that has just been run.
+pub fn Model.fields(self, registrar: Str, line: Str, is_accepted: Bool) -> List<Text> {
+  match line.words().list()[..] {
+    ["CONTACT" | "HOST", verb, ..] if verb == "DELETE" or not is_accepted => []
+    ["CONTACT", _, id, ..] => @describe_contact(id)
+    ["HOST", _, key, ..] => @describe_host(key)
+    ["INFO", key] => @summary(registrar, key) + @details(registrar, key)
+    [_, key, ..] => @summary(registrar, key)
+    else => panic("not a request")
+  }
+}
+
+pub fn Model.may_ask(self, registrar: Str, query: Str) -> Bool {
+  match query.words().list()[..] {
+    ["CONTACT", "INFO", id] => @owns_contact(registrar, id)
+    ["HOST", "INFO", key] => @hosts.has(key)
+    else => true
+  }
+}
+
+fn listed(words: [Text]) -> Text {
+  if words.is_empty() { "none" } else { words.join(" ") }
+}
+
+// ## Contacts and hosts
+
+fn Model.owns_contact(self, registrar: Str, id: Str) -> Bool {
+  @contacts.get(id) is some(contact) and contact.creator == registrar
+}
+
+fn Model.contact_uses(self, id: Str) -> Int {
+  @names.count((_, name) => name.contacts.any((_, used) => used == id))
+}
+
+fn Model.change_contact(edit self, registrar: Str, verb: Str, id: Str, arguments: [Text]) {
+  need(if verb == "CREATE" { not @contacts.has(id) } else { @owns_contact(registrar, id) })
+  if verb == "DELETE" {
+    need(@contact_uses(id) == 0)
+    _ = @contacts.swap_remove(id)
+  } else {
+    @contacts[id] = Contact { creator: registrar, email: arguments[0], person: arguments[1] }
+  }
+}
+
+fn Model.describe_contact(self, id: Str) -> List<Text> {
+  contact = @contacts.get(id) else panic("it exists")
+  ["contact {id}", "email {contact.email}", "person {contact.person}", "linked {@contact_uses(id)}"]
+}
+
+pub fn parent_of(host: Str) -> Text {
+  if host.count(".") > 1 { parent_of(host.cut('.').1 else "") } else { host }
+}
+
+fn Model.host_uses(self, key: Text) -> Int { @names.count((_, name) => name.hosts.has(key)) }
+
+pub fn Model.host_owner(self, key: Str) -> Text? {
+  host = try @hosts.get(key)
+  @names.get(parent_of(key))?.sponsor else host.creator
+}
+
+fn Model.change_host(edit self, registrar: Text, verb: Str, key: Str, addresses: [Text]) {
+  need(if verb == "CREATE" { not @hosts.has(key) } else { @host_owner(key) == registrar })
+  if verb == "DELETE" {
+    need(@host_uses(key) == 0)
+    _ = @hosts.swap_remove(key)
+    return
+  }
+
+  is_inside = key.ends_with(".test")
+  need(is_inside == (addresses.size > 0))
+  if is_inside { need(@allows(registrar, "UPDATE", parent_of(key))) }
+  @hosts[key] = Host { creator: @hosts.get(key)?.creator else registrar, addresses }
+}
+
+fn Model.describe_host(self, key: Str) -> List<Text> {
+  host = @hosts.get(key) else panic("it exists")
+  [
+    "host {key}",
+    "sponsor {@host_owner(key) else panic("it exists")}",
+    "addresses {listed(host.addresses)}",
+    "linked {@host_uses(key)}",
+  ]
+}
+
+// ## Names
 
 fn plus_years(date: Date, years: Int) -> Date {
   date.plus_months(12 * years) else panic("too late")
@@ -66,7 +187,7 @@ fn Model.allows(self, registrar: Str, verb: Str, key: Str) -> Bool {
       and is_live
       and status != "new"
       and not name.is_locked
-      and name.has_code
+      and name.code is not none
       and name.wait_left == 0
     "APPROVE" | "REJECT" => is_mine and status == "transfer"
     "CANCEL" => name.gaining == registrar
@@ -74,24 +195,54 @@ fn Model.allows(self, registrar: Str, verb: Str, key: Str) -> Bool {
   }
 }
 
-fn Model.carry_out(edit self, registrar: Str, verb: Str, key: Str) {
-  if verb == "CREATE" {
-    @names[key] = Name {
-      sponsor: registrar,
-      expires: plus_years(@today, 1),
-      registrant: registrar,
-      new_left: @policy.new_days,
-      wait_left: @policy.transfer_wait_days,
-    }
+fn Model.offer(self, registrar: Str, key: Str) -> Text {
+  listed(verbs.filter(verb => @allows(registrar, verb, key)))
+}
 
-    return
+fn Model.summary(self, registrar: Str, key: Str) -> List<Text> {
+  name = @names.get(key) else return ["name {key}", "status available", "next CREATE"]
+  var fields: List<Text> = [
+    "name {key}",
+    "status {@status(name)}",
+    "next {@offer(registrar, key)}",
+    "sponsor {name.sponsor}",
+    "expires {name.expires}",
+    "locked {if name.is_locked { "yes" } else { "no" }}",
+  ]
+
+  if name.gaining != "" { fields.push("gaining {name.gaining}") }
+  fields
+}
+
+fn Model.details(self, registrar: Str, key: Str) -> List<Text> {
+  name = @names.get(key) else return []
+  fields: List<Text> = ["created {name.created}", "ns {listed(name.hosts)}"]
+  if name.sponsor != registrar { return fields }
+  fields + roles.filter_map(role => name.contacts.get(role).map(id => "{role} {id}"))
+}
+
+fn Model.change_name(edit self, registrar: Str, verb: Str, key: Str, arguments: [Text]) {
+  need(@allows(registrar, verb, key))
+  var name = @names.get(key) else Name {
+    sponsor: registrar,
+    created: @today,
+    expires: @today,
+    new_left: @policy.new_days,
+    wait_left: @policy.transfer_wait_days,
   }
 
-  var name = @names.get(key) else panic("it's registered")
   match verb {
-    "RENEW" => name.expires = plus_years(name.expires, 1)
-    "UPDATE" => name = Name { ..name, registrant: registrar, has_host: not name.has_host }
-    "CODE" => name.has_code = true
+    "CREATE" => {
+      name.expires = plus_years(name.expires, 1)
+      @set(edit name, "registrant={arguments[1]}")
+      for setting in arguments[2..] { @set(edit name, setting) }
+    }
+    "RENEW" => {
+      need(arguments[0] == "{name.expires}")
+      name.expires = plus_years(name.expires, 1)
+    }
+    "UPDATE" => for setting in arguments { @set(edit name, setting) }
+    "CODE" => name.code = arguments.first()
     "DELETE" if name.new_left > 0 => {
       _ = @names.swap_remove(key)
       return
@@ -102,11 +253,9 @@ fn Model.carry_out(edit self, registrar: Str, verb: Str, key: Str) {
       if name.expires <= @today { name.expires = plus_years(@today, 1) }
     }
     "LOCK" | "UNLOCK" => name.is_locked = verb == "LOCK"
-    "TRANSFER" => name = Name {
-      ..name,
-      gaining: registrar,
-      transfer_left: @policy.transfer_days,
-      has_code: false,
+    "TRANSFER" => {
+      need(name.code == arguments[0])
+      name = Name { ..name, gaining: registrar, transfer_left: @policy.transfer_days, code: none }
     }
     "APPROVE" => @hand_over(edit name)
     else => name = Name { ..name, gaining: "", transfer_left: 0 }
@@ -114,6 +263,19 @@ fn Model.carry_out(edit self, registrar: Str, verb: Str, key: Str) {
 
   @lapse_if_due(edit name)
   @names[key] = name
+}
+
+fn Model.set(self, edit name: Name, setting: Str) {
+  (key, some(value)) = setting.cut('=') else panic("not a setting")
+  if key == "ns" {
+    name.hosts = value.replace(",", " ").words().map(word => Text(word))
+    need(name.hosts.all(host => @hosts.has(host)))
+  } else if value == "" {
+    _ = name.contacts.swap_remove(key)
+  } else {
+    need(@owns_contact(name.sponsor, value))
+    name.contacts[key] = value
+  }
 }
 
 fn Model.hand_over(self, edit name: Name) {
@@ -137,7 +299,7 @@ fn Model.lapse_if_due(self, edit name: Name) {
   }
 }
 
-fn Model.tick(edit self) {
+pub fn Model.tick(edit self) {
   @today = @today.plus_days(1) else panic("too late")
   @names.retain((_, name) => name.deleted_left != 1)
   for key in @names.keys() {
@@ -150,114 +312,5 @@ fn Model.tick(edit self) {
     if ends_transfer { @hand_over(edit name) }
     @lapse_if_due(edit name)
     @names[key] = name
-  }
-}
-
-// The request for a verb, with arguments that are right.
-fn Model.line(self, registrar: Str, verb: Str, key: Str) -> Text {
-  name = @names.get(key)
-  match verb {
-    "CREATE" => "CREATE {key} 1 {registrar}"
-    "RENEW" => "RENEW {key} {name?.expires else @today} 1"
-    "UPDATE" => "UPDATE {key} registrant={registrar} ns={if name?.has_host == true { "" } else { "ns.example.com" }}"
-    "CODE" | "TRANSFER" => "{verb} {key} open-sesame"
-    else => "{verb} {key}"
-  }
-}
-
-fn Model.offer(self, registrar: Str, key: Str) -> Text {
-  allowed = verbs.filter(verb => @allows(registrar, verb, key))
-  if allowed.is_empty() { "none" } else { allowed.join(" ") }
-}
-
-// ## Random sessions
-
-fn pick<T: Copy>(edit rng: random.Rng, choices: [T]) -> T { choices[rng.below(choices.size)] }
-
-fn expect_agreement(registry: Practice, model: Model) {
-  var trial = copy registry
-  for key in domain_names {
-    for registrar in registrars {
-      info = trial.send(registrar, "INFO {key}") + "\n"
-      expect info.contains("\nnext {model.offer(registrar, key)}\n")
-      name = model.names.get(key) else continue
-      expect info.contains("\nstatus {model.status(name)}\n")
-      expect info.contains("\nsponsor {name.sponsor}\nexpires {name.expires}\n")
-    }
-  }
-
-  // Each registrar has one contact, whose id is its own name.
-  for registrar in registrars {
-    is_used = model.names.any((_, name) => name.registrant == registrar)
-    expect trial.outcome(registrar, "CONTACT DELETE {registrar}")
-      == if is_used { in_use } else { ok }
-  }
-
-  is_used = model.names.any((_, name) => name.has_host)
-  expect trial.outcome("ann", "HOST DELETE ns.example.com") == if is_used { in_use } else { ok }
-}
-
-const ok = "1000 ok"
-const in_use = "2305 a name still uses it"
-
-// Everything that the registry has stored.
-fn contents(registry: Practice) -> Text {
-  state = registry.state
-  var reader = copy registry
-  infos =
-    domain_names.flat_map(key => registrars.map(registrar => reader.send(registrar, "INFO {key}")))
-  "{state.today} {infos} {state.notices.all().to_list()}"
-}
-
-test "jumping, moving day by day and a plain model all agree" (seed: u64) {
-  set_time_limit(120s)
-  var rng = random.new(seed)
-  policy = Policy {
-    max_years: pick(edit rng, [1, 2, 10]),
-    new_days: pick(edit rng, [0, 1, 5]),
-    renewal_days: pick(edit rng, [0, 30, 180]),
-    grace_days: pick(edit rng, [0, 3, 180]),
-    auto_renew: pick(edit rng, [false, true]),
-    recovery_days: pick(edit rng, [1, 30, 180]),
-    release_days: pick(edit rng, [1, 5]),
-    transfer_days: pick(edit rng, [1, 5, 180]),
-    transfer_wait_days: pick(edit rng, [0, 3, 60]),
-  }
-
-  var jumping = Practice { policy }
-  var model = Model { policy, today: Date { year: 2027, month: 1, day: 1 } }
-  jumping.prepare("ann", ["HOST CREATE ns.example.com"])
-  for registrar in registrars {
-    jumping.prepare(registrar, ["CONTACT CREATE {registrar} {registrar}@example.com Someone"])
-  }
-
-  var stepping = copy jumping
-  for _ in 0..60 {
-    (registrar, key) = (pick(edit rng, registrars), pick(edit rng, domain_names))
-    if rng.below(4) == 0 {
-      days = pick(edit rng, [1, 2, 5, 30, 180, 365])
-      jumping.advance("{days}")
-      for _ in 0..days {
-        stepping.advance("1")
-        model.tick()
-      }
-    } else {
-      // Most commands are ones that should work, so that a session gets somewhere.
-      allowed = verbs.filter(verb => model.allows(registrar, verb, key))
-      verb = pick(edit rng, if allowed.is_empty() or rng.below(5) == 0 { verbs } else { allowed })
-      line = model.line(registrar, verb, key)
-      before = contents(jumping)
-      outcome = jumping.outcome(registrar, line)
-      expect stepping.outcome(registrar, line) == outcome
-      expect (outcome == ok) == allowed.has(verb)
-      if outcome == ok {
-        model.carry_out(registrar, verb, key)
-      } else {
-        expect contents(jumping) == before
-      }
-    }
-
-    expect contents(jumping) == contents(stepping)
-    expect_agreement(jumping, model)
   }
 }

@@ -1,11 +1,12 @@
 // A registry for tests, which answers lines as talk.stet does, but with no network or disk.
 import ./desk
-import ./names { Registrar }
+import ./names { ContactId, DomainName, HostName, Registrar }
 import ./policy { Policy }
 import ./protocol
+import ./registration { Registration }
 import ./reply
 import ./session { Feature, Session }
-import ./state { State }
+import ./state { Contact, Host, Links, Notice, State }
 
 pub data Practice {
   state: State = State {},
@@ -74,4 +75,27 @@ pub fn Practice.advance(edit self, jump: Str) { @prepare("operator", ["ADVANCE {
 // Sends lines that all have to be accepted.
 pub fn Practice.prepare(edit self, registrar: Str, lines: [Str]) {
   for line in lines { expect @outcome(registrar, line) == "1000 ok" }
+}
+
+// Everything that a registry has stored, in a form that can be compared.
+pub data Contents {
+  today: Int,
+  registrations: List<(DomainName, Registration)>,
+  links: List<(DomainName, Links)>,
+  contacts: List<(ContactId, Contact)>,
+  hosts: List<(HostName, Host)>,
+  notices: List<((Registrar, Int), Notice)>,
+  last_notice_id: Int,
+}
+
+pub fn Practice.contents(self) -> Contents {
+  Contents {
+    today: @state.today,
+    registrations: @state.registrations.all().to_list(),
+    links: @state.links.all().to_list(),
+    contacts: @state.contacts.all().to_list(),
+    hosts: @state.hosts.all().to_list(),
+    notices: @state.notices.all().to_list(),
+    last_notice_id: @state.last_notice_id,
+  }
 }

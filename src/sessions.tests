@@ -1,0 +1,172 @@
+// Random sessions, run on a registry that jumps, one that moves day by day, and a plain model.
+import random { Rng }
+import time { Date }
+import ./model { Model }
+import ./policy { Policy }
+import ./practice { Practice }
+
+// There are few of each, so that commands often meet.
+const registrars: List<Text> = ["ann", "bo", "cy"]
+const domain_names: List<Text> = ["a.test", "b.test"]
+const contact_ids: List<Text> = ["ann", "bo", "cy", "kim", "lee"]
+const host_names: List<Text> = ["ns.example.com", "ns.example.org", "ns.a.test", "x.ns.b.test"]
+
+// ## Drawing a session
+
+fn pick<T: Copy>(edit rng: Rng, choices: [T]) -> T { choices[rng.below(choices.size)] }
+
+fn draw_policy(edit rng: Rng) -> Policy {
+  Policy {
+    max_years: pick(edit rng, [1, 2, 10]),
+    new_days: pick(edit rng, [0, 1, 5]),
+    renewal_days: pick(edit rng, [0, 30, 180]),
+    grace_days: pick(edit rng, [0, 3, 180]),
+    auto_renew: pick(edit rng, [false, true]),
+    recovery_days: pick(edit rng, [1, 30, 180]),
+    release_days: pick(edit rng, [1, 5]),
+    transfer_days: pick(edit rng, [1, 5, 180]),
+    transfer_wait_days: pick(edit rng, [0, 3, 60]),
+  }
+}
+
+// Each registrar starts with a contact whose id is its own name.
+fn draw_contact(edit rng: Rng, registrar: Text) -> Text {
+  if rng.below(2) == 0 { registrar } else { pick(edit rng, contact_ids) }
+}
+
+fn draw_setting(edit rng: Rng, registrar: Text) -> Text {
+  match rng.below(6) {
+    0 => pick(edit rng, ["admin=", "tech=", "ns="])
+    1 => "ns={pick(edit rng, host_names)}"
+    2 => "ns={host_names.filter(_ => rng.below(2) == 0).join(",")}"
+    else => "{pick(edit rng, model.roles)}={draw_contact(edit rng, registrar)}"
+  }
+}
+
+const other_verbs: List<Text> = [
+  "CONTACT CREATE", "CONTACT UPDATE", "CONTACT DELETE", "HOST CREATE", "HOST UPDATE", "HOST DELETE",
+]
+
+// Returns a well-formed line, which may have any number of things wrong with it.
+fn draw_line(edit rng: Rng, plain: Model, registrar: Text, verb: Str) -> Text {
+  (key, id, host) =
+    (pick(edit rng, domain_names), pick(edit rng, contact_ids), pick(edit rng, host_names))
+  (serial, is_odd) = (rng.below(200), rng.below(6) == 0)
+  settings = "{draw_setting(edit rng, registrar)} {draw_setting(edit rng, registrar)}"
+  match verb {
+    "CREATE" => "CREATE {key} 1 {draw_contact(edit rng, registrar)} {settings}"
+    "RENEW" if is_odd => "RENEW {key} {plain.today} 1"
+    "RENEW" => "RENEW {key} {plain.names.get(key)?.expires else plain.today} 1"
+    "UPDATE" => "UPDATE {key} {settings}"
+    "CODE" if is_odd => "CODE {key}"
+    "CODE" | "TRANSFER" => "{verb} {key} sesame-{serial % 2}"
+    "CONTACT DELETE" => "{verb} {id}"
+    "CONTACT CREATE" | "CONTACT UPDATE" => "{verb} {id} p{serial}@example.com P{serial}"
+    "HOST DELETE" => "{verb} {host}"
+    "HOST CREATE" | "HOST UPDATE" if host.ends_with(".test") == is_odd => "{verb} {host}"
+    "HOST CREATE" | "HOST UPDATE" => "{verb} {host} 192.0.2.{serial}"
+    else => "{verb} {key}"
+  }
+}
+
+// Draws up to this many commands with one verb, in search of one that the model accepts.
+fn draw_command(edit rng: Rng, plain: Model, tries: Int) -> (Text, Text) {
+  verb = pick(edit rng, model.verbs + other_verbs)
+  var command: (Text, Text) = ("", "")
+  for _ in 0..tries {
+    registrar = pick(edit rng, registrars)
+    command = (registrar, draw_line(edit rng, plain, registrar, verb))
+    var trial = copy plain
+    if trial.run(command.0, command.1) { break }
+  }
+
+  command
+}
+
+// ## Comparing
+
+data Trio { jumping: Practice, stepping: Practice, plain: Model }
+
+fn Trio.new(policy: Policy) -> Trio {
+  var trio = Trio {
+    jumping: Practice { policy },
+    stepping: Practice { policy },
+    plain: Model { policy, today: Date { year: 2027, month: 1, day: 1 } },
+  }
+
+  trio.run("ann", "HOST CREATE ns.example.com")
+  for registrar in registrars {
+    trio.run(registrar, "CONTACT CREATE {registrar} {registrar}@example.com Someone")
+  }
+
+  trio
+}
+
+// Sends a request to both registries, and compares their replies with the model's.
+fn Trio.expect_reply(edit self, registrar: Str, line: Str, is_accepted: Bool) {
+  answer = @jumping.send(registrar, line)
+  expect @stepping.send(registrar, line) == answer
+  expect (line, answer.starts_with("1000 ok")) == (line, is_accepted)
+  fields = answer.lines()[1..].filter(field => field.cut(' ').0 is not "until" | "then" | "changes")
+  expect fields.join("\n") == @plain.fields(registrar, line, is_accepted).join("\n")
+}
+
+fn Trio.run(edit self, registrar: Str, line: Str) {
+  before = @jumping.contents()
+  is_accepted = @plain.run(registrar, line)
+  @expect_reply(registrar, line, is_accepted)
+  if not is_accepted { expect @jumping.contents() == before }
+}
+
+fn Trio.advance(edit self, days: Int) {
+  @jumping.advance("{days}")
+  for _ in 0..days {
+    @stepping.advance("1")
+    @plain.tick()
+  }
+}
+
+fn Trio.expect_agreement(edit self) {
+  expect @jumping.contents() == @stepping.contents()
+  queries = domain_names.map(key => "INFO {key}")
+    + contact_ids.map(id => "CONTACT INFO {id}")
+    + host_names.map(host => "HOST INFO {host}")
+  for registrar in registrars {
+    for query in queries {
+      @expect_reply(registrar, query, @plain.may_ask(registrar, query))
+    }
+  }
+
+  // Each owner tries to delete each of its contacts and hosts.
+  for id, contact in @plain.contacts { @try_out(contact.creator, "CONTACT DELETE {id}") }
+  for key, _ in @plain.hosts {
+    @try_out(@plain.host_owner(key) else panic("it exists"), "HOST DELETE {key}")
+  }
+}
+
+// Compares what a command would do, and leaves the session as it was.
+fn Trio.try_out(self, registrar: Str, line: Str) {
+  var trial = copy self
+  trial.run(registrar, line)
+}
+
+test "jumping, moving day by day and a plain model all agree" (seed: u64) {
+  set_time_limit(120s)
+  var rng = random.new(seed)
+  var trio = Trio(draw_policy(edit rng))
+  for _ in 0..100 {
+    if rng.below(7) == 0 {
+      trio.advance(pick(edit rng, [1, 2, 5, 30, 180, 365]))
+    } else {
+      // Most commands are ones that should work, so that a session gets somewhere.
+      (registrar, line) = draw_command(edit rng, trio.plain, 12)
+      trio.run(registrar, line)
+    }
+
+    trio.expect_agreement()
+    for _ in 0..5 {
+      (registrar, line) = draw_command(edit rng, trio.plain, 1)
+      trio.try_out(registrar, line)
+    }
+  }
+}
