@@ -6,10 +6,21 @@ import ./policy { Policy }
 
 pub const roles: List<Text> = ["registrant", "admin", "tech"]
 
-pub const verbs: List<Text> = [
-  "CREATE", "RENEW", "UPDATE", "CODE", "DELETE", "RESTORE", "LOCK", "UNLOCK", "TRANSFER", "APPROVE",
-  "REJECT", "CANCEL",
-]
+pub type Verb =
+  | create
+  | renew
+  | update
+  | code
+  | delete
+  | restore
+  | lock
+  | unlock
+  | transfer
+  | approve
+  | reject
+  | cancel
+
+pub fn Verb.word(self) -> Text { @name.upper_ascii() }
 
 pub data Name {
   sponsor: Text,
@@ -154,7 +165,7 @@ fn plus_years(date: Date, years: Int) -> Date {
   date.plus_months(12 * years) else panic("too late")
 }
 
-fn Model.status(self, name: Name) -> Text {
+fn Model.status(self, name: Name) -> Literal {
   days_left = time.days_between(@today, name.expires)
   if name.deleted_left > @policy.release_days { return "recovery" }
   if name.deleted_left > 0 { return "release" }
@@ -169,34 +180,45 @@ fn Model.status(self, name: Name) -> Text {
   }
 }
 
-fn Model.has_room_for_a_year(self, name: Name) -> Bool {
-  plus_years(name.expires, 1 - @policy.max_years) <= @today
+fn Model.has_room_for(self, name: Name, years: Int) -> Bool {
+  plus_years(name.expires, years) <= plus_years(@today, @policy.max_years)
 }
 
-fn Model.allows(self, registrar: Str, verb: Str, key: Str) -> Bool {
-  name = @names.get(key) else return verb == "CREATE"
+fn Model.add_term(self, edit name: Name, word: Str) {
+  years = word.to_int() else panic("not a number")
+  need(@has_room_for(name, years))
+  name.expires = plus_years(name.expires, years)
+}
+
+// The commands that the registrar can use on the name, in the order that a reply lists them.
+fn Model.offer(self, registrar: Str, key: Str) -> List<Verb> {
+  name = @names.get(key) else return [:create]
   status = @status(name)
-  is_mine = name.sponsor == registrar
-  is_live = status is "new" | "active" | "renewal" | "grace"
-  match verb {
-    "RENEW" => is_mine and is_live and @has_room_for_a_year(name)
-    "UPDATE" | "CODE" | "DELETE" | "LOCK" => is_mine and is_live and not name.is_locked
-    "UNLOCK" => is_mine and is_live and name.is_locked
-    "RESTORE" => is_mine and status == "recovery"
-    "TRANSFER" => not is_mine
-      and is_live
-      and status != "new"
-      and not name.is_locked
-      and name.code is not none
-      and name.wait_left == 0
-    "APPROVE" | "REJECT" => is_mine and status == "transfer"
-    "CANCEL" => name.gaining == registrar
-    else => false
+  if name.sponsor != registrar {
+    if name.gaining == registrar { return [:cancel] }
+    is_open = not name.is_locked and name.code is not none and name.wait_left == 0
+    return if is_open and status is "active" | "renewal" | "grace" { [:transfer] } else { [] }
+  }
+
+  match status {
+    "transfer" => [:approve, :reject]
+    "recovery" => [:restore]
+    "release" => []
+    else => {
+      var verbs: List<Verb> = if name.is_locked {
+        [:unlock]
+      } else {
+        [:update, :code, :delete, :lock]
+      }
+
+      if @has_room_for(name, 1) { verbs.insert(0, :renew) }
+      verbs
+    }
   }
 }
 
-fn Model.offer(self, registrar: Str, key: Str) -> Text {
-  listed(verbs.filter(verb => @allows(registrar, verb, key)))
+fn Model.allows(self, registrar: Str, word: Str, key: Str) -> Bool {
+  @offer(registrar, key).any(verb => verb.word() == word)
 }
 
 fn Model.summary(self, registrar: Str, key: Str) -> List<Text> {
@@ -204,7 +226,7 @@ fn Model.summary(self, registrar: Str, key: Str) -> List<Text> {
   var fields: List<Text> = [
     "name {key}",
     "status {@status(name)}",
-    "next {@offer(registrar, key)}",
+    "next {listed(@offer(registrar, key).map(verb => verb.word()))}",
     "sponsor {name.sponsor}",
     "expires {name.expires}",
     "locked {if name.is_locked { "yes" } else { "no" }}",
@@ -233,13 +255,13 @@ fn Model.change_name(edit self, registrar: Str, verb: Str, key: Str, arguments: 
 
   match verb {
     "CREATE" => {
-      name.expires = plus_years(name.expires, 1)
+      @add_term(edit name, arguments[0])
       @set(edit name, "registrant={arguments[1]}")
       for setting in arguments[2..] { @set(edit name, setting) }
     }
     "RENEW" => {
       need(arguments[0] == "{name.expires}")
-      name.expires = plus_years(name.expires, 1)
+      @add_term(edit name, arguments[1])
     }
     "UPDATE" => for setting in arguments { @set(edit name, setting) }
     "CODE" => name.code = arguments.first()
@@ -279,7 +301,7 @@ fn Model.set(self, edit name: Name, setting: Str) {
 }
 
 fn Model.hand_over(self, edit name: Name) {
-  if @has_room_for_a_year(name) { name.expires = plus_years(name.expires, 1) }
+  if @has_room_for(name, 1) { name.expires = plus_years(name.expires, 1) }
   name = Name {
     ..name,
     sponsor: name.gaining,
@@ -299,6 +321,8 @@ fn Model.lapse_if_due(self, edit name: Name) {
   }
 }
 
+// ## The clock
+
 pub fn Model.tick(edit self) {
   @today = @today.plus_days(1) else panic("too late")
   @names.retain((_, name) => name.deleted_left != 1)
@@ -312,5 +336,25 @@ pub fn Model.tick(edit self) {
     if ends_transfer { @hand_over(edit name) }
     @lapse_if_due(edit name)
     @names[key] = name
+  }
+}
+
+// Returns the fields `until`, `then` and `changes`, which it finds by letting the days go by. An
+// automatic renewal starts a new stage, even if that has the same status.
+pub fn Model.forecast(self, registrar: Str, key: Str) -> List<Text> {
+  name = @names.get(key) else return []
+  (status, offer) = (@status(name), @offer(registrar, key))
+  var future = Model { policy: @policy, today: @today }, changes: Date? = none
+  future.names[key] = name
+  loop {
+    future.tick()
+    if changes is none and future.offer(registrar, key) != offer { changes = future.today }
+    next_status = match future.names.get(key) {
+      some(later) if future.status(later) == status and later.expires == name.expires => continue
+      some(later) => future.status(later)
+      none => "available"
+    }
+
+    return ["until {future.today}", "then {next_status}", "changes {changes else future.today}"]
   }
 }

@@ -17,7 +17,7 @@ fn pick<T: Copy>(edit rng: Rng, choices: [T]) -> T { choices[rng.below(choices.s
 
 fn draw_policy(edit rng: Rng) -> Policy {
   Policy {
-    max_years: pick(edit rng, [1, 2, 10]),
+    max_years: pick(edit rng, [1, 2, 5, 10]),
     new_days: pick(edit rng, [0, 1, 5]),
     renewal_days: pick(edit rng, [0, 30, 180]),
     grace_days: pick(edit rng, [0, 3, 180]),
@@ -52,11 +52,12 @@ fn draw_line(edit rng: Rng, plain: Model, registrar: Text, verb: Str) -> Text {
   (key, id, host) =
     (pick(edit rng, domain_names), pick(edit rng, contact_ids), pick(edit rng, host_names))
   (serial, is_odd) = (rng.below(200), rng.below(6) == 0)
+  years = pick(edit rng, [1, 1, 1, 2, 4, 9])
   settings = "{draw_setting(edit rng, registrar)} {draw_setting(edit rng, registrar)}"
   match verb {
-    "CREATE" => "CREATE {key} 1 {draw_contact(edit rng, registrar)} {settings}"
-    "RENEW" if is_odd => "RENEW {key} {plain.today} 1"
-    "RENEW" => "RENEW {key} {plain.names.get(key)?.expires else plain.today} 1"
+    "CREATE" => "CREATE {key} {years} {draw_contact(edit rng, registrar)} {settings}"
+    "RENEW" if is_odd => "RENEW {key} {plain.today} {years}"
+    "RENEW" => "RENEW {key} {plain.names.get(key)?.expires else plain.today} {years}"
     "UPDATE" => "UPDATE {key} {settings}"
     "CODE" if is_odd => "CODE {key}"
     "CODE" | "TRANSFER" => "{verb} {key} sesame-{serial % 2}"
@@ -71,7 +72,7 @@ fn draw_line(edit rng: Rng, plain: Model, registrar: Text, verb: Str) -> Text {
 
 // Draws up to this many commands with one verb, in search of one that the model accepts.
 fn draw_command(edit rng: Rng, plain: Model, tries: Int) -> (Text, Text) {
-  verb = pick(edit rng, model.verbs + other_verbs)
+  verb = pick(edit rng, model.Verb.all.map(it => it.word()) + other_verbs)
   var command: (Text, Text) = ("", "")
   for _ in 0..tries {
     registrar = pick(edit rng, registrars)
@@ -83,17 +84,31 @@ fn draw_command(edit rng: Rng, plain: Model, tries: Int) -> (Text, Text) {
   command
 }
 
+// Half of the jumps end on the day that a reply says something changes, or on the day before.
+fn draw_days(edit rng: Rng, edit trio: Trio) -> Int {
+  query = "INFO {pick(edit rng, domain_names)}"
+  if rng.below(2) == 0
+      and trio.jumping.field(pick(edit rng, registrars), query, "changes") is some(text)
+      and Date.parse(text) is some(date) {
+    return time.days_between(trio.plain.today, date) - rng.below(2)
+  }
+
+  pick(edit rng, [1, 2, 5, 30, 180, 365])
+}
+
 // ## Comparing
 
 data Trio { jumping: Practice, stepping: Practice, plain: Model }
 
-fn Trio.new(policy: Policy) -> Trio {
+fn Trio.new(policy: Policy, start: Str) -> Trio {
   var trio = Trio {
     jumping: Practice { policy },
     stepping: Practice { policy },
-    plain: Model { policy, today: Date { year: 2027, month: 1, day: 1 } },
+    plain: Model { policy, today: Date.parse(start) else panic("not a date") },
   }
 
+  trio.jumping.advance(start)
+  trio.stepping.advance(start)
   trio.run("ann", "HOST CREATE ns.example.com")
   for registrar in registrars {
     trio.run(registrar, "CONTACT CREATE {registrar} {registrar}@example.com Someone")
@@ -107,8 +122,23 @@ fn Trio.expect_reply(edit self, registrar: Str, line: Str, is_accepted: Bool) {
   answer = @jumping.send(registrar, line)
   expect @stepping.send(registrar, line) == answer
   expect (line, answer.starts_with("1000 ok")) == (line, is_accepted)
-  fields = answer.lines()[1..].filter(field => field.cut(' ').0 is not "until" | "then" | "changes")
+  fields = answer.lines()[1..].filter(field => not is_forecast(field))
   expect fields.join("\n") == @plain.fields(registrar, line, is_accepted).join("\n")
+  if domain_names.first_where(key => answer.contains("\nname {key}\nstatus ")) is some(key) {
+    expect forecast_in(answer) == forecast_in(@jumping.send(registrar, "INFO {key}"))
+  }
+}
+
+fn is_forecast(field: Str) -> Bool { field.cut(' ').0 is "until" | "then" | "changes" }
+
+fn forecast_in(answer: Str) -> Text { answer.lines().filter(is_forecast).join("\n") }
+
+// The model is slow to look ahead, so this is only called when the name may have changed.
+fn Trio.expect_forecast(edit self, key: Str) {
+  for registrar in registrars {
+    expect forecast_in(@jumping.send(registrar, "INFO {key}"))
+      == @plain.forecast(registrar, key).join("\n")
+  }
 }
 
 fn Trio.run(edit self, registrar: Str, line: Str) {
@@ -124,6 +154,8 @@ fn Trio.advance(edit self, days: Int) {
     @stepping.advance("1")
     @plain.tick()
   }
+
+  for key in domain_names { @expect_forecast(key) }
 }
 
 fn Trio.expect_agreement(edit self) {
@@ -153,14 +185,18 @@ fn Trio.try_out(self, registrar: Str, line: Str) {
 test "jumping, moving day by day and a plain model all agree" (seed: u64) {
   set_time_limit(120s)
   var rng = random.new(seed)
-  var trio = Trio(draw_policy(edit rng))
+  var trio = Trio(draw_policy(edit rng), pick(edit rng, ["2027-01-01", "2027-02-28", "2028-02-29"]))
   for _ in 0..100 {
     if rng.below(7) == 0 {
-      trio.advance(pick(edit rng, [1, 2, 5, 30, 180, 365]))
+      trio.advance(draw_days(edit rng, edit trio))
     } else {
       // Most commands are ones that should work, so that a session gets somewhere.
       (registrar, line) = draw_command(edit rng, trio.plain, 12)
+      before = trio.plain.names
       trio.run(registrar, line)
+      for key in domain_names {
+        if trio.plain.names.get(key) != before.get(key) { trio.expect_forecast(key) }
+      }
     }
 
     trio.expect_agreement()
