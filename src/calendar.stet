@@ -14,10 +14,45 @@ pub const last_day: Day = time.Date { year: 9800, month: 12, day: 31 }.day_numbe
 // Returns the same date in another year, or February 28 for a February 29 that the year lacks.
 pub fn add_years(day: Day, years: Int) -> Day {
   claim if years >= 1 { result > day }
+  claim {
+    (from, to) = (time.date_of_epoch_day(day), time.date_of_epoch_day(result))
+    to.year == from.year + years
+      and to.month == from.month
+      and to.day == min(from.day, time.month_length(to.year, to.month))
+  }
 
   date = time.Date.from_day_number(day).plus_months(12 * years)
     else panic("the clock stops long before the calendar does")
   date.day_number()
+}
+
+// Returns the first day from which `day` is at most this many years ahead.
+pub fn first_day_within(years: Years, day: Day) -> Day {
+  claim every today: Day { (today >= result) == is_within(years, day, today) }
+
+  // Going back from February 29 may land on February 28, which is a day too far from it.
+  earlier = add_years(day, -years)
+  prove every today: Day { (today >= earlier + 1) == not is_within(0, today, earlier) } by {
+    time.date_round_trip_from_day(today)
+    time.date_round_trip_from_day(earlier)
+    time.epoch_day_is_monotonic(time.date_of_epoch_day(earlier), time.date_of_epoch_day(today))
+  }
+
+  prove every today: Day { (today >= earlier) == is_within(0, earlier, today) } by {
+    time.date_round_trip_from_day(today)
+    time.date_round_trip_from_day(earlier)
+    time.epoch_day_is_monotonic(time.date_of_epoch_day(today), time.date_of_epoch_day(earlier))
+  }
+
+  if add_years(earlier, years) < day { earlier + 1 } else { earlier }
+}
+
+// Whether `day` is no later than today's month and day, this many years on.
+pub spec fn is_within(years: Int, day: Day, today: Day) -> Bool {
+  (far, near) = (time.date_of_epoch_day(day), time.date_of_epoch_day(today))
+  far.year < near.year + years
+    or (far.year == near.year + years
+      and (far.month < near.month or (far.month == near.month and far.day <= near.day)))
 }
 
 pub fn parse(text: Str) -> Day? { time.Date.parse(text)?.day_number() }

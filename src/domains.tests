@@ -86,6 +86,21 @@ test "a name that's paid for as far ahead as it can be says when it can be renew
   expect registry.field("ann", "RENEW shop.test 2037-01-01 1", "expires") == "2038-01-01"
 }
 
+test "February 29 doesn't move the limit on how far ahead a name is paid for" {
+  var registry = Practice.with_contacts(Policy { max_years: 5 })
+  registry.advance("2028-02-29")
+  registry.prepare("ann", ["CREATE shop.test 4 pat"])
+
+  // Five years from this day is 2036-02-28.
+  registry.advance("2031-02-28")
+  expect registry.outcome("ann", "RENEW shop.test 2032-02-29 4")
+    == "2306 the name would be paid for too far ahead"
+
+  // One more year will end on 2037-02-28.
+  registry.advance("1")
+  expect registry.field("ann", "RENEW shop.test 2032-02-29 4", "changes") == "2032-02-28"
+}
+
 test "deleting a new name makes it available at once" {
   var registry = Practice.with_name()
   registry.advance("4")

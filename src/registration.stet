@@ -108,7 +108,7 @@ fn Registration.opens(self, action: Action, policy: Policy) -> Day? {
 
 // Before this day, adding the years would leave the name paid for too far ahead.
 fn Registration.first_day_to_add(self, years: Years, policy: Policy) -> Day {
-  calendar.add_years(@expires, years - policy.max_years)
+  calendar.first_day_within(policy.max_years, calendar.add_years(@expires, years))
 }
 
 // ## Orders
@@ -175,6 +175,11 @@ pub fn Registration.after(
   }
 
   claim if succeeds and result is some(next) and next.gaining is not none { order is :transfer(_) }
+
+  // No renewal leaves a name paid for more than `max_years` ahead.
+  claim if succeeds and order is :renew(_, _) and result is some(next) {
+    calendar.is_within(policy.max_years, next.expires, today)
+  }
 
   // Only deleting a new name skips the recovery period, and no order takes away what's paid for.
   claim if succeeds {
