@@ -30,7 +30,7 @@ Transfers
 - A transfer adds a year, unless the name would then be paid for more than `max_years` ahead.
 - A name can't be renewed while a transfer is pending, and doesn't lapse. If the transfer is rejected or canceled after the grace period, the name is treated as if that had ended on that day.
 - A transferred name keeps the old registrar's contacts until the new sponsor replaces them.
-- Both registrars get a notice when a transfer is requested and when it ends, whatever their features. A queue that's over the quota drops its oldest.
+- Both registrars get a notice when a transfer is requested and when it ends, whatever their features. If the clock ends several on one day, their notices are in the order of their names. A queue that's over the quota drops its oldest.
 - A name that a registrar has asked for counts toward its quota.
 
 Contacts and hosts

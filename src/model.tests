@@ -39,6 +39,7 @@ pub data Name {
 
 pub data Contact { creator: Text, email: Text, person: Text }
 pub data Host { creator: Text, addresses: List<Text> }
+pub data Notice { number: Int, fields: List<Text> }
 
 pub data Model {
   policy: Policy,
@@ -46,6 +47,8 @@ pub data Model {
   names: Map<Text, Name> = Map(),
   contacts: Map<Text, Contact> = Map(),
   hosts: Map<Text, Host> = Map(),
+  queues: Map<Text, List<Notice>> = Map(),  // by registrar, oldest first
+  notices_sent: Int = 0,
 }
 
 // ## Requests
@@ -62,14 +65,22 @@ pub fn Model.run(edit self, registrar: Str, line: Str) -> Bool {
   var draft = copy self
   words = line.words().map(word => Text(word))
   draft.apply(registrar, words) catch _ { return false }
+  if draft.is_over_quota(registrar) { return false }
   self = draft
   true
+}
+
+fn Model.is_over_quota(self, registrar: Str) -> Bool {
+  @names_of(registrar).size > @policy.quota
+    or @contacts.count((_, contact) => contact.creator == registrar) > @policy.quota
+    or @hosts.count((_, host) => host.creator == registrar) > @policy.quota
 }
 
 fn Model.apply(edit self, registrar: Str, words: [Text]) {
   match words {
     ["CONTACT", verb, id, ..] => @change_contact(registrar, verb, id, words[3..])
     ["HOST", verb, key, ..] => @change_host(registrar, verb, key, words[3..])
+    ["ACK", number] => @acknowledge(registrar, number)
     [verb, key, ..] => @change_name(registrar, verb, key, words[2..])
     else => panic("not a command")
   }
@@ -82,6 +93,8 @@ pub fn Model.fields(self, registrar: Str, line: Str, is_accepted: Bool) -> List<
     ["CONTACT", _, id, ..] => @describe_contact(id)
     ["HOST", _, key, ..] => @describe_host(key)
     ["INFO", key] => @summary(registrar, key) + @details(registrar, key)
+    ["LIST"] => @names_of(registrar).map(key => @list_line(key)) + ["more no"]
+    ["POLL"] | ["ACK", _] => if is_accepted { @describe_queue(registrar) } else { [] }
     [_, key, ..] => @summary(registrar, key)
     else => panic("not a request")
   }
@@ -157,6 +170,37 @@ fn Model.describe_host(self, key: Str) -> List<Text> {
     "addresses {listed(host.addresses)}",
     "linked {@host_uses(key)}",
   ]
+}
+
+// ## Notices
+
+fn Model.notify(edit self, key: Str, name: Name, event: Str) {
+  fields: List<Text> = [
+    "date {@today}",
+    "name {key}",
+    "transfer {event}",
+    "losing {name.sponsor}",
+    "gaining {name.gaining}",
+  ]
+
+  for registrar in [name.sponsor, name.gaining] {
+    @notices_sent += 1
+    edit queue = @queues.get_or_insert(registrar, [])
+    queue.push(Notice { number: @notices_sent, fields })
+    if queue.size > @policy.quota { _ = queue.remove(0) }
+  }
+}
+
+fn Model.acknowledge(edit self, registrar: Str, number: Str) {
+  edit queue = @queues.get_or_insert(registrar, [])
+  _ = queue.remove(queue.find_where(notice => "{notice.number}" == number) else fail Refused {})
+}
+
+fn Model.describe_queue(self, registrar: Str) -> List<Text> {
+  queue = @queues.get(registrar) else return ["waiting 0"]
+  oldest = queue.first() else return ["waiting 0"]
+  fields: List<Text> = ["waiting {queue.size}", "notice {oldest.number}"]
+  fields + oldest.fields
 }
 
 // ## Names
@@ -243,6 +287,21 @@ fn Model.details(self, registrar: Str, key: Str) -> List<Text> {
   fields + roles.filter_map(role => name.contacts.get(role).map(id => "{role} {id}"))
 }
 
+fn Model.names_of(self, registrar: Str) -> List<Text> {
+  @names
+    .filter_map((key, name) => if name.sponsor == registrar or name.gaining == registrar {
+      some(copy key)
+    } else {
+      none
+    })
+    .sorted()
+}
+
+// A line of LIST, without its date.
+fn Model.list_line(self, key: Str) -> Text {
+  "name {key} {@status(@names.get(key) else panic("it's registered"))}"
+}
+
 fn Model.change_name(edit self, registrar: Str, verb: Str, key: Str, arguments: [Text]) {
   need(@allows(registrar, verb, key))
   var name = @names.get(key) else Name {
@@ -278,9 +337,13 @@ fn Model.change_name(edit self, registrar: Str, verb: Str, key: Str, arguments: 
     "TRANSFER" => {
       need(name.code == arguments[0])
       name = Name { ..name, gaining: registrar, transfer_left: @policy.transfer_days, code: none }
+      @notify(key, name, "requested")
     }
-    "APPROVE" => @hand_over(edit name)
-    else => name = Name { ..name, gaining: "", transfer_left: 0 }
+    "APPROVE" => @hand_over(key, edit name)
+    else => {
+      @notify(key, name, if verb == "REJECT" { "rejected" } else { "canceled" })
+      name = Name { ..name, gaining: "", transfer_left: 0 }
+    }
   }
 
   @lapse_if_due(edit name)
@@ -300,7 +363,8 @@ fn Model.set(self, edit name: Name, setting: Str) {
   }
 }
 
-fn Model.hand_over(self, edit name: Name) {
+fn Model.hand_over(edit self, key: Str, edit name: Name) {
+  @notify(key, name, "approved")
   if @has_room_for(name, 1) { name.expires = plus_years(name.expires, 1) }
   name = Name {
     ..name,
@@ -326,14 +390,14 @@ fn Model.lapse_if_due(self, edit name: Name) {
 pub fn Model.tick(edit self) {
   @today = @today.plus_days(1) else panic("too late")
   @names.retain((_, name) => name.deleted_left != 1)
-  for key in @names.keys() {
+  for key in @names.keys().sorted() {
     var name = @names.get(key) else panic("it's registered")
     ends_transfer = name.transfer_left == 1
     name.new_left = max(name.new_left - 1, 0)
     name.wait_left = max(name.wait_left - 1, 0)
     name.transfer_left = max(name.transfer_left - 1, 0)
     name.deleted_left = max(name.deleted_left - 1, 0)
-    if ends_transfer { @hand_over(edit name) }
+    if ends_transfer { @hand_over(key, edit name) }
     @lapse_if_due(edit name)
     @names[key] = name
   }

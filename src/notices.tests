@@ -58,6 +58,21 @@ test "the notices from one jump are in the order that things happened" {
     == ["2027-06-06 shop.test approved", "2027-06-07 cafe.test approved"]
 }
 
+test "a jump that ends several transfers on one day leaves a full queue with the last of them" {
+  var registry = Practice.with_contacts(Policy { quota: 3, transfer_wait_days: 0, new_days: 0 })
+  for name in ["c.test", "a.test", "b.test"] {
+    registry.prepare("ann", ["CREATE {name} 1 pat", "CODE {name} open-sesame"])
+    registry.prepare("bo", ["TRANSFER {name} open-sesame"])
+  }
+
+  registry.policy.quota = 2
+  for days in each([0, 0, 30], [4, 1, 25]) { registry.advance("{days}") }
+  for side in ["ann", "bo"] {
+    expect drain(edit registry, side)
+      == ["2027-01-06 b.test approved", "2027-01-06 c.test approved"]
+  }
+}
+
 test "notices need their feature" {
   var registry = Practice.with_transfer("2027-06-01")
   registry.features = [:restore, :lock]

@@ -7,7 +7,7 @@ import ./practice { Practice }
 
 // There are few of each, so that commands often meet.
 const registrars: List<Text> = ["ann", "bo", "cy"]
-const domain_names: List<Text> = ["a.test", "b.test"]
+const domain_names: List<Text> = ["a.test", "b.test", "c.test", "d.test"]
 const contact_ids: List<Text> = ["ann", "bo", "cy", "kim", "lee"]
 const host_names: List<Text> = ["ns.example.com", "ns.example.org", "ns.a.test", "x.ns.b.test"]
 
@@ -26,6 +26,7 @@ fn draw_policy(edit rng: Rng) -> Policy {
     release_days: pick(edit rng, [1, 5]),
     transfer_days: pick(edit rng, [1, 5, 180]),
     transfer_wait_days: pick(edit rng, [0, 3, 60]),
+    quota: pick(edit rng, [1, 2, 3, 4, 25_000]),
   }
 }
 
@@ -45,6 +46,7 @@ fn draw_setting(edit rng: Rng, registrar: Text) -> Text {
 
 const other_verbs: List<Text> = [
   "CONTACT CREATE", "CONTACT UPDATE", "CONTACT DELETE", "HOST CREATE", "HOST UPDATE", "HOST DELETE",
+  "ACK",
 ]
 
 // Returns a well-formed line, which may have any number of things wrong with it.
@@ -66,6 +68,7 @@ fn draw_line(edit rng: Rng, plain: Model, registrar: Text, verb: Str) -> Text {
     "HOST DELETE" => "{verb} {host}"
     "HOST CREATE" | "HOST UPDATE" if host.ends_with(".test") == is_odd => "{verb} {host}"
     "HOST CREATE" | "HOST UPDATE" => "{verb} {host} 192.0.2.{serial}"
+    "ACK" => "ACK {max(plain.notices_sent - serial % 8, 0)}"
     else => "{verb} {key}"
   }
 }
@@ -122,11 +125,21 @@ fn Trio.expect_reply(edit self, registrar: Str, line: Str, is_accepted: Bool) {
   answer = @jumping.send(registrar, line)
   expect @stepping.send(registrar, line) == answer
   expect (line, answer.starts_with("1000 ok")) == (line, is_accepted)
-  fields = answer.lines()[1..].filter(field => not is_forecast(field))
+  fields = answer.lines()[1..]
+    .filter(field => not is_forecast(field))
+    .map(field => @without_list_date(registrar, field))
   expect fields.join("\n") == @plain.fields(registrar, line, is_accepted).join("\n")
   if domain_names.first_where(key => answer.contains("\nname {key}\nstatus ")) is some(key) {
     expect forecast_in(answer) == forecast_in(@jumping.send(registrar, "INFO {key}"))
   }
+}
+
+// The date on a line of LIST has to be the `until` that INFO gives.
+fn Trio.without_list_date(self, registrar: Str, field: Str) -> Text {
+  ["name", key, status, until] = field.words().list()[..] else return field
+  var reader = copy @jumping
+  expect reader.field(registrar, "INFO {key}", "until") == until
+  "name {key} {status}"
 }
 
 fn is_forecast(field: Str) -> Bool { field.cut(' ').0 is "until" | "then" | "changes" }
@@ -163,16 +176,38 @@ fn Trio.expect_agreement(edit self) {
   queries = domain_names.map(key => "INFO {key}")
     + contact_ids.map(id => "CONTACT INFO {id}")
     + host_names.map(host => "HOST INFO {host}")
+    + ["LIST", "POLL"]
   for registrar in registrars {
     for query in queries {
       @expect_reply(registrar, query, @plain.may_ask(registrar, query))
     }
   }
 
+  // Each registrar reads the front of its queue.
+  var reader = copy self
+  for registrar, queue in @plain.queues {
+    for notice in queue.first_items(5) { reader.run(registrar, "ACK {notice.number}") }
+  }
+
   // Each owner tries to delete each of its contacts and hosts.
   for id, contact in @plain.contacts { @try_out(contact.creator, "CONTACT DELETE {id}") }
   for key, _ in @plain.hosts {
     @try_out(@plain.host_owner(key) else panic("it exists"), "HOST DELETE {key}")
+  }
+}
+
+// Starts as many transfers as it can, in any order and most on one day, so that they end together.
+fn Trio.start_transfers(edit self, edit rng: Rng) {
+  var keys = copy domain_names
+  rng.shuffle(edit keys)
+  for key in keys {
+    name = @plain.names.get(key) else continue
+    @run(name.sponsor, "CODE {key} sesame-0")
+    @run(
+      pick(edit rng, registrars.filter(other => other != name.sponsor)),
+      "TRANSFER {key} sesame-0",
+    )
+    if rng.below(4) == 0 { @advance(1) }
   }
 }
 
@@ -189,6 +224,8 @@ test "jumping, moving day by day and a plain model all agree" (seed: u64) {
   for _ in 0..100 {
     if rng.below(7) == 0 {
       trio.advance(draw_days(edit rng, edit trio))
+    } else if rng.below(20) == 0 {
+      trio.start_transfers(edit rng)
     } else {
       // Most commands are ones that should work, so that a session gets somewhere.
       (registrar, line) = draw_command(edit rng, trio.plain, 12)
