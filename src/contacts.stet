@@ -1,5 +1,5 @@
 // Contacts are the people behind a name. Only the registrar that created one can see or change it.
-import ./names { ContactId, Registrar }
+import ./names { ContactId, DomainName, Registrar }
 import ./policy { Policy }
 import ./reply { Fields, Refusal }
 import ./state { Contact, State }
@@ -19,6 +19,14 @@ pub fn update(edit state: State, id: ContactId, contact: Contact) {
 }
 
 pub fn delete(edit state: State, registrar: Registrar, id: ContactId) {
+  claim if succeeds and (old state).is_valid() { state.is_valid() }
+
+  // Its creator can delete a contact exactly when no name has it.
+  claim succeeds
+    == ((old state).contacts.row(id)?.sponsor == registrar and every name: DomainName {
+      if (old state).links.row(name) is some(links) { not links.has_contact(id) }
+    })
+
   _ = find(state, registrar, id)
   if state.names_using_contact(id) > 0 { fail Refusal.in_use }
   state.contacts.remove(id)

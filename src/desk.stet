@@ -48,6 +48,9 @@ fn look_up(state: State, policy: Policy, session: Session, query: Query) -> Fiel
 }
 
 fn apply(edit state: State, policy: Policy, session: Session, command: Command) -> Fields {
+  claim if succeeds and (old state).is_valid() { state.is_valid() }
+  claim if succeeds and (old state).is_up_to_date() { state.is_up_to_date() }
+
   registrar = session.registrar
   match command {
     :advance(jump) => {

@@ -74,7 +74,11 @@ fn check_quota(state: State, policy: Policy, registrar: Registrar) {
 }
 
 fn changed(state: State, registrar: Registrar, take links: Links, settings: [Setting]) -> Links {
+  claim if succeeds and state.has_targets_of(old links) { state.has_targets_of(result) }
+
   for setting in settings {
+    invariant if state.has_targets_of(old links) { state.has_targets_of(links) }
+
     match setting {
       :registrant(id) => links.registrant = own_contact(state, registrar, id)
       :admin(some(id)) => links.admin = own_contact(state, registrar, id)

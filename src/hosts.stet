@@ -1,6 +1,6 @@
 // Hosts are name servers. Any registrar may see one or use it for a name, but only its sponsor may
 // change it.
-import ./names { HostName, Registrar }
+import ./names { DomainName, HostName, Registrar }
 import ./policy { Policy }
 import ./reply { Fields, Refusal }
 import ./state { Addresses, Host, State }
@@ -31,6 +31,15 @@ pub fn update(
 }
 
 pub fn delete(edit state: State, registrar: Registrar, name: HostName) {
+  claim if succeeds and (old state).is_valid() { state.is_valid() }
+
+  // A host is refused as in use only if some name has it.
+  claim if fails :in_use {
+    any user: DomainName {
+      (old state).links.row(user) is some(links) and links.servers.has(name)
+    }
+  }
+
   _ = find_own(state, registrar, name)
   if state.names_using_host(name) > 0 { fail Refusal.in_use }
   state.hosts.remove(name)

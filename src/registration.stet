@@ -176,6 +176,8 @@ pub fn Registration.after(
 
   claim if succeeds and result is some(next) and next.gaining is not none { order is :transfer(_) }
 
+  claim if succeeds and today < @ends and result is some(next) { today < next.ends }
+
   // No renewal leaves a name paid for more than `max_years` ahead.
   claim if succeeds and order is :renew(_, _) and result is some(next) {
     calendar.is_within(policy.max_years, next.expires, today)

@@ -32,6 +32,10 @@ pub data Links {
   servers: Servers = [],
 }
 
+pub spec fn Links.has_contact(self, id: ContactId) -> Bool {
+  @registrant == id or @admin == id or @tech == id
+}
+
 // Each contact that the name has, with its role.
 pub fn Links.contacts(self) -> List<(Text, ContactId)> {
   var contacts: List<(Text, ContactId)> = [("registrant", @registrant)]
@@ -65,6 +69,14 @@ pub RegistrationIndexes is store.Indexes<DomainName, Registration> {
 
 pub LinkIndexes is store.Indexes<DomainName, Links> {
   fn add_keys(edit self, _name: DomainName, links: Links) {
+    claim every id: ContactId {
+      @contact.has(id) == ((old @contact).has(id) or links.has_contact(id))
+    }
+
+    claim every host: HostName {
+      @host.has(host) == ((old @host).has(host) or links.servers.has(host))
+    }
+
     @contact.add(links.registrant)
     if links.admin is some(id) { @contact.add(id) }
     if links.tech is some(id) { @contact.add(id) }
@@ -142,8 +154,39 @@ pub State is saved_state.Stored {
 
     is_up_to_date = after.registrations.all_by(it => it.ends).through(after.today).count() == 0
     tx.guard_rule("no name stays in a stage that has ended", is_up_to_date)
+
+    if not tx.skips_proof {
+      proved require if before.is_valid() { after.is_valid() }
+      proved require if before.is_up_to_date() { after.is_up_to_date() }
+    }
   }
 }
+
+// **In use.** Every contact and host that a name has exists. This reads the names themselves, and
+// not the index of uses.
+pub spec fn State.is_valid(self) -> Bool {
+  every name: DomainName {
+    match @links.row(name) {
+      none => @registrations.row(name) is none
+      some(links) => @registrations.row(name) is not none and @has_targets_of(links)
+    }
+  }
+}
+
+pub spec fn State.has_targets_of(self, links: Links) -> Bool {
+  (every id: ContactId {
+    if links.has_contact(id) { @contacts.row(id) is not none }
+  }) and every host in links.servers { @hosts.row(host) is not none }
+}
+
+// No name is in a stage that has ended.
+pub spec fn State.is_up_to_date(self) -> Bool {
+  every name: DomainName {
+    if @registrations.row(name) is some(registration) { @today < registration.ends }
+  }
+}
+
+pub proof fn a_new_registry_is_valid() { claim State {}.is_valid() and State {}.is_up_to_date() }
 
 fn State.is_paired(self, name: DomainName) -> Bool { @registrations.has(name) == @links.has(name) }
 

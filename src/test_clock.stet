@@ -43,6 +43,11 @@ fn catch_up(edit state: State, policy: Policy) {
   // The clock never hands a name to a registrar that didn't ask for it.
   claim every name: DomainName { has_rightful_sponsor(old state, state, name) }
 
+  claim state.is_up_to_date()
+
+  // A name keeps its contacts and hosts until it's released.
+  claim every name: DomainName { has_rightful_links(old state, state, name) }
+
   due = state.registrations.all_by(it => it.ends).through(state.today).to_list()
   prove every name: DomainName {
     if state.registrations.row(name) is some(was) and was.ends <= state.today {
@@ -55,6 +60,11 @@ fn catch_up(edit state: State, policy: Policy) {
   for done, (name, registration) in due {
     invariant state.today == (old state).today
     invariant every other: DomainName { has_rightful_sponsor(old state, state, other) }
+    invariant every other: DomainName { has_rightful_links(old state, state, other) }
+    invariant every i in 0..done {
+      if state.registrations.row(due[i].0) is some(now) { state.today < now.ends }
+    }
+
     invariant every i in 0..done {
       state.registrations.row(due[i].0) == life.jump(due[i].1, state.today, policy)
     }
@@ -76,4 +86,13 @@ spec fn has_rightful_sponsor(before: State, after: State, name: DomainName) -> B
   now = after.registrations.row(name) else return true
   before.registrations.row(name) is some(was)
     and (now.sponsor == was.sponsor or was.gaining == now.sponsor)
+}
+
+spec fn has_rightful_links(before: State, after: State, name: DomainName) -> Bool {
+  is_released = before.registrations.row(name) is not none and after.registrations.row(name) is none
+  if is_released {
+    after.links.row(name) is none
+  } else {
+    identical(after.links.row(name), before.links.row(name))
+  }
 }
