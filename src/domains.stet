@@ -75,9 +75,11 @@ fn check_quota(state: State, policy: Policy, registrar: Registrar) {
 
 fn changed(state: State, registrar: Registrar, take links: Links, settings: [Setting]) -> Links {
   claim if succeeds and state.has_targets_of(old links) { state.has_targets_of(result) }
+  claim if succeeds { adds_only_own(state, registrar, old links, result) }
 
   for setting in settings {
     invariant if state.has_targets_of(old links) { state.has_targets_of(links) }
+    invariant adds_only_own(state, registrar, old links, links)
 
     match setting {
       :registrant(id) => links.registrant = own_contact(state, registrar, id)
@@ -93,6 +95,17 @@ fn changed(state: State, registrar: Registrar, take links: Links, settings: [Set
   }
 
   links
+}
+
+spec fn adds_only_own(state: State, registrar: Registrar, was: Links, now: Links) -> Bool {
+  (now.registrant == was.registrant or is_own(state, registrar, now.registrant))
+    and (now.admin == was.admin or is_own(state, registrar, now.admin))
+    and (now.tech == was.tech or is_own(state, registrar, now.tech))
+}
+
+spec fn is_own(state: State, registrar: Registrar, role: ContactId?) -> Bool {
+  id = role else return true
+  state.contacts.row(id)?.sponsor == registrar
 }
 
 fn own_contact(state: State, registrar: Registrar, id: ContactId) -> ContactId {

@@ -173,6 +173,11 @@ fn Trio.advance(edit self, days: Int) {
 
 fn Trio.expect_agreement(edit self) {
   expect @jumping.contents() == @stepping.contents()
+  for key, host in @plain.hosts {
+    expect @jumping.contents().hosts
+      .any(((name, row)) => Text(name) == key and Text(row.creator) == host.creator)
+  }
+
   queries = domain_names.map(key => "INFO {key}")
     + contact_ids.map(id => "CONTACT INFO {id}")
     + host_names.map(host => "HOST INFO {host}")

@@ -152,6 +152,39 @@ pub State is saved_state.Stored {
     kept_hosts = tx.keeps_rule("a host that's in use isn't deleted", hosts_stay)
     proved require kept_hosts
 
+    creators_stay = after.hosts.all_changes(before.hosts, (_, earlier, later) => {
+      earlier is none or later is none or earlier?.creator == later?.creator
+    })
+      and after.contacts.all_changes(before.contacts, (_, earlier, later) => {
+        earlier is none or later is none or earlier?.sponsor == later?.sponsor
+      })
+
+    kept_creators = tx.keeps_rule("a contact or a host keeps its creator", creators_stay)
+    proved require kept_creators
+
+    contacts_are_own = after.links.all_changes(before.links, (name, earlier, later) => {
+      links = later else return true
+      after.may_fill_role(name, earlier?.registrant, links.registrant)
+        and after.may_fill_role(name, earlier?.admin, links.admin)
+        and after.may_fill_role(name, earlier?.tech, links.tech)
+    })
+
+    kept_own = tx.keeps_rule("a name is only given its sponsor's contacts", contacts_are_own)
+    proved require kept_own
+
+    frozen_names_stay = after.links.all_changes(before.links, (name, _, later) => {
+      later is none or not before.is_frozen(name)
+    })
+      and after.hosts.all_changes(before.hosts, (host, _, later) => {
+        later is none or not before.is_frozen(host.parent())
+      })
+
+    kept_frozen = tx.keeps_rule(
+      "a frozen name isn't updated, and nor are the hosts under it",
+      frozen_names_stay,
+    )
+    proved require kept_frozen
+
     is_up_to_date = after.registrations.all_by(it => it.ends).through(after.today).count() == 0
     tx.guard_rule("no name stays in a stage that has ended", is_up_to_date)
 
@@ -189,6 +222,19 @@ pub spec fn State.is_up_to_date(self) -> Bool {
 pub proof fn a_new_registry_is_valid() { claim State {}.is_valid() and State {}.is_up_to_date() }
 
 fn State.is_paired(self, name: DomainName) -> Bool { @registrations.has(name) == @links.has(name) }
+
+// A role may keep the contact that it had, which after a transfer is the old sponsor's.
+fn State.may_fill_role(self, name: DomainName, earlier: ContactId?, later: ContactId?) -> Bool {
+  id = later else return true
+  earlier == id
+    or (@contacts.get(id) is some(contact) and @registrations.get(name)?.sponsor == contact.sponsor)
+}
+
+// This doesn't ask `Registration.refusal`, or a slip there would change the rule too.
+fn State.is_frozen(self, name: DomainName) -> Bool {
+  @registrations.get(name) is some(registration)
+    and (registration.is_locked or registration.stage is :transfer | :recovery | :release)
+}
 
 // The name has to be registered.
 pub fn State.links_of(self, name: DomainName) -> Links {

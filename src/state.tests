@@ -6,6 +6,10 @@ import ./practice { Practice }
 fn broken_by(make_edit: fn(edit State)) -> Text? {
   var registry = Practice.with_name()
   registry.prepare("ann", ["HOST CREATE ns.example.com", "UPDATE shop.test ns=ns.example.com"])
+  broken_in(registry, make_edit)
+}
+
+fn broken_in(registry: Practice, make_edit: fn(edit State)) -> Text? {
   var after = copy registry.state, tx = saved_state.fake_tx("", Moment.epoch())
   make_edit(edit after)
   saved_state.run_rules(registry.state, after, edit tx)
@@ -43,4 +47,40 @@ test "a name can't be left with a missing contact or host" {
   )
   expect broken_by(state => state.links.put("shop.test", links))
     == "a name only uses contacts and hosts that exist"
+}
+
+test "a contact or a host can't be given another creator" {
+  rule = "a contact or a host keeps its creator"
+  contact = Contact { sponsor: "ann", email: "sam@example.com", person: "Sam" }
+  expect broken_by(state => state.contacts.put("sam", contact)) == rule
+  host = Host { creator: "bo", addresses: [] }
+  expect broken_by(state => state.hosts.put("ns.example.com", host)) == rule
+}
+
+test "a name can't be given another registrar's contact, but can keep one" {
+  links = each(
+    Links { registrant: "sam" },
+    Links { registrant: "pat", admin: "sam" },
+    Links { registrant: "pat", tech: "sam" },
+  )
+  expect broken_by(state => state.links.put("shop.test", links))
+    == "a name is only given its sponsor's contacts"
+
+  var registry = Practice.with_transfer("2027-06-01")
+  registry.prepare("ann", ["APPROVE shop.test"])
+  expect broken_in(registry, state => state.links.put("shop.test", links)) is none
+}
+
+test "a name that's locked, in transfer or in recovery can't be updated, and nor can its hosts" {
+  var registry = Practice.with_transfer("2027-06-01")
+  if each(none, some("LOCK"), some("DELETE")) is some(verb) {
+    registry.prepare("ann", ["REJECT shop.test", "{verb} shop.test"])
+  }
+
+  rule = "a frozen name isn't updated, and nor are the hosts under it"
+  links = Links { registrant: "pat", tech: "pat" }
+  expect broken_in(registry, state => state.links.put("shop.test", links)) == rule
+  host = Host { creator: "ann", addresses: [] }
+  expect broken_in(registry, state => state.hosts.put("ns.shop.test", host)) == rule
+  expect broken_in(registry, state => state.hosts.put("ns.cafe.test", host)) is none
 }
