@@ -6,6 +6,8 @@ import ./notices
 import ./policy { Policy }
 import ./protocol { Command, Query }
 import ./reply { Fields, Refusal }
+import ./rights
+import ./names { HostName }
 import ./session { Session }
 import ./state { Contact, State }
 import ./status
@@ -18,6 +20,31 @@ pub fn answer(state: State, policy: Policy, session: Session, query: Query) -> T
 
 // Returns the reply to a command. It works on a draft, so one that's refused changes nothing.
 pub fn run(edit state: State, policy: Policy, session: Session, command: Command) -> Text {
+  // A refused command changes nothing.
+  claim result.starts_with("1000 ") or identical(state, old state)
+
+  // **Rights.** Only the operator moves the clock, and no other command takes or changes what
+  // belongs to another registrar.
+  claim if state.today != (old state).today { Text(session.registrar) == "operator" }
+  claim if command is :advance(_) {
+    Text(session.registrar) == "operator" or identical(state, old state)
+  }
+
+  claim if command is not :advance(_) {
+    rights.respects_names(old state, state, session.registrar, command)
+  }
+
+  claim rights.respects_contacts(old state, state, session.registrar)
+  claim every host: HostName {
+    if host.parent() returns parent {
+      rights.respects_host(old state, state, session.registrar, host, parent)
+    }
+  }
+
+  claim if command is :acknowledge(_) {
+    rights.respects_queues(old state, state, session.registrar)
+  }
+
   var draft = copy state
   fields = apply(edit draft, policy, session, command) catch refusal {
     return reply.refused(refusal, subject_status(state, policy, session, command))

@@ -14,6 +14,9 @@ import ./policy { Policy }
 import ./state { database }
 import ./talk
 
+// Every change goes through talk.save, and so through desk.run.
+claim never uses saved_state.Database.change except [talk.save]
+
 data Options is cli.Cli {
   listen: net.Address,  // where registrars connect
   policy: cli.File?,    // a JSON file with the zones and the length of each period

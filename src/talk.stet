@@ -37,6 +37,15 @@ pub fn handle_connection(
 }
 
 fn converse(edit connection: listener.Connection, policy: Policy, tokens: config.Tokens) {
+  // Each request is carried out for the registrar that signed in on this connection.
+  claim before desk.run(session: used) {
+    any sign_in returned opened { used.registrar == opened.registrar }
+  }
+
+  claim before desk.answer(session: used) {
+    any sign_in returned opened { used.registrar == opened.registrar }
+  }
+
   session = sign_in(edit connection, policy, tokens) catch Refusal(refusal) {
     // The client may be speaking another protocol, so its later lines mustn't run as commands.
     return connection.send(reply.refused(refusal))
@@ -58,6 +67,11 @@ fn read_request(edit connection: listener.Connection) -> Request {
 }
 
 fn sign_in(edit connection: listener.Connection, policy: Policy, tokens: config.Tokens) -> Session {
+  // A session is only opened for the account that the token belongs to.
+  claim if succeeds {
+    last auth_throttle.verify_token_text returned :valid(owner) and owner == Text(result.registrar)
+  }
+
   :login(account, token, features) = read_request(edit connection) else fail Refusal.not_signed_in
   match auth_throttle.verify_token_text(connection.socket, token, tokens) {
     :valid(owner) if owner == account => {}
