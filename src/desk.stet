@@ -78,6 +78,24 @@ fn apply(edit state: State, policy: Policy, session: Session, command: Command) 
   claim if succeeds and (old state).is_valid() { state.is_valid() }
   claim if succeeds and (old state).is_up_to_date() { state.is_up_to_date() }
 
+  // **What's next.** A command on a registered name is refused if `next` doesn't list it. If `next`
+  // does, it's only refused for its arguments or the quota.
+  claim if command is :order(name, order) and (old state).registrations.row(name) is some(was) {
+    if status.offers(was, session, order.action(), (old state).today, policy) {
+      succeeds or fails :wrong_expiry | :term_too_long | :wrong_code | :over_quota
+    } else {
+      fails
+    }
+  }
+
+  claim if command is :update(name, _) and (old state).registrations.row(name) is some(was) {
+    if status.offers(was, session, :update, (old state).today, policy) {
+      succeeds or fails :no_contact | :not_yours | :no_host
+    } else {
+      fails
+    }
+  }
+
   registrar = session.registrar
   match command {
     :advance(jump) => {

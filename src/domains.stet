@@ -76,6 +76,7 @@ fn check_quota(state: State, policy: Policy, registrar: Registrar) {
 fn changed(state: State, registrar: Registrar, take links: Links, settings: [Setting]) -> Links {
   claim if succeeds and state.has_targets_of(old links) { state.has_targets_of(result) }
   claim if succeeds { adds_only_own(state, registrar, old links, result) }
+  claim succeeds or fails :no_contact | :not_yours | :no_host
 
   for setting in settings {
     invariant if state.has_targets_of(old links) { state.has_targets_of(links) }

@@ -52,6 +52,13 @@ pub fn Registration.refusal(
   today: Day,
   policy: Policy,
 ) -> Refusal? {
+  claim if action is not :renew { (result is none) == @is_documented(action, registrar, today) }
+  claim if action is :renew {
+    (result is none)
+      == (@is_documented(action, registrar, today)
+        and calendar.is_within(policy.max_years, calendar.add_years(@expires, 1), today))
+  }
+
   match action.by {
     :sponsor => if registrar != @sponsor { return :not_yours }
     :other => if registrar == @sponsor { return :already_yours }
@@ -64,6 +71,26 @@ pub fn Registration.refusal(
   if @code is none and action is :transfer { return :no_code }
   if @opens(action, policy) is some(day) and today < day { return :too_early }
   none
+}
+
+// README.md's table of a name's life, with its rules on locks and transfers. This doesn't read
+// stages.stet, or a slip there would change both.
+spec fn Registration.is_documented(self, action: Action, registrar: Registrar, today: Day) -> Bool {
+  is_mine = registrar == @sponsor
+  is_live = @stage is :new | :active | :renewal | :grace
+  match action {
+    :renew => is_mine and is_live
+    :update | :code | :delete | :lock => is_mine and is_live and not @is_locked
+    :unlock => is_mine and is_live and @is_locked
+    :restore => is_mine and @stage is :recovery
+    :approve | :reject => is_mine and @stage is :transfer
+    :cancel => @gaining == registrar
+    :transfer => not is_mine
+      and @stage is :active | :renewal | :grace
+      and not @is_locked
+      and @code is not none
+      and today >= @transferable
+  }
 }
 
 // Returns the first day on which the stage, or what the registrar can do, changes by itself.
@@ -159,6 +186,10 @@ pub fn Registration.after(
       else => true
     })
 
+  claim if @refusal(order.action(), registrar, today, policy) is none {
+    succeeds or fails :wrong_expiry | :term_too_long | :wrong_code
+  }
+
   // **Strangers.** Another registrar can only ask for the name, with its code, or take that back.
   claim if succeeds and registrar != @sponsor {
     result is some(next) and next.sponsor == @sponsor and next.expires >= @expires and match order {
@@ -175,6 +206,11 @@ pub fn Registration.after(
   }
 
   claim if succeeds and result is some(next) and next.gaining is not none { order is :transfer(_) }
+
+  // Whichever order sends a name to recovery, it gets the whole period.
+  claim if succeeds and result is some(next) and next.stage is :recovery {
+    next.ends == today + policy.recovery_days
+  }
 
   claim if succeeds and today < @ends and result is some(next) { today < next.ends }
 

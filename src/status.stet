@@ -1,7 +1,8 @@
 // What replies say about a name.
-import ./calendar
+import ./calendar { Day }
 import ./names { DomainName, Registrar }
 import ./policy { Policy }
+import ./registration { Registration }
 import ./reply { Fields }
 import ./session { Session }
 import ./stages { Action }
@@ -18,8 +19,7 @@ pub fn summary(state: State, policy: Policy, session: Session, name: DomainName)
   }
 
   verbs = Action.all
-    .filter(action => session.has_feature_for(action))
-    .filter(action => registration.refusal(action, registrar, state.today, policy) is none)
+    .filter(action => offers(registration, session, action, state.today, policy))
     .map(action => action.verb())
   var fields: Fields = [
     "name {name}",
@@ -35,6 +35,18 @@ pub fn summary(state: State, policy: Policy, session: Session, name: DomainName)
 
   if registration.gaining is some(gaining) { fields.push("gaining {gaining}") }
   fields
+}
+
+// Whether `next` lists the action.
+pub fn offers(
+  registration: Registration,
+  session: Session,
+  action: Action,
+  today: Day,
+  policy: Policy,
+) -> Bool {
+  session.has_feature_for(action)
+    and registration.refusal(action, session.registrar, today, policy) is none
 }
 
 // What INFO adds to the summary. Only the sponsor sees the contacts.
