@@ -81,7 +81,7 @@ fn apply(edit state: State, policy: Policy, session: Session, command: Command) 
   // **What's next.** A command on a registered name is refused if `next` doesn't list it. If `next`
   // does, it's only refused for its arguments or the quota.
   claim if command is :order(name, order) and (old state).registrations.row(name) is some(was) {
-    if status.offers(was, session, order.action(), (old state).today, policy) {
+    if status.offers(was.redacted(), session, order.action(), (old state).today, policy) {
       succeeds or fails :wrong_expiry | :term_too_long | :wrong_code | :over_quota
     } else {
       fails
@@ -89,12 +89,15 @@ fn apply(edit state: State, policy: Policy, session: Session, command: Command) 
   }
 
   claim if command is :update(name, _) and (old state).registrations.row(name) is some(was) {
-    if status.offers(was, session, :update, (old state).today, policy) {
+    if status.offers(was.redacted(), session, :update, (old state).today, policy) {
       succeeds or fails :no_contact | :not_yours | :no_host
     } else {
       fails
     }
   }
+
+  // The reply to a command on a name has no fields but those that INFO starts with.
+  claim if succeeds and command.subject() is not none { result.is_empty() }
 
   registrar = session.registrar
   match command {

@@ -11,6 +11,7 @@ import server/listener
 import server/saved_state
 import ./names { Registrar }
 import ./policy { Policy }
+import ./privacy
 import ./state { database }
 import ./talk
 

@@ -138,6 +138,20 @@ fn Registration.first_day_to_add(self, years: Years, policy: Policy) -> Day {
   calendar.first_day_within(policy.max_years, calendar.add_years(@expires, years))
 }
 
+// ## The transfer code
+
+// Returns a copy to word a reply from, which says whether there's a code but not which.
+pub fn Registration.redacted(self) -> Registration {
+  Registration { ..self, code: if @code is none { none } else { TransferCode { hash: [0; 32] } } }
+}
+
+// Whether both have a code, and are the same in all else.
+pub spec fn Registration.differs_only_in_code(self, other: Registration) -> Bool {
+  @code is not none
+    and other.code is not none
+    and Registration { ..self, code: other.code } == other
+}
+
 // ## Orders
 
 // An action with its arguments. A renewal gives the current expiry date, so that one which is sent

@@ -6,20 +6,30 @@ import ./registration { Registration }
 import ./reply { Fields }
 import ./session { Session }
 import ./stages { Action }
-import ./state { State }
+import ./state { Links, Servers, State }
 
 const page_size = 100
 
 // The name's status, what this registrar can do next, and when that will change if nobody acts.
 pub fn summary(state: State, policy: Policy, session: Session, name: DomainName) -> Fields {
-  registrar = session.registrar
   registration = state.registrations.get(name) else {
     if not policy.serves(name) { return ["name {name}", "status unserved", "next none"] }
     return ["name {name}", "status available", "next CREATE"]
   }
 
+  describe(name, registration.redacted(), session, state.today, policy)
+}
+
+// This isn't given the State or the transfer code, so it has no secret to give away.
+fn describe(
+  name: DomainName,
+  registration: Registration,
+  session: Session,
+  today: Day,
+  policy: Policy,
+) -> Fields {
   verbs = Action.all
-    .filter(action => offers(registration, session, action, state.today, policy))
+    .filter(action => offers(registration, session, action, today, policy))
     .map(action => action.verb())
   var fields: Fields = [
     "name {name}",
@@ -27,7 +37,7 @@ pub fn summary(state: State, policy: Policy, session: Session, name: DomainName)
     "until {calendar.format(registration.ends)}",
     "then {registration.following(policy)?.stage.name else "available"}",
     reply.list_field("next", verbs),
-    "changes {calendar.format(registration.next_change(registrar, state.today, policy))}",
+    "changes {calendar.format(registration.next_change(session.registrar, today, policy))}",
     "sponsor {registration.sponsor}",
     "expires {calendar.format(registration.expires)}",
     "locked {if registration.is_locked { "yes" } else { "no" }}",
@@ -53,16 +63,15 @@ pub fn offers(
 pub fn details(state: State, registrar: Registrar, name: DomainName) -> Fields {
   registration = state.registrations.get(name) else return []
   links = state.links_of(name)
-  var fields: Fields = [
-    "created {calendar.format(registration.created)}",
-    reply.list_field("ns", links.servers.map(host => Text(host))),
-  ]
-  if registrar == registration.sponsor {
-    for (role, id) in links.contacts() { fields.push("{role} {id}") }
-  }
-
-  fields
+  fields = public_details(registration.created, links.servers)
+  if registrar == registration.sponsor { fields + contact_details(links) } else { fields }
 }
+
+fn public_details(created: Day, servers: Servers) -> Fields {
+  ["created {calendar.format(created)}", reply.list_field("ns", servers.map(host => Text(host)))]
+}
+
+fn contact_details(links: Links) -> Fields { links.contacts().map(((role, id)) => "{role} {id}") }
 
 // One page of the names that the registrar sponsors or has asked for, in alphabetical order.
 pub fn list(state: State, registrar: Registrar, after: DomainName?) -> Fields {

@@ -1,0 +1,94 @@
+// Proves that replies don't give away secrets. Each function answers a request, changes a secret,
+// and answers it again. Nothing calls them. privacy.tests tries the requests that they leave out.
+import ./desk
+import ./names { ContactId, DomainName }
+import ./policy { Policy }
+import ./protocol { Command, Query }
+import ./registration { Registration }
+import ./session { Session }
+import ./state { Contact, Email, Links, Person, State }
+
+// The e-mail address and the person of another registrar's contact make no difference to any query.
+pub fn contact_is_hidden_from_queries(
+  edit state: State,
+  policy: Policy,
+  session: Session,
+  query: Query,
+  id: ContactId,
+  email: Email,
+  person: Person,
+) -> Bool fails nothing {
+  claim result
+
+  contact = state.contacts.get(id) else return true
+  if contact.sponsor == session.registrar { return true }
+  before = desk.answer(state, policy, session, query)
+  state.contacts.put(id, Contact { ..contact, email, person })
+  before == desk.answer(state, policy, session, query)
+}
+
+// Nor do they to the reply to a CONTACT command.
+pub fn contact_is_hidden_from_commands(
+  edit state: State,
+  policy: Policy,
+  session: Session,
+  command: Command,
+  id: ContactId,
+  email: Email,
+  person: Person,
+) -> Bool fails nothing {
+  claim result
+
+  if command is not :create_contact(_, _, _) | :update_contact(_, _, _) | :delete_contact(_) {
+    return true
+  }
+
+  contact = state.contacts.get(id) else return true
+  if contact.sponsor == session.registrar { return true }
+  var first = copy state
+
+  // allow(lost-edit): only the reply matters
+  before = desk.run(edit first, policy, session, command)
+  state.contacts.put(id, Contact { ..contact, email, person })
+  before == desk.run(edit state, policy, session, command)
+}
+
+// Which contacts another registrar's name has makes no difference to any query, even for a
+// registrar that has asked for the name. But a contact's creator is told how many names use it.
+pub fn roles_are_hidden(
+  edit state: State,
+  policy: Policy,
+  session: Session,
+  query: Query,
+  name: DomainName,
+  other: Links,
+) -> Bool fails nothing {
+  claim result
+
+  links = state.links.get(name) else return true
+  if state.registrations.get(name)?.sponsor == session.registrar { return true }
+  if query is :contact(id) and state.contacts.get(id)?.sponsor == session.registrar { return true }
+  before = desk.answer(state, policy, session, query)
+  state.links.put(name, Links { ..other, servers: links.servers })
+  before == desk.answer(state, policy, session, query)
+}
+
+// Which transfer code a name has makes no difference to a query, even for its sponsor. This leaves
+// out LIST, since a proof can't compare two walks over a table that has changed.
+pub fn code_is_hidden(
+  edit state: State,
+  policy: Policy,
+  session: Session,
+  query: Query,
+  name: DomainName,
+  other: Registration,
+) -> ProofOnly<Bool> fails nothing {
+  claim result
+
+  if query is :names(_) { return proof_only(true) }
+  registration = state.registrations.get(name) else return proof_only(true)
+  before = desk.answer(state, policy, session, query)
+  state.registrations.put(name, other)
+  after = desk.answer(state, policy, session, query)
+  proof_only(before == after or not registration.differs_only_in_code(other))
+}
