@@ -6,7 +6,7 @@ import ./notices
 import ./policy { Policy }
 import ./registration { Order, Registration }
 import ./reply { Refusal }
-import ./state { Links, Servers, State, max_names }
+import ./state { Links, Notice, Servers, State, max_names }
 
 // A change to one of the things that a name refers to.
 pub type Setting = registrant(ContactId) | admin(ContactId?) | tech(ContactId?) | servers(Servers)
@@ -53,15 +53,15 @@ pub fn carry_out(
   today = state.today
   replacement = registration.after(order, registrar, today, policy)
   if order is :transfer(_) { check_quota(state, policy, registrar) }
-  match (order, replacement) {
-    (:transfer(_), some(pending)) =>
-      notices.post(edit state, policy, name, pending, :requested, today)
-    (:approve, _) => notices.post(edit state, policy, name, registration, :approved, today)
-    (:reject, _) => notices.post(edit state, policy, name, registration, :rejected, today)
-    (:cancel, _) => notices.post(edit state, policy, name, registration, :canceled, today)
-    else => {}
+  notice: Notice? = match (order, replacement) {
+    (:transfer(_), some(pending)) => notices.about(name, pending, :requested, today)
+    (:approve, _) => notices.about(name, registration, :approved, today)
+    (:reject, _) => notices.about(name, registration, :rejected, today)
+    (:cancel, _) => notices.about(name, registration, :canceled, today)
+    else => none
   }
 
+  if notice is some(news) { notices.post(edit state, policy, news) }
   state.replace_registration(name, replacement)
 }
 

@@ -1,5 +1,6 @@
 // Each registrar has a queue of notices about transfers. They're kept whether or not it has agreed
 // to the feature, so that a later session can read them.
+import server/store
 import ./calendar { Day }
 import ./names { DomainName, Registrar }
 import ./policy { Policy }
@@ -7,35 +8,47 @@ import ./registration { Registration }
 import ./reply { Fields, Refusal }
 import ./state { Notice, State, TransferEvent }
 
-// Tells both sides what has happened. `pending` is the name as it is while the transfer is pending.
-pub fn post(
-  edit state: State,
-  policy: Policy,
-  name: DomainName,
-  pending: Registration,
-  event: TransferEvent,
-  day: Day,
-) {
+// `pending` is the name as it is while the transfer is pending.
+pub fn about(name: DomainName, pending: Registration, event: TransferEvent, day: Day) -> Notice {
   gaining = pending.gaining else panic("a name in transfer has a gaining registrar")
-  for registrar in [pending.sponsor, gaining] {
-    state.last_notice_id += 1
-    state.notices.insert((registrar, state.last_notice_id), Notice {
-      day,
-      name,
-      event,
-      losing: pending.sponsor,
-      gaining,
-    })
+  Notice { day, name, event, losing: pending.sponsor, gaining }
+}
+
+// Tells both sides what has happened.
+pub fn post(edit state: State, policy: Policy, notice: Notice) {
+  claim identical(queues_of(old state).after_posting(policy, notice), some(queues_of(state)))
+
+  enqueue(edit state.notices, edit state.last_notice_id, policy, notice)
+}
+
+type Notices = store.Table<(Registrar, Int), Notice>
+
+fn enqueue(edit notices: Notices, edit last_id: Int, policy: Policy, notice: Notice) {
+  for registrar in [notice.losing, notice.gaining] {
+    last_id += 1
+    notices.insert((registrar, last_id), notice)
 
     // A registrar that never reads its notices mustn't hold up a transfer, so its oldest are
     // dropped.
-    excess = state.notices.count_under(registrar) - policy.quota
+    excess = notices.count_under(registrar) - policy.quota
     if excess > 0 {
-      for key in state.notices.all().under(registrar).limit(excess).keys() {
-        state.notices.remove(key)
-      }
+      for key in notices.all().under(registrar).limit(excess).keys() { notices.remove(key) }
     }
   }
+}
+
+// All that posting reads or changes. Proofs use it to say that two ways of posting agree.
+pub data Queues { notices: Notices, last_id: Int }
+
+pub spec fn queues_of(state: State) -> Queues {
+  Queues { notices: state.notices, last_id: state.last_notice_id }
+}
+
+// To a proof, this is none if `enqueue` doesn't return.
+pub fn Queues.after_posting(self, policy: Policy, notice: Notice) -> Queues? {
+  var queues = copy self
+  enqueue(edit queues.notices, edit queues.last_id, policy, notice)
+  queues
 }
 
 pub fn describe_oldest(state: State, registrar: Registrar) -> Fields {

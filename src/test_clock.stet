@@ -5,7 +5,7 @@ import ./notices
 import ./policy { Policy }
 import ./registration as life
 import ./reply { Fields, Refusal }
-import ./state { State }
+import ./state { Notice, State }
 
 const operator: Registrar = "operator"
 
@@ -25,12 +25,102 @@ pub fn advance(edit state: State, policy: Policy, registrar: Registrar, jump: Ju
 
   if days < 0 { fail Refusal.backward }
   if days > min(max_jump, calendar.last_day - state.today) { fail Refusal.too_far }
+  post_all(edit state, policy, approvals_through(state, state.today + days))
   state.today += days
   catch_up(edit state, policy)
 }
 
-// No name's life depends on another's, so each is taken straight to the new day. Only the notices
-// depend on the order, which is by the day that a stage ends, as it would be day by day.
+// A transfer that goes ahead because its time is up. They're ordered by day, and then by name.
+data Approval { day: Day, name: DomainName, losing: Registrar, gaining: Registrar }
+
+Approval is Ordered
+
+fn Approval.as_notice(self) -> Notice {
+  Notice { day: @day, name: @name, event: :approved, losing: @losing, gaining: @gaining }
+}
+
+// Returns the transfers that will have gone ahead by this day.
+fn approvals_through(state: State, day: Day) -> List<Approval> {
+  claim are_the_approvals(result, state, day)
+
+  due = state.registrations.all_by(it => it.ends).through(day).to_list()
+  prove every name: DomainName {
+    if state.registrations.row(name) is some(was) and was.ends <= day {
+      any i in 0..due.size { due[i].0 == name }
+    }
+  }
+
+  prove every i in 0..due.size {
+    state.registrations.row(due[i].0) == due[i].1 and due[i].1.ends <= day
+  }
+
+  var approvals = List<Approval>()
+  for done, (name, registration) in due {
+    invariant every approval in approvals { is_approval(approval, state, day) }
+    invariant every i in 0..done {
+      every approval: Approval {
+        if approval.name == due[i].0 and is_approval(approval, state, day) {
+          approvals.has(approval)
+        }
+      }
+    }
+
+    if registration.stage is :transfer {
+      gaining = registration.gaining else panic("a name in transfer has a gaining registrar")
+      approvals.push(Approval {
+        day: registration.ends,
+        name,
+        losing: registration.sponsor,
+        gaining,
+      })
+    }
+  }
+
+  // The index gives them in this order already, but the store's claims don't promise that of ties.
+  approvals.sort()
+  approvals.dedup()
+  approvals
+}
+
+spec fn are_the_approvals(approvals: [Approval], state: State, day: Day) -> Bool {
+  approvals.strictly_sorted((a, b) => a < b)
+    and (every approval in approvals { is_approval(approval, state, day) })
+    and every approval: Approval {
+      if is_approval(approval, state, day) { approvals.has(approval) }
+    }
+}
+
+spec fn is_approval(approval: Approval, state: State, day: Day) -> Bool {
+  state.registrations.row(approval.name) is some(pending)
+    and approval.day == pending.ends
+    and approval.day <= day
+    and approval.losing == pending.sponsor
+    and pending.gaining == approval.gaining
+}
+
+fn post_all(edit state: State, policy: Policy, approvals: [Approval]) {
+  claim identical(
+    posted(notices.queues_of(old state), policy, approvals),
+    some(notices.queues_of(state)),
+  )
+
+  for done, approval in approvals {
+    invariant identical(
+      posted(notices.queues_of(old state), policy, approvals[..done]),
+      some(notices.queues_of(state)),
+    )
+
+    notices.post(edit state, policy, approval.as_notice())
+  }
+}
+
+spec fn posted(start: notices.Queues, policy: Policy, approvals: [Approval]) -> notices.Queues? {
+  last = approvals.last() else return start
+  earlier = try posted(start, policy, approvals[..approvals.size - 1])
+  earlier.after_posting(policy, last.as_notice())
+}
+
+// No name's life depends on another's, so each is taken straight to the new day.
 fn catch_up(edit state: State, policy: Policy) {
   // Every name makes the jump, and none is skipped.
   claim every name: DomainName {
@@ -72,10 +162,6 @@ fn catch_up(edit state: State, policy: Policy) {
     invariant every other: DomainName {
       state.registrations.row(other) == (old state).registrations.row(other)
         or any i in 0..done { due[i].0 == other }
-    }
-
-    if registration.stage is :transfer {
-      notices.post(edit state, policy, name, registration, :approved, registration.ends)
     }
 
     state.replace_registration(name, registration.on(state.today, policy))
