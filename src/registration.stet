@@ -373,6 +373,19 @@ pub proof fn two_jumps_are_one(start: Registration, stop: Int, last: Int, policy
   }
 }
 
+// A name that's in transfer after a jump was in that same transfer before it.
+pub proof fn a_jump_starts_no_transfer(start: Registration, last: Int, policy: Policy) {
+  decreases last + 1 - start.ends
+
+  claim if jump(start, last, policy) is some(later) and later.gaining is not none {
+    later == start and last < start.ends
+  }
+
+  if start.ends <= last and start.following(policy) is some(next) {
+    a_jump_starts_no_transfer(next, last, policy)
+  }
+}
+
 // Returns the registration as it will be on the day that its stage ends.
 pub fn Registration.following(self, policy: Policy) -> Registration? {
   claim if result is some(next) { next.ends > @ends }

@@ -1,4 +1,6 @@
 // The test clock, which only moves when the operator says so.
+part jump_proof
+
 import ./calendar { Day }
 import ./names { DomainName, Registrar }
 import ./notices
@@ -14,9 +16,23 @@ const max_jump = 36_525
 
 pub type Jump = by(days: Int) | to(day: Day)
 
+spec fn Jump.target(self, today: Int) -> Int {
+  match self {
+    :by(days) => today + days
+    :to(day) => day
+  }
+}
+
 pub fn describe(state: State) -> Fields { ["today {calendar.format(state.today)}"] }
 
 pub fn advance(edit state: State, policy: Policy, registrar: Registrar, jump: Jump) {
+  // The operator's jump is only refused for going back or too far, and ends on the day asked for.
+  claim {
+    (from, to) = ((old state).today, jump.target((old state).today))
+    succeeds == (registrar == operator and from <= to <= min(from + 36_525, calendar.last_day))
+      and (fails or state.today == to)
+  }
+
   if registrar != operator { fail Refusal.not_operator }
   days = match jump {
     :by(count) => count

@@ -1,0 +1,96 @@
+// Proves the brief's rule about jumps, of all that the registry stores. Nothing calls this code.
+part of test_clock
+
+// **Jumps.** Stopping on the way makes no difference. Any jump can be split at any day, so it also
+// gives the same result as moving day by day.
+pub fn stopping_makes_no_difference(
+  state: State,
+  policy: Policy,
+  stop: Day,
+  last: Day,
+) -> ProofOnly<Bool> {
+  claim if succeeds { result }
+
+  var whole = copy state
+
+  // allow(lost-edit): only the proof reads it
+  advance(edit whole, policy, operator, :to(last))
+  var halfway = copy state
+  advance(edit halfway, policy, operator, :to(stop))
+  var split = copy halfway
+
+  // allow(lost-edit): only the proof reads it
+  advance(edit split, policy, operator, :to(last))
+
+  prove every name: DomainName {
+    whole.registrations.row(name) == split.registrations.row(name)
+  } by {
+    if state.registrations.row(name) is some(was) {
+      life.two_jumps_are_one(was, stop, last, policy)
+    }
+  }
+
+  prove every name: DomainName { identical(whole.links.row(name), split.links.row(name)) }
+
+  (all, early, late) = (
+    approvals_through(state, last),
+    approvals_through(state, stop),
+    approvals_through(halfway, last),
+  )
+  prove every approval: Approval {
+    is_approval(approval, halfway, last)
+      == (is_approval(approval, state, last) and approval.day > stop)
+  } by {
+    if state.registrations.row(approval.name) is some(was) {
+      life.a_jump_starts_no_transfer(was, stop, policy)
+    }
+  }
+
+  proof joined_approvals(all, early, late, stop)
+  proof posting_in_two_parts(notices.queues_of(state), policy, early, late)
+  prove identical(notices.queues_of(whole), notices.queues_of(split))
+  proof_only(are_the_same(whole, split))
+}
+
+spec fn are_the_same(a: State, b: State) -> Bool {
+  a.today == b.today
+    and (every name: DomainName {
+      a.registrations.row(name) == b.registrations.row(name)
+        and identical(a.links.row(name), b.links.row(name))
+    })
+    and identical(a.contacts, b.contacts)
+    and identical(a.hosts, b.hosts)
+    and identical(a.notices, b.notices)
+    and a.last_notice_id == b.last_notice_id
+}
+
+proof fn joined_approvals(all: [Approval], early: [Approval], late: [Approval], stop: Int) {
+  require all.strictly_sorted((a, b) => a < b),
+    early.strictly_sorted((a, b) => a < b),
+    late.strictly_sorted((a, b) => a < b)
+  require every approval in early { approval.day <= stop and all.has(approval) }
+  require every approval in late { approval.day > stop and all.has(approval) }
+  require every approval in all { early.has(approval) or late.has(approval) }
+
+  claim identical(all, early + late)
+
+  same_members_sorted(all, early + late, (a, b) => a < b)
+}
+
+proof fn posting_in_two_parts(
+  start: notices.Queues,
+  policy: Policy,
+  early: [Approval],
+  late: [Approval],
+) {
+  decreases late.size
+
+  claim if posted(start, policy, early) is some(halfway) {
+    identical(posted(start, policy, early + late), posted(halfway, policy, late))
+  }
+
+  if late.size > 0 {
+    posting_in_two_parts(start, policy, early, late[..late.size - 1])
+    prove identical((early + late)[..early.size + late.size - 1], early + late[..late.size - 1])
+  }
+}
