@@ -11,6 +11,9 @@ pub fn stopping_makes_no_difference(
 ) -> ProofOnly<Bool> {
   claim if succeeds { result }
 
+  // Any jump that's accepted whole is accepted in two parts.
+  claim succeeds == (state.today <= stop <= last <= min(state.today + max_jump, calendar.last_day))
+
   var whole = copy state
 
   // allow(lost-edit): only the proof reads it
