@@ -96,6 +96,16 @@ fn apply(edit state: State, policy: Policy, session: Session, command: Command) 
     }
   }
 
+  // **Features.** An optional command only works in a session that agreed to its feature.
+  claim if succeeds {
+    match command {
+      :order(_, :restore) => session.features.has(:restore)
+      :order(_, :lock | :unlock) => session.features.has(:lock)
+      :acknowledge(_) => session.features.has(:notices)
+      else => true
+    }
+  }
+
   // The reply to a command on a name has no fields but those that INFO starts with.
   claim if succeeds and command.subject() is not none { result.is_empty() }
 

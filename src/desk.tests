@@ -1,4 +1,5 @@
 import ./practice { Practice }
+import ./session { Feature }
 
 test "each registrar has its own quota of names, contacts and hosts" {
   (create, delete) = each(
@@ -25,4 +26,29 @@ test "a name that a registrar asks for counts toward its quota" {
   registry.prepare("ann", ["CODE shop.test open-sesame"])
   expect registry.outcome("bo", "TRANSFER shop.test open-sesame")
     == "2308 you have reached your quota"
+}
+
+test "each optional command needs its own feature, whichever others were agreed" {
+  (feature, setup, line) = each(
+    (Feature.restore, "DELETE shop.test", "RESTORE shop.test"),
+    (Feature.lock, "CODE shop.test", "LOCK shop.test"),
+    (Feature.lock, "LOCK shop.test", "UNLOCK shop.test"),
+    (Feature.notices, "CODE shop.test", "POLL"),
+    (Feature.notices, "CODE shop.test", "ACK 1"),
+  )
+  var registry = Practice.with_transfer("2027-06-01")
+  registry.prepare("ann", ["REJECT shop.test", setup])
+  registry.features = Feature.all.filter(_ => each(false, true))
+  is_agreed = registry.features.has(feature)
+  if feature is not :notices {
+    next = registry.field("ann", "INFO shop.test", "next") else panic("INFO has that field")
+    expect next.words().has(line.cut(' ').0) == is_agreed
+  }
+
+  expect registry.outcome("ann", line)
+    == if is_agreed {
+      "1000 ok"
+    } else {
+      "2103 that needs a feature which wasn't agreed at sign-in"
+    }
 }

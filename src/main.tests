@@ -97,6 +97,19 @@ test "a session gets the features that it asks for and the policy offers" {
   })
 }
 
+test "one registrar's sessions each keep to their own features" {
+  with_server(() => {
+    prepare()
+    _ = connect("locker")
+    _ = send("locker", "LOGIN ann ann-0123456789abcdef lock")
+    expect send("ann", "LOCK shop.test").starts_with("2103 ")
+    expect send("locker", "POLL").starts_with("2103 ")
+    expect send("locker", "LOCK shop.test").contains("\nnext RENEW UNLOCK\n")
+    expect send("ann", "INFO shop.test").contains("\nnext RENEW\n")
+    expect send("ann", "DELETE shop.test").starts_with("2304 the name is locked\n")
+  })
+}
+
 // ## Races and failures
 
 // Signs in everyone. Ann has shop.test, which can be transferred, and a spare contact and host.

@@ -10,6 +10,10 @@ pub data Session { registrar: Registrar, features: List<Feature> }
 // Agrees to the features that are both asked for and offered. Any other word is left out and not
 // refused, so that one client can sign in to registries with different policies.
 pub fn negotiate(registrar: Registrar, asked_for: [Text], offered: [Feature]) -> Session {
+  claim every feature: Feature {
+    result.features.has(feature) == (offered.has(feature) and asked_for.has(feature.name))
+  }
+
   features = Feature.all.filter(feature => offered.has(feature) and asked_for.has(feature.name))
   Session { registrar, features }
 }
@@ -21,6 +25,11 @@ pub fn features_field(features: [Feature]) -> Text {
 }
 
 pub fn Session.has_feature_for(self, action: Action) -> Bool {
+  // Only RESTORE, LOCK and UNLOCK need a feature, and no other feature will do.
+  claim result
+    == ((action is not :restore or @features.has(:restore))
+      and (action is not :lock | :unlock or @features.has(:lock)))
+
   match action {
     :restore => @features.has(:restore)
     :lock | :unlock => @features.has(:lock)

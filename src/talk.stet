@@ -37,13 +37,14 @@ pub fn handle_connection(
 }
 
 fn converse(edit connection: listener.Connection, policy: Policy, tokens: config.Tokens) {
-  // Each request is carried out for the registrar that signed in on this connection.
-  claim before desk.run(session: used) {
-    any sign_in returned opened { used.registrar == opened.registrar }
+  // Each request is carried out for the registrar that signed in on this connection, with the
+  // features that were agreed then, and under the server's policy.
+  claim before desk.run(policy: applied, session: used) {
+    applied == policy and any sign_in returned opened { used == opened }
   }
 
-  claim before desk.answer(session: used) {
-    any sign_in returned opened { used.registrar == opened.registrar }
+  claim before desk.answer(policy: applied, session: used) {
+    applied == policy and any sign_in returned opened { used == opened }
   }
 
   session = sign_in(edit connection, policy, tokens) catch Refusal(refusal) {
