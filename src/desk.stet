@@ -96,6 +96,17 @@ fn apply(edit state: State, policy: Policy, session: Session, command: Command) 
     }
   }
 
+  // A name is only asked for with its code. Every wrong guess gets the same refusal, however close.
+  claim if command is :order(name, :transfer(guess))
+      and (old state).registrations.row(name) is some(was)
+      and not was.has_code(guess) {
+    if status.offers(was.redacted(), session, :transfer, (old state).today, policy) {
+      fails :wrong_code
+    } else {
+      fails
+    }
+  }
+
   // **Features.** An optional command only works in a session that agreed to its feature.
   claim if succeeds {
     match command {

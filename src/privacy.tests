@@ -93,6 +93,18 @@ test "in every stage, no two requests tell another registrar a name's contacts o
   expect_alike(one, two, each("bo", "operator"))
 }
 
+test "no wrong guess at a code gets a reply of its own" {
+  var (one, two) = worlds()
+  refusal = one.send("bo", "TRANSFER shop.test first-secreT")
+  expect refusal.starts_with("2202 ")
+
+  // With this many, some hashes begin or end as the right one does.
+  for i in 0..2_000 {
+    line = "TRANSFER shop.test first-secret{i}"
+    expect one.send("bo", line) == refusal and two.send("bo", line) == refusal
+  }
+}
+
 test "not even the sponsor is shown a code" {
   var one = world("Pat", "admin=", "first-secret"), two = world("Pat", "admin=", "second-secret")
   expect_alike(one, two, "ann")

@@ -152,6 +152,8 @@ pub spec fn Registration.differs_only_in_code(self, other: Registration) -> Bool
     and Registration { ..self, code: other.code } == other
 }
 
+pub spec fn Registration.has_code(self, code: TransferCode) -> Bool { @code == code }
+
 // ## Orders
 
 // An action with its arguments. A renewal gives the current expiry date, so that one which is sent
