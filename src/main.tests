@@ -1,6 +1,7 @@
 // These tests run the real main on a simulated network, disk and clock.
 import tasks
 import server/scenarios { checkpoint, power_loss, send_sigterm, set_disk_fault, start, write_bytes }
+import ./practice { Practice }
 
 with scenarios
 
@@ -28,9 +29,12 @@ fn connect(connection: Str) -> Text {
   write_bytes(connection, "", 10s).bytes().utf8_lossy().trim_end()
 }
 
-fn sign_in(connection: Str, account: Str) {
+const every_feature = "restore lock notices"
+
+fn sign_in(connection: Str, account: Str, features: Str = "notices") {
   _ = connect(connection)
-  expect send(connection, "LOGIN {account} {account}-0123456789abcdef notices").starts_with("1000 ")
+  expect send(connection, "LOGIN {account} {account}-0123456789abcdef {features}")
+    .starts_with("1000 ")
 }
 
 test "anything but a valid sign-in closes the connection, and the lines after it aren't run" {
@@ -62,7 +66,17 @@ test "a session outlasts a bad line, and ends at LOGOUT" {
 test "a line that's too long ends the session" {
   with_server(() => {
     sign_in("ann", "ann")
+    expect send("ann", "CLOCK".pad_end(8_192)) == "1000 ok\ntoday 2027-01-01"
     expect send("ann", "x".repeat(8_193)) == "2500 the line is too long"
+  })
+}
+
+test "a connection that's silent for ten minutes is closed" {
+  with_server(() => {
+    sign_in("ann", "ann")
+    scenarios.wait(590s)
+    expect not write_bytes("ann", "", 1s).is_closed()
+    expect write_bytes("ann", "", 20s).is_closed()
   })
 }
 
@@ -199,6 +213,96 @@ test "a command that can't be saved ends its session, and isn't seen by others" 
     expect answer.bytes() == "2500 the change wasn't saved\n\n"
     expect answer.is_closed()
     expect send("bo", "INFO shop.test").contains("\nstatus active\n")
+  })
+}
+
+test "a command whose saving is in doubt isn't said to be unsaved" {
+  with_server(() => {
+    prepare()
+    set_disk_fault(:error)
+    expect send("ann", "DELETE shop.test") == "2500 the change may or may not have been saved"
+  })
+}
+
+// Every kind of command that changes something. Each depends on what earlier ones saved.
+const story: List<(Text, Text)> = [
+  ("ann", "CONTACT CREATE pat pat@example.com Pat"),
+  ("ann", "CONTACT CREATE kim kim@example.com Kim"),
+  ("ann", "CONTACT UPDATE kim lee@example.com Kim Lee"),
+  ("ann", "CREATE shop.test 1 pat admin=kim"),
+  ("ann", "HOST CREATE ns.shop.test 192.0.2.1"),
+  ("ann", "HOST UPDATE ns.shop.test 192.0.2.2 2001:db8::1"),
+  ("ann", "UPDATE shop.test tech=kim ns=ns.shop.test"),
+  ("ann", "RENEW shop.test 2028-01-01 2"),
+  ("ann", "CODE shop.test open-sesame"),
+  ("ann", "LOCK shop.test"),
+  ("operator", "ADVANCE 2027-06-01"),
+  ("ann", "UNLOCK shop.test"),
+  ("bo", "TRANSFER shop.test open-sesame"),
+  ("ann", "REJECT shop.test"),
+  ("ann", "CODE shop.test open-barley"),
+  ("bo", "TRANSFER shop.test open-barley"),
+  ("bo", "CANCEL shop.test"),
+  ("ann", "ACK 1"),
+  ("ann", "CODE shop.test open-wheat"),
+  ("bo", "TRANSFER shop.test open-wheat"),
+  ("ann", "APPROVE shop.test"),
+  ("bo", "DELETE shop.test"),
+  ("bo", "RESTORE shop.test"),
+  ("operator", "ADVANCE 2040-01-01"),
+  ("ann", "HOST DELETE ns.shop.test"),
+  ("ann", "CONTACT DELETE kim"),
+]
+
+test "after a power failure at each step, the server answers as a registry that never stopped" {
+  queries = [
+    "CLOCK",
+    "INFO shop.test",
+    "LIST",
+    "POLL",
+    "CONTACT INFO kim",
+    "HOST INFO ns.shop.test",
+  ]
+  with_policy(`{"max_years": 3, "grace_days": 7}`, () => {
+    var steady = Practice { policy: Policy { max_years: 3, grace_days: 7 } }
+    for account in ["ann", "bo", "operator"] { sign_in(account, account, every_feature) }
+
+    for (registrar, line) in story {
+      answer = send(registrar, line)
+      expect answer.starts_with("1000 ") and answer == steady.send(registrar, line)
+      power_loss()
+      start([])
+      for account in ["ann", "bo", "operator"] {
+        scenarios.close(account)
+        sign_in(account, account, every_feature)
+        for query in queries { expect send(account, query) == steady.send(account, query) }
+      }
+    }
+  })
+}
+
+test "each folder that --data names holds a registry of its own" {
+  with_server(() => {
+    prepare()
+    for (folder, today) in [("other", "2027-01-01"), ("data", "2027-06-01")] {
+      send_sigterm()
+      start(["--listen", "127.0.0.1:8090", "--data", folder])
+      sign_in(folder, "ann")
+      expect send(folder, "CLOCK") == "1000 ok\ntoday {today}"
+    }
+  })
+}
+
+test "no token or transfer code is saved or logged" {
+  with_server(() => {
+    since = checkpoint()
+    prepare()
+    set_disk_fault(:full)
+    expect send("bo", "TRANSFER shop.test open-sesame").starts_with("2500 ")
+    expect scenarios.count_files_containing("kim@example.com") > 0
+    for secret in ["0123456789abcdef", "open-sesame"] {
+      expect scenarios.count_writes_containing(secret) == 0 and not since.was_logged(secret)
+    }
   })
 }
 
