@@ -18,3 +18,18 @@ test "a long list comes in pages" {
   expect registry.send("ann", "LIST n199.test") == "1000 ok\nname n200.test new 2027-01-06\nmore no"
   expect registry.field("ann", "LIST n100.test", "more") == "no"
 }
+
+test "a name that nobody touches enters the stage `then` on the day `until`, and no sooner" {
+  var registry = Practice.with_name(), seen = List<Text>()
+  while registry.field("ann", "INFO shop.test", "until") is some(until) {
+    status = registry.field("ann", "INFO shop.test", "status")
+    promised = registry.field("ann", "INFO shop.test", "then") else panic("it comes with `until`")
+    registry.advance(calendar.format((calendar.parse(until) else panic("not a date")) - 1))
+    expect registry.field("ann", "INFO shop.test", "status") == status
+    registry.advance("1")
+    expect registry.field("ann", "INFO shop.test", "status") == promised
+    seen.push(promised)
+  }
+
+  expect seen == ["active", "renewal", "grace", "recovery", "release", "available"]
+}
