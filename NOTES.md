@@ -15,6 +15,7 @@ SPEC.md is a short brief, so these were decided without the owner.
 5. The clock never takes a name that's paid for, and a lapsed name gets its whole recovery period.
 6. What a reply says I can do next is what the registry accepts, until the day that the reply gives.
 7. What the registry has confirmed survives a crash, and a refused command changes nothing.
+8. No reply gives away my transfer code or my contacts' details, and only a name's sponsor is told which contacts it has.
 
 ## Other rules
 Names
@@ -26,15 +27,15 @@ Names
 - Nothing is billed.
 
 Transfers
-- A request uses up the code, so after a rejection or a cancellation the sponsor has to set a new one. No reply shows a code.
+- A request uses up the code, so after a rejection or a cancellation the sponsor has to set a new one.
 - A transfer adds a year, unless the name would then be paid for more than `max_years` ahead.
 - A name can't be renewed while a transfer is pending, and doesn't lapse. If the transfer is rejected or canceled after the grace period, the name is treated as if that had ended on that day.
-- A transferred name keeps the old registrar's contacts until the new sponsor replaces them.
+- A transferred name keeps the old registrar's contacts until the new sponsor replaces them. The new sponsor sees only their ids, and their creator still sees the name counted in `linked`.
 - Both registrars get a notice when a transfer is requested and when it ends, whatever their features. If the clock ends several on one day, their notices are in the order of their names. A queue that's over the quota drops its oldest.
 - A name that a registrar has asked for counts toward its quota.
 
 Contacts and hosts
-- All registrars share one set of contact ids, but only a contact's creator can read it, change it or give it to a name.
+- All registrars share one set of contact ids, so anyone can tell that an id is taken, but only a contact's creator can read it, change it or give it to a name.
 - Any registrar can read any host, and give it to a name. A name has up to 13 hosts, and a host up to 13 addresses.
 - A host in one of the registry's zones needs an address, and any other can't have one. Creating or updating the first kind takes the right to UPDATE the name that it's under.
 - A host under a registered name belongs to that name's sponsor, and otherwise to its creator, whose quota it always counts toward.

@@ -102,20 +102,37 @@ A name goes to recovery when it's deleted or its grace period ends. But deleting
 A name can be paid for at most `max_years` ahead (1 to 99), and can't be transferred for `transfer_wait_days` after it's created or transferred. A period is at most 180 days, and recovery, release and transfer are at least one. `quota` is how many names, contacts, hosts and notices a registrar may have, of each (1 to 100,000).
 
 ## What's proved
-These hold for calls that return, and take the store's word for how its tables work.
-- **One sponsor.** No request or jump changes a registered name's sponsor, except to the registrar whose transfer was pending. Asking for a name takes its code, and leaves the sponsor as it was.
-- **Strangers.** Of the commands from RENEW to REJECT in the first table, a registrar that isn't the sponsor can only use TRANSFER, or CANCEL its own request.
-- **In use.** No request deletes a contact or a host that the index of uses lists for some name. That the index has every role and name server is only tested.
-- **Jumps.** A jump leaves each name's sponsor, stage and dates as moving day by day would, and two jumps leave them as one would. The clock never goes back. That the notices and the contacts and hosts in use also come out the same is only tested.
-- **Lapsing.** The clock doesn't put a name in recovery before its grace period is over, or take that name on to release before a whole recovery period more has passed.
-- **What's next.** The commands from RENEW to REJECT pass a name's checks exactly when the rule behind `next` allows them and their arguments are right. That rule gives the same answers until the day in `changes`. That it matches the table above is only tested.
+These hold for calls that return, and take the libraries' word for how tables, dates and tokens work. They start from a request that has been parsed. Where one says that a command is accepted, it means by that command's checks. That the change is then made and confirmed is only tested.
+- **Signing in.** A token only opens a session for its own account. Every request on that connection runs as that registrar, with that session's features and the server's policy.
+- **One sponsor.** No request or jump changes a registered name's sponsor, except to the registrar whose transfer was pending. Asking for a name takes its code, and leaves the sponsor as it was. Hashing the code is only tested.
+- **Strangers.** Only the operator moves the clock. Apart from that, no command touches another registrar's name except TRANSFER and CANCEL, which leave its sponsor, lock, contacts and hosts alone. No command changes another registrar's contact or host, and ACK leaves its notices alone. Finding the name that a host is under is only tested.
+- **In use.** Every contact and host that a name has exists, in any role, so none is deleted while it's in use. A contact's creator can delete it once no name has it, and a host is only refused as in use if some name has it.
+- **Contacts and hosts.** Each keeps its creator. A name is only given its sponsor's contacts. While it's locked, or in transfer, recovery or release, it isn't given other contacts or hosts, and no host under it is created or updated.
+- **Jumps.** Any jump can be split in two at any day, and so into single days, with the same clock, names, contacts, hosts and notices as a result. The operator's jump is only refused for going back or too far. What a notice says, and which ones a full queue drops, are only tested.
+- **Lapsing.** The clock doesn't put a name in recovery before its grace period is over, or take that name on to release before a whole recovery period more has passed. A deleted name gets the whole period too, unless it's `new`. No name stays in a stage that has ended. The lengths of the other stages are only tested.
+- **Terms.** RENEW never leaves a name paid for more than `max_years` ahead. The same limit on CREATE and on a transfer's extra year is only tested.
+- **What's next.** The rule behind `next` matches the table above, and gives the same answers until the day in `changes`. On a registered name, the checks refuse a command that the rule doesn't allow, and refuse one that it does only for its arguments or the quota. When CREATE is accepted is only tested, and so are `until` and `then`.
+- **Features.** Negotiation gives just the features that are both asked for and offered, and RESTORE, LOCK, UNLOCK and ACK each need theirs. That POLL does is only tested, and so is passing the two lists from LOGIN and the policy.
+- **Refusals.** A refused command changes nothing.
+- **Secrets.** A *query* is CLOCK, INFO, LIST, POLL, CONTACT INFO or HOST INFO.
+  - The e-mail address and person of another registrar's contact make no difference to the reply to a query or a CONTACT command.
+  - Which contacts another registrar's name has makes no difference to a query, even during a transfer, except for `linked` on your own contacts.
+  - Which code a name has makes no difference to any query but LIST, which the proof leaves out. If `next` lists TRANSFER, every wrong code gets the same refusal.
+  - For the other requests, and for one request after another, tests compare two registries that differ only in their secrets. Nothing checks how long a reply takes.
 
-Three more rules are checked at every change, and nothing is saved if one is broken: a name only uses contacts and hosts that exist, it has a record of them exactly while it's registered, and it never stays in a stage that has ended.
+The rules in src/state.stet are also checked at every change, and nothing is saved if one is broken. Three of them are proved for a registry that kept them before the change, as a new one does: what a name uses exists, it has a record of those exactly while it's registered, and it's never in a stage that has ended.
 
-The rest is only tested. That includes signing in, that each command reaches the checks above as the registrar who sent it, features, quotas, parsing, the wording of replies, who may use UPDATE or change contacts and hosts, clients that act at once, and that confirmed changes survive a crash. Random sessions are compared with a plain model that moves a day at a time, and test/run.stet fills the built server with 100,000 names.
+## What's only tested
+Everything else is, including parsing, the wording of replies, quotas, hosts' addresses, clients that act at once, and that confirmed changes survive a crash.
+- **Random sessions** run on a registry that jumps, one that moves day by day, and a plain model. They compare whether each request is accepted and every field of its reply, under varied policies, terms and quotas. Only examples check which reason a refusal gives.
+- **The real server** is run on a simulated network and disk, with races, disk faults and a power failure after each kind of change.
+- **test/run.stet** fills the built server with 100,000 names, makes the longest jump and kills it.
+
+No test reaches the farewells 2501 and 2502, for too many wrong tokens or connections.
 
 ## How it's built
 All of these are in src/.
 - **registration.stet** has the rules for one name, using the tables in **stages.stet**.
 - **state.stet** has the stored tables, and the rules on every change.
 - **talk.stet** handles a connection, **protocol.stet** parses a line, and **desk.stet** passes it to **domains**, **status**, **contacts**, **hosts**, **notices** or **test_clock**. Only talk.stet waits.
+- **rights.stet**, **privacy.stet** and **jump_proof.stet** are only there for the proofs. **model.tests** is the plain model, which **sessions.tests** compares with.
