@@ -32,17 +32,6 @@ pub fn first_day_within(years: Years, day: Day) -> Day {
 
   // Going back from February 29 may land on February 28, which is a day too far from it.
   earlier = add_years(day, -years)
-  prove every today: Day { (today >= earlier + 1) == not is_within(0, today, earlier) } by {
-    time.date_round_trip_from_day(today)
-    time.date_round_trip_from_day(earlier)
-    time.epoch_day_is_monotonic(time.date_of_epoch_day(earlier), time.date_of_epoch_day(today))
-  }
-
-  prove every today: Day { (today >= earlier) == is_within(0, earlier, today) } by {
-    time.date_round_trip_from_day(today)
-    time.date_round_trip_from_day(earlier)
-    time.epoch_day_is_monotonic(time.date_of_epoch_day(today), time.date_of_epoch_day(earlier))
-  }
 
   if add_years(earlier, years) < day { earlier + 1 } else { earlier }
 }

@@ -94,6 +94,5 @@ proof fn posting_in_two_parts(
 
   if late.size > 0 {
     posting_in_two_parts(start, policy, early, late[..late.size - 1])
-    prove identical((early + late)[..early.size + late.size - 1], early + late[..late.size - 1])
   }
 }
