@@ -224,6 +224,20 @@ test "a command whose saving is in doubt isn't said to be unsaved" {
   })
 }
 
+test "a reply doesn't wait for the next command to be saved" {
+  (first, answer) = each(
+    ("CLOCK", "1000 ok\ntoday 2027-06-01\n\n"),
+    ("HELO", "2000 unknown command\n\n"),
+    ("CONTACT DELETE kim", "1000 ok\n\n"),
+  )
+  with_server(() => {
+    prepare()
+    set_disk_fault(:slow(5s))
+    expect write_bytes("ann", "{first}\nHOST DELETE ns.example.com\n", 60s).bytes() == answer
+    expect write_bytes("ann", "", 60s).bytes() == "1000 ok\n\n"
+  })
+}
+
 // Every kind of command that changes something. Each depends on what earlier ones saved.
 const story: List<(Text, Text)> = [
   ("ann", "CONTACT CREATE pat pat@example.com Pat"),
