@@ -58,6 +58,8 @@ fn converse(edit connection: listener.Connection, policy: Policy, tokens: config
       continue
     }
 
+    // The listener holds replies back while more requests are waiting, and saving may be slow.
+    if request is :command(_) { connection.flush() }
     connection.send(respond(policy, session, request))
   }
 }
