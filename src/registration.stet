@@ -223,6 +223,25 @@ pub fn Registration.after(
 
   claim if succeeds and result is some(next) and next.gaining is not none { order is :transfer(_) }
 
+  // Only CODE sets a code, and asking for the name uses it up, so its old sponsor can't reuse it.
+  claim if succeeds and result is some(next) {
+    match order {
+      :code(code) => next.code == code
+      :transfer(_) => next.code is none
+      else => next.code == @code
+    }
+  }
+
+  // Only LOCK and UNLOCK change the lock.
+  claim if succeeds and result is some(next) {
+    next.is_locked == (order is :lock or (@is_locked and order is not :unlock))
+  }
+
+  // Only DELETE costs a registrar its name before the grace period is over.
+  claim if succeeds and order is not :delete and today < @expires + policy.grace_days {
+    result is some(next) and in_good_standing(next.stage)
+  }
+
   // Whichever order sends a name to recovery, it gets the whole period.
   claim if succeeds and result is some(next) and next.stage is :recovery {
     next.ends == today + policy.recovery_days
@@ -296,6 +315,9 @@ pub fn Registration.on(self, day: Day, policy: Policy) -> Registration? {
   // The clock hands a name over only to the registrar that has asked for it.
   claim if result is some(later) { later.sponsor == @sponsor or @gaining == later.sponsor }
 
+  // It never sets a code or lifts a lock.
+  claim if result is some(later) { later.code == @code and later.is_locked == @is_locked }
+
   // **Lapsing.** A name stays in good standing until its grace period is over, and then can be
   // restored for the whole recovery period.
   claim if in_good_standing(@stage) and day < @expires + policy.grace_days {
@@ -311,6 +333,7 @@ pub fn Registration.on(self, day: Day, policy: Policy) -> Registration? {
     invariant jump(current, day, policy) == jump(self, day, policy)
     invariant current.gaining is none or current.gaining == @gaining
     invariant current.expires >= @expires
+    invariant current.code == @code and current.is_locked == @is_locked
     invariant if in_good_standing(@stage) {
       lapses = @expires + policy.grace_days
       match current.stage {
