@@ -110,8 +110,8 @@ These hold for calls that return, and take the libraries' word for how tables, d
 - **Contacts and hosts.** Each keeps its creator. A name is only given its sponsor's contacts. While it's locked, or in transfer, recovery or release, it isn't given other contacts or hosts, and no host under it is created or updated.
 - **Jumps.** Any jump can be split in two at any day, and so into single days, with the same clock, names, contacts, hosts and notices as a result. The operator's jump is only refused for going back or too far. What a notice says, and which ones a full queue drops, are only tested.
 - **Lapsing.** The clock doesn't put a name in recovery before its grace period is over, or take that name on to release before a whole recovery period more has passed. No command but DELETE puts a name there sooner, and a deleted name gets the whole period too, unless it's `new`. No name stays in a stage that has ended. The lengths of the other stages are only tested.
-- **Terms.** RENEW never leaves a name paid for more than `max_years` ahead. The same limit on CREATE and on a transfer's extra year is only tested.
-- **What's next.** The rule behind `next` matches the table above, and gives the same answers until the day in `changes`. On a registered name, the checks refuse a command that the rule doesn't allow, and refuse one that it does only for its arguments or the quota. When CREATE is accepted is only tested, and so are `until` and `then`.
+- **Terms.** CREATE, RENEW and a transfer's extra year never leave a name paid for more than `max_years` ahead. That they add the right number of years is only tested.
+- **What's next.** The rule behind `next` matches the table above, and gives the same answers until the day in `changes`. On a registered name, the checks refuse a command that the rule doesn't allow, and refuse one that it does only for its arguments or the quota. CREATE is refused unless the name is available, and then only for its arguments or for lack of room. `until` and `then` are only tested.
 - **Features.** Negotiation gives just the features that are both asked for and offered, and RESTORE, LOCK, UNLOCK and ACK each need theirs. That POLL does is only tested, and so is passing the two lists from LOGIN and the policy.
 - **Refusals.** A refused command changes nothing.
 - **Secrets.** A *query* is CLOCK, INFO, LIST, POLL, CONTACT INFO or HOST INFO.

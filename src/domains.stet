@@ -20,6 +20,20 @@ pub fn create(
   registrant: ContactId,
   settings: [Setting],
 ) {
+  // A new name is never paid for more than `max_years` ahead.
+  claim if succeeds {
+    state.registrations.row(name) is some(created)
+      and calendar.is_within(policy.max_years, created.expires, state.today)
+  }
+
+  // Only an available name is created, and it's only refused for its arguments or for lack of room.
+  claim if (old state).registrations.row(name) is none and policy.serves(name) {
+    succeeds
+      or fails :term_too_long | :no_contact | :not_yours | :no_host | :over_quota | :registry_full
+  } else {
+    fails
+  }
+
   if state.registrations.has(name) { fail Refusal.exists }
   if not policy.serves(name) { fail Refusal.other_zone }
   if years > policy.max_years { fail Refusal.term_too_long }

@@ -30,6 +30,8 @@ pub fn Registration.new(
   today: Day,
   policy: Policy,
 ) -> Registration {
+  claim calendar.is_within(years, result.expires, today)
+
   registration = Registration {
     sponsor,
     stage: :new,
@@ -437,6 +439,8 @@ fn Registration.resumed(self, today: Day, policy: Policy) -> Registration {
 
 // Hands the name over. That adds a year, unless the name would then be paid for too far ahead.
 fn Registration.transferred(self, today: Day, policy: Policy) -> Registration {
+  claim result.expires == @expires or calendar.is_within(policy.max_years, result.expires, today)
+
   sponsor = @gaining else panic("a name in transfer has a gaining registrar")
   paid = if today >= @first_day_to_add(1, policy) { @extended(1) } else { copy self }
   Registration {
