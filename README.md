@@ -112,7 +112,7 @@ These hold for calls that return, and take the libraries' word for how tables, d
 - **Lapsing.** The clock doesn't put a name in recovery before its grace period is over, or take that name on to release before a whole recovery period more has passed. No command but DELETE puts a name there sooner, and a deleted name gets the whole period too, unless it's `new`. No name stays in a stage that has ended. The lengths of the other stages are only tested.
 - **Terms.** CREATE, RENEW and a transfer's extra year never leave a name paid for more than `max_years` ahead. That they add the right number of years is only tested.
 - **What's next.** The rule behind `next` matches the table above, and gives the same answers until the day in `changes`. On a registered name, the checks refuse a command that the rule doesn't allow, and refuse one that it does only for its arguments or the quota. CREATE is refused unless the name is available, and then only for its arguments or for lack of room. `until` and `then` are only tested.
-- **Features.** Negotiation gives just the features that are both asked for and offered, and RESTORE, LOCK, UNLOCK and ACK each need theirs. That POLL does is only tested, and so is passing the two lists from LOGIN and the policy.
+- **Features.** Negotiation gives just the features that are both asked for and offered, and RESTORE, LOCK, UNLOCK, POLL and ACK each need theirs. Passing the two lists from LOGIN and the policy is only tested.
 - **Refusals.** A refused command changes nothing.
 - **Secrets.** A *query* is CLOCK, INFO, LIST, POLL, CONTACT INFO or HOST INFO.
   - The e-mail address and person of another registrar's contact make no difference to the reply to a query or a CONTACT command.

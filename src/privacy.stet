@@ -1,10 +1,11 @@
-// Proves that replies don't give away secrets. Each function answers a request, changes a secret,
-// and answers it again. Nothing calls them. privacy.tests tries the requests that they leave out.
+// Proves that replies don't give away secrets. Most of these answer a request, change a secret, and
+// answer it again. Nothing calls them. privacy.tests tries the requests that they leave out.
 import ./desk
 import ./names { ContactId, DomainName }
 import ./policy { Policy }
 import ./protocol { Command, Query }
 import ./registration { Registration }
+import ./reply
 import ./session { Session }
 import ./state { Contact, Email, Links, Person, State }
 
@@ -91,4 +92,14 @@ pub fn code_is_hidden(
   state.registrations.put(name, other)
   after = desk.answer(state, policy, session, query)
   proof_only(before == after or not registration.differs_only_in_code(other))
+}
+
+// A session that didn't agree to notices is shown none. As a claim on `desk.look_up`, this would
+// get in the way of the proofs above.
+pub fn poll_needs_its_feature(state: State, policy: Policy, session: Session) -> Bool
+    fails nothing {
+  claim result
+
+  session.features.has(:notices)
+    or desk.answer(state, policy, session, :poll) == reply.refused(:not_negotiated)
 }
