@@ -45,5 +45,6 @@ The clock and the server
 - The `operator` account is an ordinary registrar too.
 - A jump is at most 36,525 days, and the clock stops at 9800-12-31.
 - A jump happens whole or not at all, and other changes wait for it. The registry holds at most 100,000 names, which bounds that wait.
-- After a restart with another policy, each name's current stage and transfer wait end when they were going to. Later ones follow the new policy.
+- After a restart with another policy, each name's current stage and transfer wait last as long as they were going to, unless a command moves the name on. What follows is worked out from the new policy, so a name may enter the same stage again.
+- A name in a zone that the policy drops carries on until it becomes available, and is then `unserved`.
 - A line is at most 8,192 bytes, and a connection that's silent for ten minutes is closed.

@@ -80,7 +80,7 @@ The reply to a well-formed request about a name has these fields, even if it's r
 | `recovery` | `recovery_days` | RESTORE | |
 | `release` | `release_days`, and then it's available | | |
 
-A name goes to recovery when it's deleted or its grace period ends. But deleting a `new` name makes it available at once, and with `auto_renew` the end of grace adds a year instead. A name outside the policy's zones has the status `unserved`.
+A name goes to recovery when it's deleted or its grace period ends. But deleting a `new` name makes it available at once, and with `auto_renew` the end of grace adds a year instead. A name that isn't registered and is outside the policy's zones has the status `unserved`.
 
 `--policy FILE` names a JSON file with any of these fields. These are the defaults:
 

@@ -331,6 +331,36 @@ test "a new policy leaves the current stage to end when it was promised to" {
   })
 }
 
+test "a new policy that starts the next stage later prolongs the current one" {
+  (policy, restart, today, forecast) = each(
+    (`{"renewal_days": 60}`, "2027-06-01", "2027-11-02", "active\nuntil 2027-12-02\nthen renewal"),
+    (`{"grace_days": 7}`, "2028-01-01", "2028-01-08", "grace\nuntil 2028-02-15\nthen recovery"),
+  )
+  with_policy(policy, () => {
+    prepare()
+    _ = send("operator", "ADVANCE {restart}")
+    send_sigterm()
+    start(["--listen", "127.0.0.1:8090"])
+    sign_in("later", "operator")
+    _ = send("later", "ADVANCE {today}")
+    expect send("later", "INFO shop.test").contains("\nstatus {forecast}\n")
+  })
+}
+
+test "a name outlasts its zone and its lock's feature" {
+  with_server(() => {
+    prepare()
+    sign_in("locker", "ann", "lock")
+    expect send("locker", "LOCK shop.test").starts_with("1000 ")
+    send_sigterm()
+    scenarios.write_file("policy.json", `{"zones": ["example"], "features": []}`)
+    start([])
+    sign_in("later", "ann", "lock")
+    expect send("later", "UNLOCK shop.test").starts_with("2103 ")
+    expect send("later", "RENEW shop.test 2028-01-01 1").ends_with("2029-01-01\nlocked yes")
+  })
+}
+
 test "the server doesn't start with a mistake in its policy or its accounts" {
   (policy, accounts) = each(
     (`{"grace_day": 1}`, tokens),
