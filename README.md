@@ -126,9 +126,9 @@ The rules in src/state.stet are also checked at every change, and nothing is sav
 Everything else is, including parsing, the wording of replies, quotas, hosts' addresses, clients that act at once, and that confirmed changes survive a crash.
 - **Random sessions** run on a registry that jumps, one that moves day by day, and a plain model. They compare whether each request is accepted and every field of its reply, under varied policies, terms and quotas. Only examples check which reason a refusal gives.
 - **The real server** is run on a simulated network and disk, with races, disk faults and a power failure after each kind of change.
-- **test/run.stet** fills the built server with 100,000 names, makes the longest jump and kills it.
+- **test/run.stet** fills the built server with 100,000 names, makes the longest jump and kills it. It also opens connections until one is turned away.
 
-No test reaches the farewells 2501 and 2502, for too many wrong tokens or connections.
+No test reaches the farewell 2501, for too many wrong tokens, since only a public address gets it.
 
 ## How it's built
 All of these are in src/.

@@ -1,5 +1,6 @@
 // Fills the built server with as many names as it allows, from many connections at once. Then it
-// makes the longest jump, kills the server, and checks that everything is still there.
+// makes the longest jump, kills the server, and checks that everything is still there. Last, it
+// opens more connections than a server has room for.
 import exec
 import io
 import net
@@ -45,9 +46,11 @@ fn with_session(
   work(edit connection)
 }
 
-fn start_server(port: net.Port) -> exec.Child {
+fn start_server(port: net.Port, max_files: Int = 1_000) -> exec.Child {
   program = Env.get("PROGRAM") else panic("PROGRAM isn't set")
-  command = exec.any_program(program, ["--listen", "127.0.0.1:{port}", "--policy", "policy.json"])
+  script = `ulimit -n "$1" && exec "$0" --listen "$2" --policy policy.json`
+  command =
+    exec.any_program("sh", ["-c", script, copy Str(program), "{max_files}", "127.0.0.1:{port}"])
   tokens = accounts.map(account => "{account}:{token(account)}").join(",")
   :started(server) = exec.start(command, exec.Start {
     output: :pipe,
@@ -57,6 +60,19 @@ fn start_server(port: net.Port) -> exec.Child {
 
   if Exec.stream(server, :output)?.next() is none { panic("the server didn't start") }
   server
+}
+
+// Signs in on one connection after another, and returns the greeting that turns one away.
+fn crowd(port: net.Port, tries: Int) -> Text {
+  if tries == 0 { panic("no connection was turned away") }
+  socket = net.connect("127.0.0.1", port)
+  var connection = listener.wrap_outgoing(socket.id(), 120s)
+  greeting = read_reply(edit connection)
+  if not greeting.starts_with("1000 ") { return greeting }
+  check(edit connection, "LOGIN ann {token("ann")}", "1000 ok")
+  farewell = crowd(port, tries - 1)
+  check(edit connection, "CLOCK", "1000 ok")  // Nobody loses a session to the crowd.
+  farewell
 }
 
 fn main() {
@@ -77,12 +93,14 @@ fn main() {
   })
 
   _ = exec.stop(server, :kill, 10s)
-  restarted = start_server(port)
+  restarted = start_server(port, max_files: 128)
   with_session(port, "ann", connection => {
     check(edit connection, "INFO n0-0.test", "status grace\nuntil 2127-02-15\nthen active\n")
     check(edit connection, "CONTACT INFO c0", "linked {names_each}")
     check(edit connection, "LIST", "more yes")
   })
 
+  farewell = crowd(port, 128)
+  if farewell != "2502 too many connections\n" { panic("a full server said {farewell}") }
   if exec.stop(restarted, :term, 30s) is not :exited(0) { panic("the server didn't stop cleanly") }
 }
