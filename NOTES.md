@@ -6,6 +6,11 @@ SPEC.md is a short brief, so these were decided without the owner.
 - **Is "renewal" a period before expiry, or an automatic renewal?** Both are offered. Every name has a renewal period before it expires, and the policy says whether one that's still unpaid after its grace period is renewed or goes to recovery.
 - **Who may move the clock?** All registrars share it, so only the account named `operator` may.
 - **Which features are optional?** Restoring a name, locking one, and notices about transfers.
+- **Should UNLOCK work when the policy no longer offers `lock`?** It doesn't, so a name that was locked before can't be updated, deleted or transferred until the feature is offered again. UNLOCK could be allowed always instead.
+- **Should `max_years` of 1 be allowed?** It is, but then a name can't be renewed until the day it expires, even in its renewal period. With `grace_days` of 0 it can never be. Such a policy could be refused, or a name in renewal could always get one more year.
+- **Should wrong transfer codes be limited?** They aren't, so a signed-in registrar can try some 100,000 a second. A limit would protect weak codes, but could stall a client's tests.
+- **Should a host follow its name's new sponsor in quotas too?** It stays in its creator's, who can't delete it while another registrar has the name.
+- **Should a jump be saved in parts?** It's one change, so that it happens whole or not at all. If the server lacks the memory for it, the operator's connection is reset and the clock stays put, even for a day on which too much ends. README.md gives the sizes.
 
 ## Rules that must always hold
 1. My name has exactly one sponsor. It stays mine during a transfer, and only ever passes to the registrar that asked for it with my transfer code.
@@ -13,7 +18,7 @@ SPEC.md is a short brief, so these were decided without the owner.
 3. A contact or a name server that any name still uses can't be deleted.
 4. Moving the clock in one jump gives the same result as moving it day by day.
 5. The clock never takes a name that's paid for, and a lapsed name gets its whole recovery period.
-6. What a reply says I can do next is what the registry accepts, until the day that the reply gives.
+6. What a reply says I can do next is what the registry accepts if there's room, until the day that the reply gives.
 7. What the registry has confirmed survives a crash, and a refused command changes nothing.
 8. No reply gives away my transfer code or my contacts' details, and only a name's sponsor is told which contacts it has.
 
@@ -47,4 +52,5 @@ The clock and the server
 - A jump happens whole or not at all, and other changes wait for it. The registry holds at most 100,000 names, which bounds that wait.
 - After a restart with another policy, each name's current stage and transfer wait last as long as they were going to, unless a command moves the name on. What follows is worked out from the new policy, so a name may enter the same stage again.
 - A name in a zone that the policy drops carries on until it becomes available, and is then `unserved`.
-- A line is at most 8,192 bytes, and a connection that's silent for ten minutes is closed.
+- A line is at most 8,192 bytes, and has to arrive within 30 seconds of its first byte. A connection that's silent for ten minutes is closed.
+- A client may send lines without waiting for replies. They're answered in order, and no reply waits for a later command to be saved.

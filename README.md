@@ -6,7 +6,7 @@ A practice registry that sellers of domain names (*registrars*) can test against
     export TOKENS=ann:ann-0123456789abcdef,bo:bo-0123456789abcdef,operator:operator-0123456789abcdef
     tmp/main --listen 127.0.0.1:7000
 
-TOKENS lists the accounts, and the one named `operator` may also move the clock. Use random tokens if others can reach the server. There's no TLS. The registry is saved in `--data DIR` (`data` by default), and an empty one starts on 2027-01-01.
+TOKENS lists the accounts, and the one named `operator` may also move the clock. A token has to be one word, and should be random if others can reach the server. There's no TLS. The registry is saved in `--data DIR` (`data` by default), and an empty one starts on 2027-01-01. A full one, with 13 of the longest hosts on every name, takes about 0.5 GB of memory. Releasing all of its names in one jump takes 1.4 GB, and holds up other commands for as much as half a minute.
 
 Connect with any line client, such as `nc 127.0.0.1 7000`. You type the lines marked `>`:
 
@@ -65,7 +65,7 @@ A request is a line of words. A reply is a result code and a message, a line for
 
 The reply to a well-formed request about a name has these fields, even if it's refused. A name that isn't registered has only `status` and `next`.
 - `status` is its stage. If nobody acts, it enters the stage `then` on the day `until`.
-- `next` lists the commands that you can use on it now, given the right arguments and room in your quota.
+- `next` lists the commands that you can use on it now, given the right arguments and room in your quota and in the registry.
 - `changes` is the first day on which `status` or `next` may change by itself. It's before `until` if you're waiting to be allowed to renew or transfer.
 
 ## A name's life
