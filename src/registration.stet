@@ -31,6 +31,7 @@ pub fn Registration.new(
   policy: Policy,
 ) -> Registration {
   claim calendar.is_within(years, result.expires, today)
+  claim result.code is none and not result.is_locked and in_good_standing(result.stage)
 
   registration = Registration {
     sponsor,
