@@ -187,12 +187,14 @@ test "a rejection, a cancellation and the deadline at once end a transfer just o
   })
 }
 
-test "whatever fails, a jump happens whole or not at all, and a confirmed one is kept" {
+fn expect_whole_jump_or_none(replay: Str = "") {
   with_server(() => {
     prepare()
     expect send("bo", "TRANSFER shop.test open-sesame").starts_with("1000 ")
-    answer = simulate(() => send("operator", "ADVANCE 2028-01-01"))
+    answer = simulate(replay: replay, () => send("operator", "ADVANCE 2028-01-01"))
 
+    // A jump that got no reply may still be on its way to the disk, and land between two queries.
+    if answer.is_empty() { scenarios.wait(10s) }
     sign_in("reader", "bo")
     (clock, info, poll) =
       (send("reader", "CLOCK"), send("reader", "INFO shop.test"), send("reader", "POLL"))
@@ -203,6 +205,15 @@ test "whatever fails, a jump happens whole or not at all, and a confirmed one is
       expect info.contains("\nsponsor ann\n") and poll.contains("\nwaiting 1\n")
     }
   })
+}
+
+test "whatever fails, a jump happens whole or not at all, and a confirmed one is kept" {
+  expect_whole_jump_or_none()
+}
+
+test "a jump is whole if its connection is reset while it's being saved" {
+  faults = "random_fault(step, 1), random_fault(step, 2), random_fault(step, 6)"
+  expect_whole_jump_or_none("{faults}, order(3705528000), dice(926382)")
 }
 
 test "a command that can't be saved ends its session, and isn't seen by others" {
