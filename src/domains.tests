@@ -86,6 +86,51 @@ test "a name that's paid for as far ahead as it can be says when it can be renew
   expect registry.field("ann", "RENEW shop.test 2037-01-01 1", "expires") == "2038-01-01"
 }
 
+test "a name in renewal gets one more year, though that passes `max_years`" {
+  var registry = Practice.with_name(Policy { max_years: 1 })
+  registry.advance("2027-12-01")
+  expect registry.outcome("ann", "RENEW shop.test 2028-01-01 1") == "2304 it's too early for that"
+  expect registry.field("ann", "RENEW shop.test 2028-01-01 1", "changes") == "2027-12-02"
+
+  registry.advance("1")
+  expect registry.field("ann", "INFO shop.test", "status") == "renewal"
+  expect registry.field("ann", "INFO shop.test", "next") == "RENEW UPDATE CODE DELETE LOCK"
+  expect registry.field("ann", "INFO shop.test", "changes") == "2028-01-01"
+  expect registry.outcome("ann", "RENEW shop.test 2028-01-01 2")
+    == "2306 the name would be paid for too far ahead"
+  expect registry.send("ann", "RENEW shop.test 2028-01-01 1") == """
+    1000 ok
+    name shop.test
+    status active
+    until 2028-12-02
+    then renewal
+    next UPDATE CODE DELETE LOCK
+    changes 2028-12-02
+    sponsor ann
+    expires 2029-01-01
+    locked no
+    """
+  expect registry.outcome("ann", "RENEW shop.test 2029-01-01 1") == "2304 it's too early for that"
+}
+
+test "with no grace period, a name can be renewed on its last day, given its expiry date" {
+  var registry = Practice.with_name(Policy { max_years: 1, grace_days: 0 })
+  registry.advance("2027-12-31")
+  expect registry.outcome("ann", "RENEW shop.test 2027-12-31 1")
+    == "2306 that isn't the name's expiry date"
+  registry.prepare("ann", ["RENEW shop.test 2028-01-01 1"])
+  registry.advance("1")
+  expect registry.field("ann", "INFO shop.test", "status") == "active"
+  expect registry.field("ann", "INFO shop.test", "expires") == "2029-01-01"
+}
+
+test "a longer term in renewal keeps to `max_years`" {
+  var registry = Practice.with_name(Policy { max_years: 2 })
+  registry.advance("2027-12-02")
+  expect registry.outcome("ann", "RENEW shop.test 2028-01-01 2")
+    == "2306 the name would be paid for too far ahead"
+}
+
 test "February 29 doesn't move the limit on how far ahead a name is paid for" {
   var registry = Practice.with_contacts(Policy { max_years: 5 })
   registry.advance("2028-02-29")
@@ -312,6 +357,16 @@ test "a transfer needs the code, an unlocked name and the end of the waiting per
 test "a transfer adds no year to a name that would then be paid for too far ahead" {
   var registry = Practice.with_transfer("2027-06-01", Policy { max_years: 1 })
   expect registry.field("ann", "APPROVE shop.test", "expires") == "2028-01-01"
+}
+
+test "a transfer in the renewal period keeps to `max_years`, and the new sponsor can renew" {
+  var registry = Practice.with_transfer("2027-12-10", Policy { max_years: 1 })
+  expect registry.outcome("ann", "RENEW shop.test 2028-01-01 1")
+    == "2304 the name's status doesn't allow that"
+  expect registry.field("ann", "APPROVE shop.test", "status") == "renewal"
+  expect registry.field("bo", "INFO shop.test", "sponsor") == "bo"
+  expect registry.field("bo", "INFO shop.test", "expires") == "2028-01-01"
+  expect registry.field("bo", "RENEW shop.test 2028-01-01 1", "expires") == "2029-01-01"
 }
 
 test "a transfer can outlast the grace period" {
