@@ -1,4 +1,5 @@
 // Carries out a signed-in registrar's requests, and words the replies. Nothing here waits.
+import ./calendar
 import ./contacts
 import ./domains
 import ./hosts
@@ -94,6 +95,15 @@ fn apply(edit state: State, policy: Policy, session: Session, command: Command) 
     } else {
       fails
     }
+  }
+
+  // **Renewal.** Whatever the policy, a name in renewal gets another year if its sponsor asks.
+  claim if command is :order(name, :renew(expires, 1))
+      and (old state).registrations.row(name) is some(was)
+      and was.stage is :renewal
+      and was.sponsor == session.registrar
+      and was.expires == expires {
+    succeeds and state.registrations.row(name)?.expires == calendar.add_years(expires, 1)
   }
 
   // A name is only asked for with its code. Every wrong guess gets the same refusal, however close.

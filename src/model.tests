@@ -228,9 +228,13 @@ fn Model.has_room_for(self, name: Name, years: Int) -> Bool {
   plus_years(name.expires, years) <= plus_years(@today, @policy.max_years)
 }
 
+fn Model.may_add(self, name: Name, years: Int) -> Bool {
+  @has_room_for(name, years) or (years == 1 and @status(name) == "renewal")
+}
+
 fn Model.add_term(self, edit name: Name, word: Str) {
   years = word.to_int() else panic("not a number")
-  need(@has_room_for(name, years))
+  need(@may_add(name, years))
   name.expires = plus_years(name.expires, years)
 }
 
@@ -255,7 +259,7 @@ fn Model.offer(self, registrar: Str, key: Str) -> List<Verb> {
         [:update, :code, :delete, :lock]
       }
 
-      if @has_room_for(name, 1) { verbs.insert(0, :renew) }
+      if @may_add(name, 1) { verbs.insert(0, :renew) }
       verbs
     }
   }
