@@ -7,7 +7,6 @@ SPEC.md is a short brief, so these were decided without the owner.
 - **Who may move the clock?** All registrars share it, so only the account named `operator` may.
 - **Which features are optional?** Restoring a name, locking one, and notices about transfers.
 - **Should UNLOCK work when the policy no longer offers `lock`?** It doesn't, so a name that was locked before can't be updated, deleted or transferred until the feature is offered again. UNLOCK could be allowed always instead.
-- **Should `max_years` of 1 be allowed?** It is, but then a name can't be renewed until the day it expires, even in its renewal period. With `grace_days` of 0 it can never be. Such a policy could be refused, or a name in renewal could always get one more year.
 - **Should wrong transfer codes be limited?** They aren't, so a signed-in registrar can try some 100,000 a second. A limit would protect weak codes, but could stall a client's tests.
 - **Should a host follow its name's new sponsor in quotas too?** It stays in its creator's, who can't delete it while another registrar has the name.
 - **Should a jump be saved in parts?** It's one change, so that it happens whole or not at all. If the server lacks the memory for it, the operator's connection is reset and the clock stays put, even for a day on which too much ends. README.md gives the sizes.
@@ -21,6 +20,7 @@ SPEC.md is a short brief, so these were decided without the owner.
 6. What a reply says I can do next is what the registry accepts if there's room, until the day that the reply gives.
 7. What the registry has confirmed survives a crash, and a refused command changes nothing.
 8. No reply gives away my transfer code or my contacts' details, and only a name's sponsor is told which contacts it has.
+9. If my name's status is `renewal`, I can renew it for a year. Nothing else gets me past `max_years`.
 
 ## Other rules
 Names
@@ -33,7 +33,7 @@ Names
 
 Transfers
 - A request uses up the code, so after a rejection or a cancellation the sponsor has to set a new one.
-- A transfer adds a year, unless the name would then be paid for more than `max_years` ahead.
+- A transfer adds a year, unless the name would then be paid for more than `max_years` ahead. That holds in the renewal period too.
 - A name can't be renewed while a transfer is pending, and doesn't lapse. If the transfer is rejected or canceled after the grace period, the name is treated as if that had ended on that day.
 - A transferred name keeps the old registrar's contacts until the new sponsor replaces them. The new sponsor sees only their ids, and their creator still sees the name counted in `linked`.
 - Both registrars get a notice when a transfer is requested and when it ends, whatever their features. If the clock ends several on one day, their notices are in the order of their names. A queue that's over the quota drops its oldest.

@@ -59,7 +59,8 @@ pub fn Registration.refusal(
   claim if action is :renew {
     (result is none)
       == (@is_documented(action, registrar, today)
-        and calendar.is_within(policy.max_years, calendar.add_years(@expires, 1), today))
+        and (@stage is :renewal
+          or calendar.is_within(policy.max_years, calendar.add_years(@expires, 1), today)))
   }
 
   match action.by {
@@ -130,7 +131,8 @@ pub fn Registration.next_change(self, registrar: Registrar, today: Day, policy: 
 // For an action that has to wait for a date, returns that date.
 fn Registration.opens(self, action: Action, policy: Policy) -> Day? {
   match action {
-    :renew => @first_day_to_add(1, policy)
+    // A name in renewal can always have one more year, though that may pass `max_years`.
+    :renew => if @stage is :renewal { none } else { @first_day_to_add(1, policy) }
     :transfer => @transferable
     :update | :code | :delete | :restore | :lock | :unlock | :approve | :reject | :cancel => none
   }
@@ -252,9 +254,19 @@ pub fn Registration.after(
 
   claim if succeeds and today < @ends and result is some(next) { today < next.ends }
 
-  // No renewal leaves a name paid for more than `max_years` ahead.
-  claim if succeeds and order is :renew(_, _) and result is some(next) {
+  // **Terms.** Only a year's renewal of a name in renewal takes it more than `max_years` ahead.
+  claim if succeeds
+      and result is some(next)
+      and (order is :renew(_, _) or next.expires != @expires) {
     calendar.is_within(policy.max_years, next.expires, today)
+      or (@stage is :renewal
+        and order is :renew(_, 1)
+        and next.expires == calendar.add_years(@expires, 1))
+  }
+
+  // That can't be repeated to go further, since a renewal ends the stage.
+  claim if succeeds and order is :renew(_, _) and today < @expires and result is some(next) {
+    next.stage is not :renewal
   }
 
   // Only deleting a new name skips the recovery period, and no order takes away what's paid for.
@@ -269,7 +281,9 @@ pub fn Registration.after(
   match order {
     :renew(expires, years) => {
       if expires != @expires { fail Refusal.wrong_expiry }
-      if today < @first_day_to_add(years, policy) { fail Refusal.term_too_long }
+
+      // `refusal` has already allowed a single year.
+      if years > 1 and today < @first_day_to_add(years, policy) { fail Refusal.term_too_long }
       if @stage is :new {
         @extended(years)
       } else {
@@ -417,6 +431,11 @@ pub proof fn a_jump_starts_no_transfer(start: Registration, last: Int, policy: P
 // Returns the registration as it will be on the day that its stage ends.
 pub fn Registration.following(self, policy: Policy) -> Registration? {
   claim if result is some(next) { next.ends > @ends }
+
+  // The clock never takes a name more than `max_years` ahead.
+  claim if result is some(next) and next.expires != @expires {
+    calendar.is_within(policy.max_years, next.expires, @ends)
+  }
 
   match @stage {
     :new | :active | :renewal | :grace => @resumed(@ends, policy)
