@@ -386,3 +386,33 @@ test "the server doesn't start with a mistake in its policy or its accounts" {
     expect since.exit_codes() == [2]
   })
 }
+
+test "the server doesn't start with a policy that leaves no day on which to renew" {
+  policy = `{"max_years": 1, "renewal_days": 0, "grace_days": 0}`
+  scenarios.run(main, autostart: false, files: [("policy.json", policy)], () => {
+    since = checkpoint()
+    start(["--listen", "127.0.0.1:8090", "--policy", "policy.json", tokens])
+    expect since.exit_codes() == [2]
+    for setting in ["max_years", "renewal_days", "grace_days", "auto_renew"] {
+      expect since.was_logged(setting)
+    }
+  })
+}
+
+test "a policy that differs from that in any one setting lets a name be renewed" {
+  (policy, today) = each(
+    (`{"max_years": 2, "renewal_days": 0, "grace_days": 0}`, "2027-12-31"),
+    (`{"max_years": 1, "renewal_days": 1, "grace_days": 0}`, "2027-12-31"),
+    (`{"max_years": 1, "renewal_days": 0, "grace_days": 1}`, "2028-01-01"),
+    (`{"max_years": 1, "renewal_days": 0, "grace_days": 0, "auto_renew": true}`, "2028-01-01"),
+  )
+  with_policy(policy, () => {
+    prepare()
+    _ = send("operator", "ADVANCE {today}")
+    if not policy.contains("auto_renew") {
+      expect send("ann", "RENEW shop.test 2028-01-01 1").starts_with("1000 ")
+    }
+
+    expect send("ann", "INFO shop.test").contains("\nexpires 2029-01-01\n")
+  })
+}
