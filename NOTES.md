@@ -10,6 +10,7 @@ SPEC.md is a short brief, so these were decided without the owner.
 - **Should wrong transfer codes be limited?** They aren't, so a signed-in registrar can try some 100,000 a second. A limit would protect weak codes, but could stall a client's tests.
 - **Should a host follow its name's new sponsor in quotas too?** It stays in its creator's, who can't delete it while another registrar has the name.
 - **Should a jump be saved in parts?** It's one change, so that it happens whole or not at all. If the server lacks the memory for it, the operator's connection is reset and the clock stays put, even for a day on which too much ends. README.md gives the sizes.
+- **Should a name that an earlier policy gave no renewal period get one?** It doesn't, since its stage ends when it was promised to, and only `renewal` passes `max_years`. So after a restart from `renewal_days` 0 to `max_years` 1 with `grace_days` 0 and no `auto_renew`, a name that was `active` lapses with no day on which to renew it, and has to be restored. A `grace_days` of 1 avoids that. The new policy's renewal period could cut the stage short instead.
 
 ## Rules that must always hold
 1. My name has exactly one sponsor. It stays mine during a transfer, and only ever passes to the registrar that asked for it with my transfer code.

@@ -358,6 +358,25 @@ test "a new policy that starts the next stage later prolongs the current one" {
   })
 }
 
+test "a name that was promised no renewal period can only be renewed if the new policy has grace" {
+  (policy, code) = each(
+    (`{"max_years": 1, "grace_days": 0}`, "2304"),
+    (`{"max_years": 1, "grace_days": 1}`, "1000"),
+  )
+  with_policy(`{"renewal_days": 0}`, () => {
+    prepare()
+    send_sigterm()
+    scenarios.write_file("policy.json", policy)
+    start([])
+    for account in ["ann", "operator"] { sign_in("{account}-later", account) }
+
+    _ = send("operator-later", "ADVANCE 2027-12-31")
+    expect send("ann-later", "RENEW shop.test 2028-01-01 1").starts_with("2304 ")
+    _ = send("operator-later", "ADVANCE 1")
+    expect send("ann-later", "RENEW shop.test 2028-01-01 1").starts_with(code)
+  })
+}
+
 test "a name outlasts its zone and its lock's feature" {
   with_server(() => {
     prepare()

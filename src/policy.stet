@@ -25,6 +25,8 @@ pub data Policy is Json {
   // How many names, contacts, hosts and notices a registrar may have, of each.
   quota: Quota = 25_000,
 }
+  where max_years > 1 or renewal_days > 0 or grace_days > 0 or auto_renew,
+    "max_years 1 needs renewal_days, grace_days or auto_renew, or no name could be renewed"
 
 pub fn Policy.serves(self, name: DomainName) -> Bool {
   @zones.any(zone => Text(name).ends_with(".{zone}"))

@@ -431,10 +431,9 @@ pub proof fn a_jump_starts_no_transfer(start: Registration, last: Int, policy: P
 // Under any policy, a name that's about to lapse can be renewed on its last day. The stage has to
 // be one that this policy gave it, since an earlier policy's runs to the end that it was promised.
 pub proof fn no_name_lapses_without_a_day_to_renew(start: Registration, day: Day, policy: Policy) {
-  claim {
-    name = start.staged_by_expiry(day, policy)
-    name.following(policy)?.stage != :recovery
-      or name.refusal(:renew, name.sponsor, name.ends - 1, policy) is none
+  claim if start.staged_by_expiry(day, policy) returns name
+      and name.following(policy)?.stage == :recovery {
+    name.refusal(:renew, name.sponsor, name.ends - 1, policy) is none
   }
 }
 

@@ -1,8 +1,9 @@
 // Random sessions, run on a registry that jumps, one that moves day by day, and a plain model.
 import random { Rng }
 import time { Date }
+import ./calendar { Years }
 import ./model { Model }
-import ./policy { Policy }
+import ./policy { Days, Policy }
 import ./practice { Practice }
 
 // There are few of each, so that commands often meet.
@@ -16,12 +17,23 @@ const host_names: List<Text> = ["ns.example.com", "ns.example.org", "ns.a.test",
 fn pick<T: Copy>(edit rng: Rng, choices: [T]) -> T { choices[rng.below(choices.size)] }
 
 fn draw_policy(edit rng: Rng) -> Policy {
+  max_years: Years = pick(edit rng, [1, 2, 5, 10])
+  new_days: Days = pick(edit rng, [0, 1, 5])
+  renewal_days: Days = pick(edit rng, [0, 30, 180])
+  grace_days: Days = pick(edit rng, [0, 3, 180])
+  auto_renew = pick(edit rng, [false, true])
+
+  // The server refuses to start with this one.
+  if max_years == 1 and renewal_days == 0 and grace_days == 0 and not auto_renew {
+    return draw_policy(edit rng)
+  }
+
   Policy {
-    max_years: pick(edit rng, [1, 2, 5, 10]),
-    new_days: pick(edit rng, [0, 1, 5]),
-    renewal_days: pick(edit rng, [0, 30, 180]),
-    grace_days: pick(edit rng, [0, 3, 180]),
-    auto_renew: pick(edit rng, [false, true]),
+    max_years,
+    new_days,
+    renewal_days,
+    grace_days,
+    auto_renew,
     recovery_days: pick(edit rng, [1, 30, 180]),
     release_days: pick(edit rng, [1, 5]),
     transfer_days: pick(edit rng, [1, 5, 180]),
