@@ -386,8 +386,69 @@ test "a name outlasts its zone and its lock's feature" {
     scenarios.write_file("policy.json", `{"zones": ["example"], "features": []}`)
     start([])
     sign_in("later", "ann", "lock")
-    expect send("later", "UNLOCK shop.test").starts_with("2103 ")
     expect send("later", "RENEW shop.test 2028-01-01 1").ends_with("2029-01-01\nlocked yes")
+    expect send("later", "UNLOCK shop.test").ends_with("2029-01-01\nlocked no")
+  })
+}
+
+// Ann locks shop.test, and the server restarts without that feature. Then everyone signs in again.
+fn strand_lock() {
+  sign_in("locker", "ann", every_feature)
+  for line in [
+    "CONTACT CREATE pat pat@example.com Pat",
+    "CREATE shop.test 1 pat",
+    "LOCK shop.test",
+  ] {
+    expect send("locker", line).starts_with("1000 ")
+  }
+
+  send_sigterm()
+  scenarios.write_file("policy.json", `{"features": ["restore", "notices"]}`)
+  start([])
+  for account in ["ann", "bo", "operator"] { sign_in(account, account, every_feature) }
+}
+
+// Sends a line, and expects its reply to have this result code and these fields.
+fn expect_reply(connection: Str, line: Str, code: Str, fields: [Str] = []) {
+  answer = send(connection, line)
+  expect (line, answer.first_bytes(4)) == (line, code)
+  for field in fields { expect answer.lines().has(field) }
+}
+
+test "a lock that the policy no longer offers binds until the name's sponsor lifts it" {
+  with_server(() => {
+    strand_lock()
+    expect_reply("ann", "INFO shop.test", "1000", ["next RENEW UNLOCK"])
+    expect_reply("ann", "DELETE shop.test", "2304")
+    expect_reply("ann", "LOCK shop.test", "2103")
+    expect_reply("bo", "UNLOCK shop.test", "2201", ["next none", "locked yes"])
+    expect_reply("ann", "UNLOCK shop.test", "1000", ["next RENEW UPDATE CODE DELETE", "locked no"])
+    for connection in ["ann", "bo"] {
+      for line in ["UNLOCK shop.test", "LOCK shop.test", "UNLOCK none.test"] {
+        expect_reply(connection, line, "2103")
+      }
+    }
+  })
+}
+
+test "a name that lapsed with such a lock is restored first, and then unlocked" {
+  with_server(() => {
+    strand_lock()
+    expect_reply("operator", "ADVANCE 2028-02-15", "1000")
+    expect_reply("ann", "UNLOCK shop.test", "2304", ["status recovery", "next RESTORE"])
+    expect_reply("ann", "RESTORE shop.test", "1000", ["next RENEW UNLOCK", "locked yes"])
+    expect_reply("ann", "UNLOCK shop.test", "1000", ["locked no"])
+  })
+}
+
+test "while the policy offers locks, a session has to agree to them to lift one" {
+  with_server(() => {
+    prepare()
+    sign_in("locker", "ann", every_feature)
+    sign_in("plain", "ann", "")
+    expect_reply("locker", "LOCK shop.test", "1000")
+    expect_reply("plain", "INFO shop.test", "1000", ["next RENEW"])
+    expect_reply("plain", "UNLOCK shop.test", "2103", ["locked yes"])
   })
 }
 
