@@ -106,6 +106,17 @@ fn apply(edit state: State, policy: Policy, session: Session, command: Command) 
     succeeds and state.registrations.row(name)?.expires == calendar.add_years(expires, 1)
   }
 
+  // **Locks.** Whatever the policy, a sponsor that asked for the feature at sign-in can lift its
+  // lock. Such a session only lacks the feature if the policy does.
+  claim if command is :order(name, :unlock)
+      and (old state).registrations.row(name) is some(was)
+      and was.is_locked
+      and was.stage is :new | :active | :renewal | :grace
+      and was.sponsor == session.registrar
+      and (session.features.has(:lock) or not policy.features.has(:lock)) {
+    succeeds and state.registrations.row(name)?.is_locked == false
+  }
+
   // A name is only asked for with its code. Every wrong guess gets the same refusal, however close.
   claim if command is :order(name, :transfer(guess))
       and (old state).registrations.row(name) is some(was)

@@ -3,6 +3,7 @@
 // sessions.tests compares the two.
 import time { Date }
 import ./policy { Policy }
+import ./session { Feature }
 
 pub const roles: List<Text> = ["registrant", "admin", "tech"]
 
@@ -44,6 +45,7 @@ pub data Notice { number: Int, fields: List<Text> }
 pub data Model {
   policy: Policy,
   today: Date,
+  asked_for: List<Feature> = Feature.all,  // by every session
   names: Map<Text, Name> = Map(),
   contacts: Map<Text, Contact> = Map(),
   hosts: Map<Text, Host> = Map(),
@@ -58,6 +60,10 @@ type Refused {}
 
 fn need(condition: Bool) {
   if not condition { fail Refused {} }
+}
+
+fn Model.is_agreed(self, feature: Feature) -> Bool {
+  @asked_for.has(feature) and @policy.features.has(feature)
 }
 
 // Carries out a well-formed command, and returns whether it was accepted.
@@ -104,6 +110,7 @@ pub fn Model.may_ask(self, registrar: Str, query: Str) -> Bool {
   match query.words().list()[..] {
     ["CONTACT", "INFO", id] => @owns_contact(registrar, id)
     ["HOST", "INFO", key] => @hosts.has(key)
+    ["POLL"] => @is_agreed(:notices)
     else => true
   }
 }
@@ -192,6 +199,7 @@ fn Model.notify(edit self, key: Str, name: Name, event: Str) {
 }
 
 fn Model.acknowledge(edit self, registrar: Str, number: Str) {
+  need(@is_agreed(:notices))
   edit queue = @queues.get_or_insert(registrar, [])
   _ = queue.remove(queue.find_where(notice => "{notice.number}" == number) else fail Refused {})
 }
@@ -250,16 +258,18 @@ fn Model.offer(self, registrar: Str, key: Str) -> List<Verb> {
 
   match status {
     "transfer" => [:approve, :reject]
-    "recovery" => [:restore]
+    "recovery" => if @is_agreed(:restore) { [:restore] } else { [] }
     "release" => []
     else => {
-      var verbs: List<Verb> = if name.is_locked {
-        [:unlock]
+      var verbs = List<Verb>()
+      if @may_add(name, 1) { verbs.push(:renew) }
+      if name.is_locked {
+        if @is_agreed(:lock) or not @policy.features.has(:lock) { verbs.push(:unlock) }
       } else {
-        [:update, :code, :delete, :lock]
+        verbs += [:update, :code, :delete]
+        if @is_agreed(:lock) { verbs.push(:lock) }
       }
 
-      if @may_add(name, 1) { verbs.insert(0, :renew) }
       verbs
     }
   }
@@ -412,7 +422,8 @@ pub fn Model.tick(edit self) {
 pub fn Model.forecast(self, registrar: Str, key: Str) -> List<Text> {
   name = @names.get(key) else return []
   (status, offer) = (@status(name), @offer(registrar, key))
-  var future = Model { policy: @policy, today: @today }, changes: Date? = none
+  var future = Model { policy: @policy, today: @today, asked_for: @asked_for }
+  var changes: Date? = none
   future.names[key] = name
   loop {
     future.tick()

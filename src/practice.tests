@@ -5,13 +5,13 @@ import ./policy { Policy }
 import ./protocol
 import ./registration { Registration }
 import ./reply
-import ./session { Feature, Session }
+import ./session { Feature, negotiate }
 import ./state { Contact, Host, Links, Notice, State }
 
 pub data Practice {
   state: State = State {},
   policy: Policy = Policy {},
-  features: List<Feature> = Feature.all,
+  features: List<Feature> = Feature.all,  // that each session asks for
 }
 
 // Ann has the contact pat, and Bo has sam.
@@ -40,11 +40,11 @@ pub fn Practice.with_transfer(today: Str, policy: Policy = Policy {}) -> Practic
 
 // Returns the reply without its empty line.
 pub fn Practice.send(edit self, registrar: Str, line: Str) -> Text {
-  session = Session {
-    registrar: Registrar.of(registrar) else panic("not a registrar's name"),
-    features: @features,
-  }
-
+  session = negotiate(
+    Registrar.of(registrar) else panic("not a registrar's name"),
+    @features.map(feature => Text(feature.name)),
+    @policy.features,
+  )
   request = protocol.parse(line) catch refusal { return reply.refused(refusal).trim_end() }
   answer = match request {
     :query(query) => desk.answer(@state, @policy, session, query)

@@ -5,6 +5,7 @@ import ./calendar { Years }
 import ./model { Model }
 import ./policy { Days, Policy }
 import ./practice { Practice }
+import ./session { Feature }
 
 // There are few of each, so that commands often meet.
 const registrars: List<Text> = ["ann", "bo", "cy"]
@@ -228,6 +229,20 @@ fn Trio.start_transfers(edit self, edit rng: Rng) {
   }
 }
 
+// The server restarts with a policy that offers some of the features, and sessions ask for some.
+// Half of the time that's all of them, so that the optional commands still get plenty of use.
+fn Trio.change_features(edit self, edit rng: Rng) {
+  has_all = rng.below(2) == 0
+  offered = Feature.all.filter(_ => has_all or rng.below(2) > 0)
+  asked_for = Feature.all.filter(_ => has_all or rng.below(3) > 0)
+  @jumping.policy.features = offered
+  @stepping.policy.features = offered
+  @plain.policy.features = offered
+  @jumping.features = asked_for
+  @stepping.features = asked_for
+  @plain.asked_for = asked_for
+}
+
 // Compares what a command would do, and leaves the session as it was.
 fn Trio.try_out(self, registrar: Str, line: Str) {
   var trial = copy self
@@ -253,6 +268,7 @@ test "jumping, moving day by day and a plain model all agree" (seed: u64) {
       }
     }
 
+    if rng.below(15) == 0 { trio.change_features(edit rng) }
     trio.expect_agreement()
     for _ in 0..5 {
       (registrar, line) = draw_command(edit rng, trio.plain, 1)
