@@ -6,7 +6,6 @@ SPEC.md is a short brief, so these were decided without the owner.
 - **Is "renewal" a period before expiry, or an automatic renewal?** Both are offered. Every name has a renewal period before it expires, and the policy says whether one that's still unpaid after its grace period is renewed or goes to recovery.
 - **Who may move the clock?** All registrars share it, so only the account named `operator` may.
 - **Which features are optional?** Restoring a name, locking one, and notices about transfers.
-- **Should UNLOCK work when the policy no longer offers `lock`?** It doesn't, so a name that was locked before can't be updated, deleted or transferred until the feature is offered again. UNLOCK could be allowed always instead.
 - **Should wrong transfer codes be limited?** They aren't, so a signed-in registrar can try some 100,000 a second. A limit would protect weak codes, but could stall a client's tests.
 - **Should a host follow its name's new sponsor in quotas too?** It stays in its creator's, who can't delete it while another registrar has the name.
 - **Should a jump be saved in parts?** It's one change, so that it happens whole or not at all. If the server lacks the memory for it, the operator's connection is reset and the clock stays put, even for a day on which too much ends. README.md gives the sizes.
@@ -22,6 +21,7 @@ SPEC.md is a short brief, so these were decided without the owner.
 7. What the registry has confirmed survives a crash, and a refused command changes nothing.
 8. No reply gives away my transfer code or my contacts' details, and only a name's sponsor is told which contacts it has.
 9. If my name's status is `renewal`, I can renew it for a year. Nothing else gets me past `max_years`.
+10. Only a name's sponsor can lift its lock, and no change of policy takes that away.
 
 ## Other rules
 Names
@@ -29,6 +29,7 @@ Names
 - A year from February 29 ends on February 28.
 - A restored name keeps its expiry date. If that has come, it gets a year from the day that it's restored.
 - A lock stays on through recovery and restoring, and doesn't stop a name from lapsing. It binds sessions that didn't agree to the feature too.
+- Where the policy doesn't offer `lock`, UNLOCK of a locked name is answered, and listed in `next`, as in a session that agreed to the feature. LOCK gets 2103, and so does UNLOCK of any other name.
 - A name uses its contacts and hosts until it becomes available, so also during recovery and release.
 - Nothing is billed.
 

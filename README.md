@@ -80,6 +80,8 @@ The reply to a well-formed request about a name has these fields, even if it's r
 | `recovery` | `recovery_days` | RESTORE | |
 | `release` | `release_days`, and then it's available | | |
 
+If the policy doesn't offer `lock`, a name that was locked earlier stays locked, and UNLOCK of it needs no feature.
+
 A name goes to recovery when it's deleted or its grace period ends. But deleting a `new` name makes it available at once, and with `auto_renew` the end of grace adds a year instead. A name that isn't registered and is outside the policy's zones has the status `unserved`.
 
 `--policy FILE` names a JSON file with any of these fields. These are the defaults:
@@ -102,7 +104,7 @@ A name goes to recovery when it's deleted or its grace period ends. But deleting
 A name can be paid for at most `max_years` ahead (1 to 99), except that one in `renewal` can always be renewed for one year. It can't be transferred for `transfer_wait_days` after it's created or transferred. A period is at most 180 days, and recovery, release and transfer are at least one. `quota` is how many names, contacts, hosts and notices a registrar may have, of each (1 to 100,000). The server won't start with `max_years` 1 if `renewal_days` and `grace_days` are 0 and `auto_renew` is false, since that leaves no day on which to renew.
 
 ## What's proved
-These hold for calls that return, and take the libraries' word for how tables, dates and tokens work. They start from a request that has been parsed. Where one says that a command is accepted, it means by that command's checks. That the change is then made and confirmed is only tested.
+These hold for calls that return, and take the libraries' word for how tables, dates and tokens work. They start from a request that has been parsed. Where one says that a command is accepted, it means by that command's checks. That the change is then made, unless a line says so, and that it's confirmed are only tested.
 - **Signing in.** A token only opens a session for its own account. Every request on that connection runs as that registrar, with that session's features and the server's policy.
 - **One sponsor.** No request or jump changes a registered name's sponsor, except to the registrar whose transfer was pending. Asking for a name takes its code, uses that up, and leaves the sponsor as it was. Only CODE sets a code, and only LOCK and UNLOCK change a lock. Hashing the code is only tested.
 - **Strangers.** Only the operator moves the clock. Apart from that, no command touches another registrar's name except TRANSFER and CANCEL, which leave its sponsor, lock, contacts and hosts alone. No command changes another registrar's contact or host, and ACK leaves its notices alone. Finding the name that a host is under is only tested.
@@ -112,7 +114,8 @@ These hold for calls that return, and take the libraries' word for how tables, d
 - **Lapsing.** The clock doesn't put a name in recovery before its grace period is over, or take that name on to release before a whole recovery period more has passed. No command but DELETE puts a name there sooner, and a deleted name gets the whole period too, unless it's `new`. A name that's about to lapse from `active`, `renewal` or `grace` can be renewed on its last day, unless an earlier policy set that stage. No name stays in a stage that has ended. The lengths of the other stages are only tested.
 - **Terms.** Under any policy, the sponsor of a name in `renewal` can renew it for one year by giving its expiry date. That adds exactly a year, and takes a name that hasn't expired out of `renewal`. No other command, and no step of the clock, moves an expiry date to more than `max_years` ahead. That the others add the right number of years is only tested.
 - **What's next.** The rule behind `next` matches the table above, and gives the same answers until the day in `changes`. On a registered name, the checks refuse a command that the rule doesn't allow, and refuse one that it does only for its arguments or the quota. CREATE is refused unless the name is available, and then only for its arguments or for lack of room. `until` and `then` are only tested.
-- **Features.** Negotiation gives just the features that are both asked for and offered, and RESTORE, LOCK, UNLOCK, POLL and ACK each need theirs. Passing the two lists from LOGIN and the policy is only tested.
+- **Features.** Negotiation gives just the features that are both asked for and offered, and RESTORE, LOCK, UNLOCK, POLL and ACK each need theirs, except for UNLOCK where the policy doesn't offer `lock`. Passing the two lists from LOGIN and the policy is only tested.
+- **Locks.** Under any policy, the sponsor of a locked name that's `new`, `active`, or in `renewal` or `grace` can UNLOCK it, in a session that agreed to `lock` or in any session if that isn't offered. The name is then unlocked.
 - **Refusals.** A refused command changes nothing.
 - **Secrets.** A *query* is CLOCK, INFO, LIST, POLL, CONTACT INFO or HOST INFO.
   - The e-mail address and person of another registrar's contact make no difference to the reply to a query or a CONTACT command.
@@ -124,7 +127,7 @@ The rules in src/state.stet are also checked at every change, and nothing is sav
 
 ## What's only tested
 Everything else is, including parsing, the wording of replies, quotas, hosts' addresses, clients that act at once, and that confirmed changes survive a crash.
-- **Random sessions** run on a registry that jumps, one that moves day by day, and a plain model. They compare whether each request is accepted and every field of its reply, under varied policies, terms and quotas. Only examples check which reason a refusal gives.
+- **Random sessions** run on a registry that jumps, one that moves day by day, and a plain model. They compare whether each request is accepted and every field of its reply, under varied policies, terms and quotas, and with features that change along the way. Only examples check which reason a refusal gives.
 - **The real server** is run on a simulated network and disk, with races, disk faults and a power failure after each kind of change.
 - **test/run.stet** fills the built server with 100,000 names, makes the longest jump and kills it. It also opens connections until one is turned away.
 

@@ -128,11 +128,13 @@ fn apply(edit state: State, policy: Policy, session: Session, command: Command) 
     }
   }
 
-  // **Features.** An optional command only works in a session that agreed to its feature.
+  // **Features.** An optional command only works in a session that agreed to its feature, except
+  // that a lock can be lifted if the policy doesn't offer that one.
   claim if succeeds {
     match command {
       :order(_, :restore) => session.features.has(:restore)
-      :order(_, :lock | :unlock) => session.features.has(:lock)
+      :order(_, :lock) => session.features.has(:lock)
+      :order(_, :unlock) => session.features.has(:lock) or not policy.features.has(:lock)
       :acknowledge(_) => session.features.has(:notices)
       else => true
     }
@@ -156,7 +158,11 @@ fn apply(edit state: State, policy: Policy, session: Session, command: Command) 
       []
     }
     :order(name, order) => {
-      if not session.has_feature_for(order.action()) { fail Refusal.not_negotiated }
+      is_locked = state.registrations.get(name)?.is_locked == true
+      if not session.may_try(order.action(), is_locked, policy.features) {
+        fail Refusal.not_negotiated
+      }
+
       domains.carry_out(edit state, policy, registrar, name, order)
       []
     }

@@ -24,7 +24,14 @@ pub fn features_field(features: [Feature]) -> Text {
   reply.list_field("features", features.map(feature => Text(feature.name)))
 }
 
-pub fn Session.has_feature_for(self, action: Action) -> Bool {
+// Whether the features let this session try the action on a name. A lock outlasts a policy that
+// stops offering the feature, and no session could then agree to it, so lifting that one needs
+// none.
+pub fn Session.may_try(self, action: Action, is_locked: Bool, offered: [Feature]) -> Bool {
+  @has_feature_for(action) or (action is :unlock and is_locked and not offered.has(:lock))
+}
+
+fn Session.has_feature_for(self, action: Action) -> Bool {
   // Only RESTORE, LOCK and UNLOCK need a feature, and no other feature will do.
   claim result
     == ((action is not :restore or @features.has(:restore))

@@ -55,7 +55,7 @@ pub fn offers(
   today: Day,
   policy: Policy,
 ) -> Bool {
-  session.has_feature_for(action)
+  session.may_try(action, registration.is_locked, policy.features)
     and registration.refusal(action, session.registrar, today, policy) is none
 }
 
