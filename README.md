@@ -112,7 +112,7 @@ These hold for calls that return, and take the libraries' word for how tables, d
 - **Contacts and hosts.** Each keeps its creator. A name is only given its sponsor's contacts. While it's locked, or in transfer, recovery or release, it isn't given other contacts or hosts, and no host under it is created or updated.
 - **Jumps.** Any jump can be split in two at any day, and so into single days, with the same clock, names, contacts, hosts and notices as a result. The operator's jump is only refused for going back or too far. What a notice says, and which ones a full queue drops, are only tested.
 - **Lapsing.** The clock doesn't put a name in recovery before its grace period is over, or take that name on to release before a whole recovery period more has passed. No command but DELETE puts a name there sooner, and a deleted name gets the whole period too, unless it's `new`. A name that's about to lapse from `active`, `renewal` or `grace` can be renewed on its last day, unless an earlier policy set that stage. No name stays in a stage that has ended. The lengths of the other stages are only tested.
-- **Terms.** Under any policy, the sponsor of a name in `renewal` can renew it for one year by giving its expiry date. That adds exactly a year, and takes a name that hasn't expired out of `renewal`. No other command, and no step of the clock, moves an expiry date to more than `max_years` ahead. That the others add the right number of years is only tested.
+- **Terms.** Under any policy, the sponsor of a name in `renewal` can renew it for one year by giving its expiry date. No other command, and no step of the clock, leaves a name with a new expiry date that's more than `max_years` ahead. RENEW adds just the years asked for, and ends the `renewal` of a name that hasn't expired. That the others add the right number of years is only tested.
 - **What's next.** The rule behind `next` matches the table above, and gives the same answers until the day in `changes`. On a registered name, the checks refuse a command that the rule doesn't allow, and refuse one that it does only for its arguments or the quota. CREATE is refused unless the name is available, and then only for its arguments or for lack of room. `until` and `then` are only tested.
 - **Features.** Negotiation gives just the features that are both asked for and offered, and RESTORE, LOCK, UNLOCK, POLL and ACK each need theirs, except for UNLOCK where the policy doesn't offer `lock`. Passing the two lists from LOGIN and the policy is only tested.
 - **Locks.** Under any policy, the sponsor of a locked name that's `new`, `active`, or in `renewal` or `grace` can UNLOCK it, in a session that agreed to `lock` or in any session if that isn't offered. The name is then unlocked.

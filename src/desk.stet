@@ -8,7 +8,7 @@ import ./policy { Policy }
 import ./protocol { Command, Query }
 import ./reply { Fields, Refusal }
 import ./rights
-import ./names { HostName }
+import ./names { DomainName, HostName }
 import ./session { Session }
 import ./state { Contact, State }
 import ./status
@@ -104,6 +104,18 @@ fn apply(edit state: State, policy: Policy, session: Session, command: Command) 
       and was.sponsor == session.registrar
       and was.expires == expires {
     succeeds and state.registrations.row(name)?.expires == calendar.add_years(expires, 1)
+  }
+
+  // No other command moves any name's expiry date past `max_years`.
+  claim every name: DomainName {
+    if succeeds
+        and command is not :advance(_)
+        and (old state).registrations.row(name) is some(was)
+        and state.registrations.row(name) is some(now)
+        and now.expires != was.expires {
+      calendar.is_within(policy.max_years, now.expires, state.today)
+        or (was.stage is :renewal and command is :order(subject, :renew(_, 1)) and subject == name)
+    }
   }
 
   // **Locks.** Whatever the policy, a sponsor that asked for the feature at sign-in can lift its

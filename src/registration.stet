@@ -264,7 +264,11 @@ pub fn Registration.after(
         and next.expires == calendar.add_years(@expires, 1))
   }
 
-  // That can't be repeated to go further, since a renewal ends the stage.
+  claim if succeeds and order is :renew(_, years) and result is some(next) {
+    next.expires == calendar.add_years(@expires, years)
+  }
+
+  // The extra year can't be repeated to go further, since a renewal ends the stage.
   claim if succeeds and order is :renew(_, _) and today < @expires and result is some(next) {
     next.stage is not :renewal
   }
