@@ -1,14 +1,6 @@
 # Notes
 
 ## Open questions
-SPEC.md is a short brief, so these were decided without the owner.
-- **Should it speak EPP's XML?** The brief names no protocol. This one is lines of words, with EPP's result codes, so an existing EPP client can't connect.
-- **Is "renewal" a period before expiry, or an automatic renewal?** Both are offered. Every name has a renewal period before it expires, and the policy says whether one that's still unpaid after its grace period is renewed or goes to recovery.
-- **Who may move the clock?** All registrars share it, so only the account named `operator` may.
-- **Which features are optional?** Restoring a name, locking one, and notices about transfers.
-- **Should wrong transfer codes be limited?** They aren't, so a signed-in registrar can try some 100,000 a second. A limit would protect weak codes, but could stall a client's tests.
-- **Should a host follow its name's new sponsor in quotas too?** It stays in its creator's, who can't delete it while another registrar has the name.
-- **Should a jump be saved in parts?** It's one change, so that it happens whole or not at all. If the server lacks the memory for it, the operator's connection is reset and the clock stays put, even for a day on which too much ends. README.md gives the sizes.
 - **Should a name that an earlier policy gave no renewal period get one?** It doesn't, since its stage ends when it was promised to, and only `renewal` passes `max_years`. So after a restart from `renewal_days` 0 to `max_years` 1 with `grace_days` 0 and no `auto_renew`, a name that was `active` lapses with no day on which to renew it, and has to be restored. A `grace_days` of 1 avoids that. The new policy's renewal period could cut the stage short instead.
 
 ## Rules that must always hold
@@ -26,6 +18,7 @@ SPEC.md is a short brief, so these were decided without the owner.
 ## Other rules
 Names
 - A name is one label and a zone, in ASCII. Names, hosts and contact ids are read in any case, and shown in lower case. Commands are in capitals.
+- Every name has the policy's renewal period before it expires. Whether one that's still unpaid after its grace period is renewed or goes to recovery is a matter of policy too (`auto_renew`).
 - A year from February 29 ends on February 28.
 - A restored name keeps its expiry date. If that has come, it gets a year from the day that it's restored.
 - A lock stays on through recovery and restoring, and doesn't stop a name from lapsing. It binds sessions that didn't agree to the feature too.
@@ -35,6 +28,7 @@ Names
 
 Transfers
 - A request uses up the code, so after a rejection or a cancellation the sponsor has to set a new one.
+- Wrong transfer codes aren't limited, since this is a practice registry.
 - A transfer adds a year, unless the name would then be paid for more than `max_years` ahead. That holds in the renewal period too.
 - A name can't be renewed while a transfer is pending, and doesn't lapse. If the transfer is rejected or canceled after the grace period, the name is treated as if that had ended on that day.
 - A transferred name keeps the old registrar's contacts until the new sponsor replaces them. The new sponsor sees only their ids, and their creator still sees the name counted in `linked`.
@@ -45,13 +39,15 @@ Contacts and hosts
 - All registrars share one set of contact ids, so anyone can tell that an id is taken, but only a contact's creator can read it, change it or give it to a name.
 - Any registrar can read any host, and give it to a name. A name has up to 13 hosts, and a host up to 13 addresses.
 - A host in one of the registry's zones needs an address, and any other can't have one. Creating or updating the first kind takes the right to UPDATE the name that it's under.
-- A host under a registered name belongs to that name's sponsor, and otherwise to its creator, whose quota it always counts toward.
+- A host under a registered name belongs to that name's sponsor, and otherwise to its creator, whose quota it always counts toward, also after a transfer.
 - A name can be deleted or released while hosts are under it. They stay, and can't be updated until someone registers the name again.
 
 The clock and the server
-- The `operator` account is an ordinary registrar too.
+- The protocol is lines of words, with EPP's result codes but not its XML.
+- The optional features are `restore`, `lock` and `notices`.
+- All registrars share the clock, so only the account named `operator` moves it. That's an ordinary registrar too.
 - A jump is at most 36,525 days, and the clock stops at 9800-12-31.
-- A jump happens whole or not at all, and other changes wait for it. The registry holds at most 100,000 names, which bounds that wait.
+- A jump is saved whole or not at all, and other changes wait for it. The registry holds at most 100,000 names, which bounds that wait, and README.md gives its cost. If the server lacks the memory for a jump, the operator's connection is reset and the clock stays put.
 - After a restart with another policy, each name's current stage and transfer wait last as long as they were going to, unless a command moves the name on. What follows is worked out from the new policy, so a name may enter the same stage again.
 - A name in a zone that the policy drops carries on until it becomes available, and is then `unserved`.
 - A line is at most 8,192 bytes, and has to arrive within 30 seconds of its first byte. A connection that's silent for ten minutes is closed.
