@@ -104,14 +104,14 @@ A name goes to recovery when it's deleted or its grace period ends. But deleting
 A name can be paid for at most `max_years` ahead (1 to 99), except that one in `renewal` can always be renewed for one year. It can't be transferred for `transfer_wait_days` after it's created or transferred. A period is at most 180 days, and recovery, release and transfer are at least one. `quota` is how many names, contacts, hosts and notices a registrar may have, of each (1 to 100,000). The server won't start with `max_years` 1 if `renewal_days` and `grace_days` are 0 and `auto_renew` is false, since that leaves no day on which to renew.
 
 ## What's proved
-These hold for calls that return, and take the libraries' word for how tables, dates and tokens work. They start from a request that has been parsed. Where one says that a command is accepted, it means by that command's checks. That the change is then made, unless a line says so, and that it's confirmed are only tested.
+These hold for calls that return, and take the libraries' word for how tables, dates and tokens work. They start from a request that has been parsed. Where one says that a command is accepted, it means by that command's checks. Unless it says more, that the change is then made and confirmed is only tested.
 - **Signing in.** A token only opens a session for its own account. Every request on that connection runs as that registrar, with that session's features and the server's policy.
 - **One sponsor.** No request or jump changes a registered name's sponsor, except to the registrar whose transfer was pending. Asking for a name takes its code, uses that up, and leaves the sponsor as it was. Only CODE sets a code, and only LOCK and UNLOCK change a lock. Hashing the code is only tested.
 - **Strangers.** Only the operator moves the clock. Apart from that, no command touches another registrar's name except TRANSFER and CANCEL, which leave its sponsor, lock, contacts and hosts alone. No command changes another registrar's contact or host, and ACK leaves its notices alone. Finding the name that a host is under is only tested.
 - **In use.** Every contact and host that a name has exists, in any role, so none is deleted while it's in use. A contact's creator can delete it once no name has it, and a host is only refused as in use if some name has it.
 - **Contacts and hosts.** Each keeps its creator. A name is only given its sponsor's contacts. While it's locked, or in transfer, recovery or release, it isn't given other contacts or hosts, and no host under it is created or updated.
 - **Jumps.** Any jump can be split in two at any day, and so into single days, with the same clock, names, contacts, hosts and notices as a result. The operator's jump is only refused for going back or too far. What a notice says, and which ones a full queue drops, are only tested.
-- **Lapsing.** The clock doesn't put a name in recovery before its grace period is over, or take that name on to release before a whole recovery period more has passed. No command but DELETE puts a name there sooner, and a deleted name gets the whole period too, unless it's `new`. A name that's about to lapse from `active`, `renewal` or `grace` can be renewed on its last day, unless an earlier policy set that stage. No name stays in a stage that has ended. The lengths of the other stages are only tested.
+- **Lapsing.** The clock doesn't put a name in recovery before its grace period is over, or take that name on to release before a whole recovery period more has passed. No command but DELETE puts a name there sooner, and a deleted name gets the whole period too, unless it's `new`. A name that's about to lapse can be renewed on its last day, if its stage is the one that the present policy gives for its expiry date. No name stays in a stage that has ended. The lengths of the other stages are only tested.
 - **Terms.** Under any policy, the sponsor of a name in `renewal` can renew it for one year by giving its expiry date. No other command, and no step of the clock, leaves a name with a new expiry date that's more than `max_years` ahead. RENEW adds just the years asked for, and ends the `renewal` of a name that hasn't expired. That the others add the right number of years is only tested.
 - **What's next.** The rule behind `next` matches the table above, and gives the same answers until the day in `changes`. On a registered name, the checks refuse a command that the rule doesn't allow, and refuse one that it does only for its arguments or the quota. CREATE is refused unless the name is available, and then only for its arguments or for lack of room. `until` and `then` are only tested.
 - **Features.** Negotiation gives just the features that are both asked for and offered, and RESTORE, LOCK, UNLOCK, POLL and ACK each need theirs, except for UNLOCK where the policy doesn't offer `lock`. Passing the two lists from LOGIN and the policy is only tested.
