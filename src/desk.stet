@@ -72,6 +72,7 @@ fn look_up(state: State, policy: Policy, session: Session, query: Query) -> Fiel
       if not session.features.has(:notices) { fail Refusal.not_negotiated }
       notices.describe_oldest(state, session.registrar)
     }
+    :prices => policy.describe_prices()
   }
 }
 

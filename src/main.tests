@@ -101,6 +101,15 @@ test "the policy file sets the zones and the periods" {
   })
 }
 
+test "the policy file sets the prices, which are 0 by default" {
+  with_policy(`{"create_price": 10, "renew_price": 8, "restore_price": 1000000}`, () => {
+    sign_in("ann", "ann", "")
+    expect send("ann", "PRICES")
+      == "1000 ok\ncreate_price 10\nrenew_price 8\ntransfer_price 0\nrestore_price 1000000"
+    expect send("ann", "PRICES shop.test") == "2001 wrong arguments for this command"
+  })
+}
+
 test "a session gets the features that it asks for and the policy offers" {
   (asked_for, agreed) =
     each(("", "none"), ("lock", "none"), ("dnssec restore lock restore", "restore"))
@@ -458,6 +467,9 @@ test "the server doesn't start with a mistake in its policy or its accounts" {
     (`{"grace_days": 181}`, tokens),
     (`{"recovery_days": 0}`, tokens),
     (`{"zones": ["co.uk"]}`, tokens),
+    (`{"restore_price": 1000001}`, tokens),
+    (`{"create_price": -1}`, tokens),
+    (`{"renew_price": 1.5}`, tokens),
     ("\{}", "TOKENS=ann lee:ann-0123456789abcdef"),
   )
   scenarios.run(main, autostart: false, files: [("policy.json", policy)], () => {

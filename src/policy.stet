@@ -2,6 +2,7 @@
 import json { Json }
 import ./calendar { Years }
 import ./names { DomainName, Zone }
+import ./reply { Fields }
 import ./session { Feature }
 
 // A period is at most 180 days, so that a year's renewal always covers the periods that it follows.
@@ -9,6 +10,7 @@ pub type Days = Int where 0 <= it <= 180
 pub type SomeDays = Int where 1 <= it <= 180
 
 pub type Quota = Int where 1 <= it <= 100_000
+pub type Price = Int where 0 <= it <= 1_000_000
 
 pub data Policy is Json {
   zones: List<Zone> = ["test"],
@@ -24,10 +26,23 @@ pub data Policy is Json {
   transfer_wait_days: Days = 60,  // How long a name stays put after it's created or transferred.
   // How many names, contacts, hosts and notices a registrar may have, of each.
   quota: Quota = 25_000,
+  create_price: Price = 0,  // For each year.
+  renew_price: Price = 0,   // For each year, however it's added, except by a transfer.
+  transfer_price: Price = 0,
+  restore_price: Price = 0,
 }
   where max_years > 1 or renewal_days > 0 or grace_days > 0 or auto_renew,
     "max_years 1 needs renewal_days, grace_days or auto_renew, or no name could be renewed"
 
 pub fn Policy.serves(self, name: DomainName) -> Bool {
   @zones.any(zone => Text(name).ends_with(".{zone}"))
+}
+
+pub fn Policy.describe_prices(self) -> Fields {
+  [
+    "create_price {@create_price}",
+    "renew_price {@renew_price}",
+    "transfer_price {@transfer_price}",
+    "restore_price {@restore_price}",
+  ]
 }

@@ -23,6 +23,7 @@ pub type Query =
   | contact(id: ContactId)
   | host(name: HostName)
   | poll
+  | prices
 
 // A request that changes the registry.
 pub type Command =
@@ -49,7 +50,7 @@ pub fn Command.subject(self) -> DomainName? {
 const verbs: List<Text> = [
   "LOGIN", "LOGOUT", "CONTACT", "CLOCK", "ADVANCE", "INFO", "CREATE", "RENEW", "DELETE", "RESTORE",
   "LOCK", "UNLOCK", "UPDATE", "HOST", "CODE", "TRANSFER", "APPROVE", "REJECT", "CANCEL", "POLL",
-  "ACK", "LIST",
+  "ACK", "LIST", "PRICES",
 ]
 
 pub fn parse(line: [u8]) -> Request {
@@ -88,6 +89,7 @@ pub fn parse(line: [u8]) -> Request {
     ["HOST", ..] => parse_host_request(words[1..])
     ["POLL"] => :query(:poll)
     ["ACK", id] => :command(:acknowledge(id.parse_digits(10) else fail Refusal.bad_notice_id))
+    ["PRICES"] => :query(:prices)
     [verb, ..] if verbs.has(verb) => fail Refusal.bad_arguments
     else => fail Refusal.unknown_command
   }
