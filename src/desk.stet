@@ -3,12 +3,13 @@ import ./calendar
 import ./contacts
 import ./domains
 import ./hosts
+import ./ledger
 import ./notices
 import ./policy { Policy }
 import ./protocol { Command, Query }
 import ./reply { Fields, Refusal }
 import ./rights
-import ./names { DomainName, HostName }
+import ./names { DomainName, HostName, Registrar }
 import ./session { Session }
 import ./state { Contact, State }
 import ./status
@@ -20,7 +21,14 @@ pub fn answer(state: State, policy: Policy, session: Session, query: Query) -> T
 }
 
 // Returns the reply to a command. It works on a draft, so one that's refused changes nothing.
-pub fn run(edit state: State, policy: Policy, session: Session, command: Command) -> Text {
+// `accounts` are those that can sign in.
+pub fn run(
+  edit state: State,
+  policy: Policy,
+  accounts: [Registrar],
+  session: Session,
+  command: Command,
+) -> Text {
   // A refused command changes nothing.
   claim result.starts_with("1000 ") or identical(state, old state)
 
@@ -47,7 +55,7 @@ pub fn run(edit state: State, policy: Policy, session: Session, command: Command
   }
 
   var draft = copy state
-  fields = apply(edit draft, policy, session, command) catch refusal {
+  fields = apply(edit draft, policy, accounts, session, command) catch refusal {
     return reply.refused(refusal, subject_status(state, policy, session, command))
   }
 
@@ -73,10 +81,17 @@ fn look_up(state: State, policy: Policy, session: Session, query: Query) -> Fiel
       notices.describe_oldest(state, session.registrar)
     }
     :prices => policy.describe_prices()
+    :statement(after) => ledger.statement(state, session.registrar, after)
   }
 }
 
-fn apply(edit state: State, policy: Policy, session: Session, command: Command) -> Fields {
+fn apply(
+  edit state: State,
+  policy: Policy,
+  accounts: [Registrar],
+  session: Session,
+  command: Command,
+) -> Fields {
   claim if succeeds and (old state).is_valid() { state.is_valid() }
   claim if succeeds and (old state).is_up_to_date() { state.is_up_to_date() }
 
@@ -208,5 +223,7 @@ fn apply(edit state: State, policy: Policy, session: Session, command: Command) 
       notices.acknowledge(edit state, registrar, id)
       notices.describe_oldest(state, registrar)
     }
+    :credit(account, amount) =>
+      ledger.credit(edit state, policy, accounts, registrar, account, amount)
   }
 }

@@ -38,29 +38,28 @@ fn main() {
     Policy {}
   }
 
-  tokens = read_tokens()
+  tokens = config.tokens_from_env("TOKENS")
+  accounts = tokens.names().map(read_account)
   data: Path = options.data?.path() else "data"
   with saved_state.Store = database.open_in(data, store_options) {
-    database.upkeep().run(() => serve(options.listen, policy, tokens))
+    database.upkeep().run(() => serve(options.listen, policy, tokens, accounts))
   }
 }
 
-fn read_tokens() -> config.Tokens {
-  tokens = config.tokens_from_env("TOKENS")
-  if tokens.names().any(name => Registrar.of(name) is none) {
-    fail config.exit_error(2, "each name in TOKENS must be a word of at most 64 ASCII characters")
-  }
-
-  tokens
+fn read_account(name: Text) -> Registrar {
+  Registrar.of(name) else fail config.exit_error(
+    2,
+    "each name in TOKENS must be a word of at most 64 ASCII characters",
+  )
 }
 
-fn serve(address: net.Address, policy: Policy, tokens: config.Tokens) {
+fn serve(address: net.Address, policy: Policy, tokens: config.Tokens, accounts: [Registrar]) {
   has_listened = listener.serve(
     address.host,
     address.port,
     talk.options,
     port => Console.line("listening on {address.line_with_port(port)}"),
-    connection => talk.handle_connection(edit connection, policy, tokens),
+    connection => talk.handle_connection(edit connection, policy, tokens, accounts),
     talk.send_goodbye,
   )
   if not has_listened { tasks.quit(1) }

@@ -110,6 +110,14 @@ test "the policy file sets the prices, which are 0 by default" {
   })
 }
 
+test "only the accounts in TOKENS can be credited, whether or not they have signed in" {
+  with_server(() => {
+    sign_in("operator", "operator", "")
+    expect send("operator", "CREDIT bo 5") == "1000 ok\nregistrar bo\nbalance 5"
+    expect send("operator", "CREDIT cy 5") == "2303 no such account"
+  })
+}
+
 test "a session gets the features that it asks for and the policy offers" {
   (asked_for, agreed) =
     each(("", "none"), ("lock", "none"), ("dnssec restore lock restore", "restore"))

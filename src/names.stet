@@ -11,6 +11,9 @@ pub type DomainName = distinct Text where it.count(".") == 1 and it.split('.').a
 // Two or more labels, such as ns1.shop.test.
 pub type HostName = distinct Text where is_host_name(it)
 
+// The account that may move the clock and give credit.
+pub const operator: Registrar = "operator"
+
 pub fn DomainName.read(text: Str) -> DomainName? { DomainName.of(text.lower_ascii()) }
 
 pub fn HostName.read(text: Str) -> HostName? { HostName.of(text.lower_ascii()) }

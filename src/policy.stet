@@ -24,7 +24,7 @@ pub data Policy is Json {
   release_days: SomeDays = 5,     // How long after that it becomes available.
   transfer_days: SomeDays = 5,    // How long a sponsor has to answer, before a transfer goes ahead.
   transfer_wait_days: Days = 60,  // How long a name stays put after it's created or transferred.
-  // How many names, contacts, hosts and notices a registrar may have, of each.
+  // How many names, contacts, hosts, notices and entries a registrar may have, of each.
   quota: Quota = 25_000,
   create_price: Price = 0,  // For each year.
   renew_price: Price = 0,   // For each year, however it's added, except by a transfer.

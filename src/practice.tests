@@ -6,7 +6,9 @@ import ./protocol
 import ./registration { Registration }
 import ./reply
 import ./session { Feature, negotiate }
-import ./state { Contact, Host, Links, Notice, State }
+import ./state { Balance, Contact, Entry, Host, Links, Notice, State }
+
+const accounts: List<Registrar> = ["ann", "bo", "cy", "operator"]
 
 pub data Practice {
   state: State = State {},
@@ -48,7 +50,7 @@ pub fn Practice.send(edit self, registrar: Str, line: Str) -> Text {
   request = protocol.parse(line) catch refusal { return reply.refused(refusal).trim_end() }
   answer = match request {
     :query(query) => desk.answer(@state, @policy, session, query)
-    :command(command) => desk.run(edit @state, @policy, session, command)
+    :command(command) => desk.run(edit @state, @policy, accounts, session, command)
     :login(_, _, _) | :logout => panic("main.tests covers signing in and out")
   }
 
@@ -70,6 +72,13 @@ pub fn Practice.field(edit self, registrar: Str, line: Str, key: Str) -> Text? {
   none
 }
 
+// Returns the fields of the registrar's statement.
+pub fn Practice.statement(edit self, registrar: Str, after: Str = "") -> List<Text> {
+  answer = @send(registrar, "STATEMENT {after}")
+  expect answer.starts_with("1000 ok\n")
+  answer.lines()[1..].map(field => Text(field))
+}
+
 pub fn Practice.advance(edit self, jump: Str) { @prepare("operator", ["ADVANCE {jump}"]) }
 
 // Sends lines that all have to be accepted.
@@ -86,6 +95,8 @@ pub data Contents {
   hosts: List<(HostName, Host)>,
   notices: List<((Registrar, Int), Notice)>,
   last_notice_id: Int,
+  balances: List<(Registrar, Balance)>,
+  entries: List<((Registrar, Int), Entry)>,
 }
 
 pub fn Practice.contents(self) -> Contents {
@@ -97,5 +108,7 @@ pub fn Practice.contents(self) -> Contents {
     hosts: @state.hosts.all().to_list(),
     notices: @state.notices.all().to_list(),
     last_notice_id: @state.last_notice_id,
+    balances: @state.balances.all().to_list(),
+    entries: @state.entries.all().to_list(),
   }
 }

@@ -1,7 +1,7 @@
 // Proves that replies don't give away secrets. Most of these answer a request, change a secret, and
 // answer it again. Nothing calls them. privacy.tests tries the requests that they leave out.
 import ./desk
-import ./names { ContactId, DomainName }
+import ./names { ContactId, DomainName, Registrar }
 import ./policy { Policy }
 import ./protocol { Command, Query }
 import ./registration { Registration }
@@ -32,6 +32,7 @@ pub fn contact_is_hidden_from_queries(
 pub fn contact_is_hidden_from_commands(
   edit state: State,
   policy: Policy,
+  accounts: [Registrar],
   session: Session,
   command: Command,
   id: ContactId,
@@ -49,9 +50,9 @@ pub fn contact_is_hidden_from_commands(
   var first = copy state
 
   // allow(lost-edit): only the reply matters
-  before = desk.run(edit first, policy, session, command)
+  before = desk.run(edit first, policy, accounts, session, command)
   state.contacts.put(id, Contact { ..contact, email, person })
-  before == desk.run(edit state, policy, session, command)
+  before == desk.run(edit state, policy, accounts, session, command)
 }
 
 // Which contacts another registrar's name has makes no difference to any query, even for a

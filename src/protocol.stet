@@ -2,6 +2,7 @@
 import addr
 import ./calendar { Day, Years }
 import ./domains { Setting }
+import ./ledger { Credit }
 import ./names { ContactId, DomainName, HostName }
 import ./registration { Order }
 import ./reply { Refusal }
@@ -24,6 +25,7 @@ pub type Query =
   | host(name: HostName)
   | poll
   | prices
+  | statement(after: Size)
 
 // A request that changes the registry.
 pub type Command =
@@ -38,6 +40,7 @@ pub type Command =
   | update_host(name: HostName, addresses: Addresses)
   | delete_host(name: HostName)
   | acknowledge(id: Int)
+  | credit(account: Text, amount: Credit)
 
 // The domain name that the command is about.
 pub fn Command.subject(self) -> DomainName? {
@@ -50,7 +53,7 @@ pub fn Command.subject(self) -> DomainName? {
 const verbs: List<Text> = [
   "LOGIN", "LOGOUT", "CONTACT", "CLOCK", "ADVANCE", "INFO", "CREATE", "RENEW", "DELETE", "RESTORE",
   "LOCK", "UNLOCK", "UPDATE", "HOST", "CODE", "TRANSFER", "APPROVE", "REJECT", "CANCEL", "POLL",
-  "ACK", "LIST", "PRICES",
+  "ACK", "LIST", "PRICES", "CREDIT", "STATEMENT",
 ]
 
 pub fn parse(line: [u8]) -> Request {
@@ -90,6 +93,9 @@ pub fn parse(line: [u8]) -> Request {
     ["POLL"] => :query(:poll)
     ["ACK", id] => :command(:acknowledge(id.parse_digits(10) else fail Refusal.bad_notice_id))
     ["PRICES"] => :query(:prices)
+    ["CREDIT", account, amount] => :command(:credit(account, parse_credit(amount)))
+    ["STATEMENT"] => :query(:statement(0))
+    ["STATEMENT", after] => :query(:statement(parse_entry_number(after)))
     [verb, ..] if verbs.has(verb) => fail Refusal.bad_arguments
     else => fail Refusal.unknown_command
   }
@@ -158,6 +164,13 @@ fn parse_day(word: Str) -> Day { calendar.parse(word) else fail Refusal.bad_date
 fn parse_years(word: Str) -> Years {
   Years.of(word.parse_digits(10) else fail Refusal.bad_years) else fail Refusal.bad_years
 }
+
+fn parse_credit(word: Str) -> Credit {
+  Credit.of(word.to_int() else fail Refusal.bad_amount) else fail Refusal.bad_amount
+}
+
+// A number that's too large for a Size is past every entry, and so is the largest Size.
+fn parse_entry_number(word: Str) -> Size { word.parse_size_clamped() else fail Refusal.bad_entry }
 
 fn parse_code(word: Str) -> TransferCode { TransferCode.read(word) else fail Refusal.bad_code }
 

@@ -19,6 +19,7 @@ pub table Refusal | code: Int | message: Str {
   too_far         | 2004      | "the clock can't go that far"
   bad_years       | 2004      | "not a number of years from 1 to 99"
   too_many        | 2004      | "more than 13 hosts or addresses"
+  bad_amount      | 2004      | "not a whole number from -1000000000 to 1000000000, other than 0"
   bad_contact_id  | 2005      | "not a contact id"
   bad_email       | 2005      | "not an e-mail address"
   bad_person      | 2005      | "not a contact's name"
@@ -29,12 +30,14 @@ pub table Refusal | code: Int | message: Str {
   bad_address     | 2005      | "not an IP address"
   bad_code        | 2005      | "a code is 8 to 64 ASCII characters"
   bad_notice_id   | 2005      | "not a notice's number"
+  bad_entry       | 2005      | "not an entry's number"
   not_negotiated  | 2103      | "that needs a feature which wasn't agreed at sign-in"
   already_yours   | 2106      | "you already sponsor the name"
   no_code         | 2106      | "the sponsor hasn't set a transfer code"
   bad_token       | 2200      | "wrong account or token"
   not_yours       | 2201      | "it belongs to another registrar"
   not_operator    | 2201      | "only the operator may move the clock"
+  may_not_credit  | 2201      | "only the operator may give credit"
   not_gaining     | 2201      | "you haven't asked for this name"
   wrong_code      | 2202      | "wrong transfer code"
   exists          | 2302      | "it already exists"
@@ -43,6 +46,7 @@ pub table Refusal | code: Int | message: Str {
   no_host         | 2303      | "no such host"
   no_parent       | 2303      | "the name that the host is under isn't registered"
   no_notice       | 2303      | "no such notice"
+  no_account      | 2303      | "no such account"
   wrong_stage     | 2304      | "the name's status doesn't allow that"
   too_early       | 2304      | "it's too early for that"
   locked          | 2304      | "the name is locked"

@@ -54,6 +54,16 @@ pub data Notice {
   gaining: Registrar,
 }
 
+pub type EntryKind = credit | create | renew | auto_renew | restore | transfer | refund
+
+pub fn EntryKind.word(self) -> Text { @name.replace("_", "-") }
+
+// A line of a registrar's statement. A charge is negative, and only a credit has no name.
+pub data Entry { day: Day, kind: EntryKind, name: DomainName?, amount: Int, balance: Int }
+
+// What a registrar has, as of the entry with that number.
+pub data Balance { amount: Int = 0, last_entry: Size = 0 }
+
 pub data RegistrationIndexes { ends: store.Index<Day>, registrar: store.Index<Registrar> }
 pub data LinkIndexes { contact: store.Index<ContactId>, host: store.Index<HostName> }
 pub data ContactIndexes { sponsor: store.Index<Registrar> }
@@ -101,6 +111,8 @@ pub data State {
   hosts: store.Table<HostName, Host, store.InMemory, HostIndexes> = store.Table(),
   notices: store.Table<(Registrar, Int), Notice> = store.Table(),
   last_notice_id: Int = 0,
+  balances: store.Table<Registrar, Balance> = store.Table(),
+  entries: store.Table<(Registrar, Int), Entry> = store.Table(),
 }
 
 pub State is store.Tables
@@ -249,6 +261,11 @@ pub fn State.replace_registration(edit self, name: DomainName, replacement: Regi
     @registrations.remove(name)
     @links.remove(name)
   }
+}
+
+// Every registrar starts with nothing.
+pub fn State.balance_of(self, registrar: Registrar) -> Balance {
+  @balances.get(registrar) else Balance {}
 }
 
 pub fn State.names_using_contact(self, id: ContactId) -> Int {

@@ -26,17 +26,23 @@ pub fn handle_connection(
   edit connection: listener.Connection,
   policy: Policy,
   tokens: config.Tokens,
+  accounts: [Registrar],
 ) {
   connection.send(reply.accepted([
     reply.list_field("zones", policy.zones.map(zone => Text(zone))),
     features_field(policy.features),
   ]))
-  converse(edit connection, policy, tokens) catch Farewell(reason) {
+  converse(edit connection, policy, tokens, accounts) catch Farewell(reason) {
     connection.send(reply.farewell(reason))
   }
 }
 
-fn converse(edit connection: listener.Connection, policy: Policy, tokens: config.Tokens) {
+fn converse(
+  edit connection: listener.Connection,
+  policy: Policy,
+  tokens: config.Tokens,
+  accounts: [Registrar],
+) {
   // Each request is carried out for the registrar that signed in on this connection, with the
   // features that were agreed then, and under the server's policy.
   claim before desk.run(policy: applied, session: used) {
@@ -60,7 +66,7 @@ fn converse(edit connection: listener.Connection, policy: Policy, tokens: config
 
     // The listener holds replies back while more requests are waiting, and saving may be slow.
     if request is :command(_) { connection.flush() }
-    connection.send(respond(policy, session, request))
+    connection.send(respond(policy, accounts, session, request))
   }
 }
 
@@ -88,19 +94,19 @@ fn sign_in(edit connection: listener.Connection, policy: Policy, tokens: config.
   session
 }
 
-fn respond(policy: Policy, session: Session, request: Request) -> Text {
+fn respond(policy: Policy, accounts: [Registrar], session: Session, request: Request) -> Text {
   match request {
     :login(_, _, _) => reply.refused(:signed_in)
     :logout => fail Farewell.signed_out
     :query(query) => desk.answer(database.state(), policy, session, query)
-    :command(command) => save(policy, session, command)
+    :command(command) => save(policy, accounts, session, command)
   }
 }
 
-fn save(policy: Policy, session: Session, command: Command) -> Text {
+fn save(policy: Policy, accounts: [Registrar], session: Session, command: Command) -> Text {
   database.change(
     rules.no_caller(),
-    (state, _) => desk.run(edit state, policy, session, command),
+    (state, _) => desk.run(edit state, policy, accounts, session, command),
   ) catch e {
     Log.line("can't save a change: {e}")
     fail if e.had_no_effect() { Farewell.not_saved } else { Farewell.unsure }

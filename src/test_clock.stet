@@ -2,14 +2,12 @@
 part jump_proof
 
 import ./calendar { Day }
-import ./names { DomainName, Registrar }
+import ./names { DomainName, Registrar, operator }
 import ./notices
 import ./policy { Policy }
 import ./registration as life
 import ./reply { Fields, Refusal }
 import ./state { Notice, State }
-
-const operator: Registrar = "operator"
 
 // A jump is one change, which other commands wait for. This keeps it to a century.
 const max_jump = 36_525

@@ -1,0 +1,70 @@
+// Each registrar's balance, and the statement of how it came about.
+import ./calendar
+import ./names { DomainName, Registrar }
+import ./policy { Policy }
+import ./reply { Fields, Refusal }
+import ./state { Balance, Entry, EntryKind, State }
+
+const page_size = 100
+
+// What one CREDIT may add or take away.
+pub type Credit = Int where -1_000_000_000 <= it <= 1_000_000_000 and it != 0
+
+// `accounts` are those that can sign in.
+pub fn credit(
+  edit state: State,
+  policy: Policy,
+  accounts: [Registrar],
+  sender: Registrar,
+  account: Str,
+  amount: Credit,
+) -> Fields {
+  if sender != names.operator { fail Refusal.may_not_credit }
+  registrar = Registrar.of(account) else fail Refusal.no_account
+  if not accounts.has(registrar) { fail Refusal.no_account }
+  record(edit state, policy, registrar, :credit, none, amount)
+  ["registrar {registrar}", "balance {state.balance_of(registrar).amount}"]
+}
+
+// Adds the amount to the registrar's balance, whatever that leaves.
+pub fn record(
+  edit state: State,
+  policy: Policy,
+  registrar: Registrar,
+  kind: EntryKind,
+  name: DomainName?,
+  amount: Int,
+) {
+  if amount == 0 { return }
+  was = state.balance_of(registrar)
+  now = Balance { amount: was.amount + amount, last_entry: was.last_entry + 1 }
+  entry = Entry { day: state.today, kind, name, amount, balance: now.amount }
+  state.entries.insert((registrar, now.last_entry), entry)
+  settle(edit state, policy, registrar, now)
+}
+
+// Saves the balance that new entries have led to, and drops the oldest to make room for them.
+fn settle(edit state: State, policy: Policy, registrar: Registrar, balance: Balance) {
+  state.balances.put(registrar, balance)
+  first_kept = balance.last_entry - policy.quota + 1
+  if first_kept > 1 {
+    _ = state.entries.remove_range(:between((registrar, 1), (registrar, first_kept)))
+  }
+}
+
+// The registrar's balance, and one page of its entries.
+pub fn statement(state: State, registrar: Registrar, after: Int) -> Fields {
+  rows =
+    state.entries.all().under(registrar).after((registrar, after)).limit(page_size + 1).to_list()
+  var fields: Fields = ["balance {state.balance_of(registrar).amount}"]
+  for ((_, number), entry) in rows.first_items(page_size) { fields.push(describe(number, entry)) }
+
+  fields.push("more {if rows.size > page_size { "yes" } else { "no" }}")
+  fields
+}
+
+fn describe(number: Int, entry: Entry) -> Text {
+  subject = entry.name.map(name => Text(name)) else "-"
+  date = calendar.format(entry.day)
+  "entry {number} {date} {entry.kind.word()} {subject} {entry.amount} {entry.balance}"
+}
