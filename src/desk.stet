@@ -59,13 +59,25 @@ pub fn run(
     return reply.refused(refusal, subject_status(state, policy, session, command))
   }
 
+  last_entry = state.balance_of(session.registrar).last_entry
   state = draft
-  reply.accepted(subject_status(state, policy, session, command) + fields)
+  reply.accepted(
+    subject_status(state, policy, session, command)
+      + fields
+      + receipt(state, session, command, last_entry)
+  )
 }
 
 // Every reply to a command on a name gives its status, even if the command was refused.
 fn subject_status(state: State, policy: Policy, session: Session, command: Command) -> Fields {
   status.summary(state, policy, session, command.subject() else return [])
+}
+
+// With the feature `fees`, the reply to a command on a name ends with the entry that it made in the
+// registrar's own statement. No command makes more than one there.
+fn receipt(state: State, session: Session, command: Command, last_entry: Int) -> Fields {
+  if command.subject() is none or not session.features.has(:fees) { return [] }
+  ledger.describe_newest(state, session.registrar, last_entry)
 }
 
 fn look_up(state: State, policy: Policy, session: Session, query: Query) -> Fields {
@@ -168,7 +180,7 @@ fn apply(
     }
   }
 
-  // The reply to a command on a name has no fields but those that INFO starts with.
+  // The reply to a command on a name has no fields but those that INFO starts with, and a receipt.
   claim if succeeds and command.subject() is not none { result.is_empty() }
 
   registrar = session.registrar

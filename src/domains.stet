@@ -1,6 +1,7 @@
 // The commands on domain names. registration.stet decides what each stage allows.
 import ./calendar { Years }
 import ./contacts
+import ./ledger
 import ./names { ContactId, DomainName, Registrar }
 import ./notices
 import ./policy { Policy }
@@ -42,6 +43,7 @@ pub fn create(
   links = Links { registrant: own_contact(state, registrar, registrant) }
   state.links.insert(name, changed(state, registrar, links, settings))
   state.registrations.insert(name, Registration(registrar, years, state.today, policy))
+  ledger.charge(edit state, policy, registrar, :create, name, years * policy.create_price)
 }
 
 pub fn update(
@@ -67,6 +69,7 @@ pub fn carry_out(
   today = state.today
   replacement = registration.after(order, registrar, today, policy)
   if order is :transfer(_) { check_quota(state, policy, registrar) }
+  bill(edit state, policy, registrar, name, registration, order)
   notice: Notice? = match (order, replacement) {
     (:transfer(_), some(pending)) => notices.about(name, pending, :requested, today)
     (:approve, _) => notices.about(name, registration, :approved, today)
@@ -77,6 +80,24 @@ pub fn carry_out(
 
   if notice is some(news) { notices.post(edit state, policy, news) }
   state.replace_registration(name, replacement)
+}
+
+// Moves the money for an order that nothing else refuses. `registration` is as it was before that.
+fn bill(
+  edit state: State,
+  policy: Policy,
+  registrar: Registrar,
+  name: DomainName,
+  registration: Registration,
+  order: Order,
+) {
+  price = registration.price(order, state.today, policy)
+  match order {
+    :renew(_, _) => ledger.charge(edit state, policy, registrar, :renew, name, price)
+    :restore => ledger.charge(edit state, policy, registrar, :restore, name, price)
+    :transfer(_) => ledger.charge(edit state, policy, registrar, :transfer, name, price)
+    :code(_) | :delete | :lock | :unlock | :approve | :reject | :cancel => {}
+  }
 }
 
 // A name that the registrar has asked for counts already, so a transfer never fails for lack of

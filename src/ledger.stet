@@ -26,6 +26,19 @@ pub fn credit(
   ["registrar {registrar}", "balance {state.balance_of(registrar).amount}"]
 }
 
+// Takes the price of a registrar's own command, which is refused if that's more than it has.
+pub fn charge(
+  edit state: State,
+  policy: Policy,
+  registrar: Registrar,
+  kind: EntryKind,
+  name: DomainName,
+  price: Int,
+) {
+  if price > 0 and price > state.balance_of(registrar).amount { fail Refusal.no_credit }
+  record(edit state, policy, registrar, kind, name, -price)
+}
+
 // Adds the amount to the registrar's balance, whatever that leaves.
 pub fn record(
   edit state: State,
@@ -61,6 +74,13 @@ pub fn statement(state: State, registrar: Registrar, after: Int) -> Fields {
 
   fields.push("more {if rows.size > page_size { "yes" } else { "no" }}")
   fields
+}
+
+// The registrar's newest entry, if it's numbered above `after`.
+pub fn describe_newest(state: State, registrar: Registrar, after: Int) -> Fields {
+  number = state.balance_of(registrar).last_entry
+  if number <= after { return [] }
+  [describe(number, state.entries.get((registrar, number)) else panic("the newest entry is kept"))]
 }
 
 fn describe(number: Int, entry: Entry) -> Text {

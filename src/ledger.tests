@@ -1,4 +1,4 @@
-import ./practice { Practice }
+import ./practice { Practice, priced }
 
 test "the operator credits an account, which then sees that in its own statement" {
   var registry = Practice {}
@@ -85,4 +85,86 @@ test "a lower quota drops a registrar's oldest entries at its next one, and no o
     "more no",
   ]
   expect registry.statement("bo") == before
+}
+
+// ## Charges
+
+test "CREATE takes credit, and costs its price for each year" {
+  var registry = Practice.with_contacts(priced)
+  registry.expect_reply("ann", "CREATE shop.test 2 pat", "2104", [
+    "status available", "next CREATE",
+  ])
+  registry.expect_reply("ann", "CREATE shop.test 11 pat", "2306")
+  registry.expect_reply("ann", "CREDIT ann 20", "2201")
+  registry.expect_reply("operator", "CREDIT zed 20", "2303")
+  registry.expect_reply("operator", "CREDIT ann 0", "2004")
+  registry.expect_reply("operator", "CREDIT ann 20", "1000", ["registrar ann", "balance 20"])
+  entry = "entry 2 2027-01-01 create shop.test -20 0"
+  registry.expect_reply("ann", "CREATE shop.test 2 pat", "1000", [entry])
+  expect registry.statement("ann")
+    == ["balance 0", "entry 1 2027-01-01 credit - 20 20", entry, "more no"]
+  expect registry.statement("bo") == ["balance 0", "more no"]
+}
+
+test "RESTORE costs a year too if it adds one" {
+  var registry = Practice.with_contacts(priced)
+  registry.credit("ann", 100)
+  registry.prepare("ann", ["CREATE shop.test 1 pat"])
+  registry.advance("2027-01-06")
+  registry.expect_reply("ann", "DELETE shop.test", "1000")
+  registry.expect_reply("ann", "RESTORE shop.test", "1000", [
+    "entry 3 2027-01-06 restore shop.test -40 50",
+  ])
+  registry.advance("2028-02-15")
+  registry.credit("ann", -3)
+  registry.expect_reply("ann", "RESTORE shop.test", "2104", ["status recovery", "next RESTORE"])
+  registry.credit("ann", 1)
+  registry.expect_reply("ann", "RESTORE shop.test", "1000", [
+    "expires 2029-02-15",
+    "entry 6 2028-02-15 restore shop.test -48 0",
+  ])
+}
+
+test "a command is only refused for money if nothing else refuses it" {
+  (registrar, line, code) = each(
+    ("ann", "CREATE cafe.test 1 pat", "2104"),
+    ("ann", "CREATE cafe.test 1 pat ns=no.example.com", "2303"),
+    ("ann", "CREATE cafe.test 1 pat tech=sam", "2201"),
+    ("ann", "CREATE shop.test 1 pat", "2302"),
+    ("ann", "RENEW shop.test 2028-01-01 1", "2104"),
+    ("ann", "RENEW shop.test 2028-01-02 1", "2306"),
+    ("ann", "RESTORE shop.test", "2304"),
+    ("cy", "TRANSFER shop.test open-sesame", "2104"),
+    ("cy", "TRANSFER shop.test wrong-guess", "2202"),
+    ("bo", "TRANSFER shop.test open-sesame", "2308"),
+  )
+  var registry = Practice.with_name(Policy { quota: 2 })
+  registry.prepare("ann", ["CODE shop.test open-sesame"])
+  registry.prepare("bo", ["CREATE a.test 1 sam", "CREATE b.test 1 sam"])
+  registry.advance("2027-12-31")
+  registry.policy = Policy { ..priced, quota: 2 }
+  before = registry.contents()
+  registry.expect_reply(registrar, line, code)
+  expect registry.contents() == before
+}
+
+test "a free command makes no entry, and works below 0" {
+  var registry = Practice.with_contacts()
+  registry.credit("ann", -5)
+  for line in ["CREATE shop.test 1 pat", "RENEW shop.test 2028-01-01 1", "DELETE shop.test"] {
+    registry.expect_reply("ann", line, "1000")
+  }
+
+  expect registry.statement("ann") == ["balance -5", "entry 1 2027-01-01 credit - -5 -5", "more no"]
+}
+
+test "a session without the feature is charged just the same" {
+  var registry = Practice.with_contacts(priced)
+  registry.features = []
+  registry.credit("ann", 10)
+  expect registry.send("ann", "PRICES")
+    == "1000 ok\ncreate_price 10\nrenew_price 8\ntransfer_price 7\nrestore_price 40"
+  expect registry.send("ann", "CREATE shop.test 1 pat").ends_with("\nlocked no")
+  expect registry.statement("ann", "1")
+    == ["balance 0", "entry 2 2027-01-01 create shop.test -10 0", "more no"]
 }

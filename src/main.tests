@@ -29,12 +29,25 @@ fn connect(connection: Str) -> Text {
   write_bytes(connection, "", 10s).bytes().utf8_lossy().trim_end()
 }
 
-const every_feature = "restore lock notices"
+const every_feature = "restore lock notices fees"
 
 fn sign_in(connection: Str, account: Str, features: Str = "notices") {
   _ = connect(connection)
   expect send(connection, "LOGIN {account} {account}-0123456789abcdef {features}")
     .starts_with("1000 ")
+}
+
+const prices = `{"create_price": 10, "renew_price": 8, "transfer_price": 7, "restore_price": 40}`
+
+// Kills the server and starts it under this policy. Then everyone signs in with every feature.
+fn restart_with(policy: Str) {
+  scenarios.kill()
+  scenarios.write_file("policy.json", policy)
+  start([])
+  for account in ["ann", "bo", "operator"] {
+    scenarios.close(account)
+    sign_in(account, account, every_feature)
+  }
 }
 
 test "anything but a valid sign-in closes the connection, and the lines after it aren't run" {
@@ -174,6 +187,21 @@ test "when two registrars create a name at once, one gets it" {
     expect codes.sorted() == ["1000", "2302"]
     winner = if codes[0] == "1000" { "ann" } else { "bo" }
     expect send("ann", "INFO cafe.test").contains("\nsponsor {winner}\n")
+  })
+}
+
+test "two sessions at once can't spend the same credit, or be charged for the same renewal" {
+  (credit, first, second, refusal, left) = each(
+    (10, "CREATE bar.test 1 pat", "CREATE inn.test 1 pat", "2104", 0),
+    (20, "RENEW shop.test 2028-01-01 1", "RENEW shop.test 2028-01-01 1", "2306", 12),
+  )
+  with_server(() => {
+    prepare()
+    restart_with(prices)
+    sign_in("ann-2", "ann")
+    expect_reply("operator", "CREDIT ann {credit}", "1000")
+    expect race([("ann", first), ("ann-2", second)]).sorted() == ["1000", refusal]
+    expect_reply("ann", "STATEMENT", "1000", ["balance {left}"])
   })
 }
 

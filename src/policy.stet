@@ -14,7 +14,7 @@ pub type Price = Int where 0 <= it <= 1_000_000
 
 pub data Policy is Json {
   zones: List<Zone> = ["test"],
-  features: List<Feature> = [:restore, :lock, :notices],
+  features: List<Feature> = [:restore, :lock, :notices, :fees],
   max_years: Years = 10,          // How far from today a name may be paid for.
   new_days: Days = 5,             // How long a new name can be given up at once.
   renewal_days: Days = 30,        // How long before it expires a name is due for renewal.

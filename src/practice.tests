@@ -10,6 +10,13 @@ import ./state { Balance, Contact, Entry, Host, Links, Notice, State }
 
 const accounts: List<Registrar> = ["ann", "bo", "cy", "operator"]
 
+pub const priced: Policy = Policy {
+  create_price: 10,
+  renew_price: 8,
+  transfer_price: 7,
+  restore_price: 40,
+}
+
 pub data Practice {
   state: State = State {},
   policy: Policy = Policy {},
@@ -77,6 +84,21 @@ pub fn Practice.statement(edit self, registrar: Str, after: Str = "") -> List<Te
   answer = @send(registrar, "STATEMENT {after}")
   expect answer.starts_with("1000 ok\n")
   answer.lines()[1..].map(field => Text(field))
+}
+
+// Expects the reply to have this result code and these fields, and no entry but one that's listed.
+pub fn Practice.expect_reply(edit self, registrar: Str, line: Str, code: Str, fields: [Str] = []) {
+  answer = @send(registrar, line)
+  expect (line, answer.first_bytes(4)) == (line, code)
+  for field in fields { expect answer.lines().has(field) }
+
+  for field in answer.lines() {
+    if field.starts_with("entry ") { expect fields.has(field) and answer.ends_with("\n{field}") }
+  }
+}
+
+pub fn Practice.credit(edit self, account: Str, amount: Int) {
+  @prepare("operator", ["CREDIT {account} {amount}"])
 }
 
 pub fn Practice.advance(edit self, jump: Str) { @prepare("operator", ["ADVANCE {jump}"]) }

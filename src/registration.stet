@@ -190,6 +190,16 @@ pub fn Order.action(self) -> Action {
   }
 }
 
+// What the order costs the registrar that gives it today.
+pub fn Registration.price(self, order: Order, today: Day, policy: Policy) -> Size {
+  match order {
+    :renew(_, years) => years * policy.renew_price
+    :restore => policy.restore_price + if @expires > today { 0 } else { policy.renew_price }
+    :transfer(_) => policy.transfer_price
+    :code(_) | :delete | :lock | :unlock | :approve | :reject | :cancel => 0
+  }
+}
+
 // Returns the registration after the order, or none if that makes the name available.
 pub fn Registration.after(
   self,

@@ -32,6 +32,7 @@ pub table Refusal | code: Int | message: Str {
   bad_notice_id   | 2005      | "not a notice's number"
   bad_entry       | 2005      | "not an entry's number"
   not_negotiated  | 2103      | "that needs a feature which wasn't agreed at sign-in"
+  no_credit       | 2104      | "that costs more than your balance"
   already_yours   | 2106      | "you already sponsor the name"
   no_code         | 2106      | "the sponsor hasn't set a transfer code"
   bad_token       | 2200      | "wrong account or token"

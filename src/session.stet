@@ -3,7 +3,7 @@ import ./names { Registrar }
 import ./reply { Fields }
 import ./stages { Action }
 
-pub type Feature = restore | lock | notices
+pub type Feature = restore | lock | notices | fees
 
 pub data Session { registrar: Registrar, features: List<Feature> }
 
