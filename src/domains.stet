@@ -43,7 +43,7 @@ pub fn create(
   links = Links { registrant: own_contact(state, registrar, registrant) }
   state.links.insert(name, changed(state, registrar, links, settings))
   state.registrations.insert(name, Registration(registrar, years, state.today, policy))
-  ledger.charge(edit state, policy, registrar, :create, name, years * policy.create_price)
+  ledger.charge(edit state, policy, registrar, :create, name, policy.price_to_create(years))
 }
 
 pub fn update(
@@ -96,7 +96,14 @@ fn bill(
     :renew(_, _) => ledger.charge(edit state, policy, registrar, :renew, name, price)
     :restore => ledger.charge(edit state, policy, registrar, :restore, name, price)
     :transfer(_) => ledger.charge(edit state, policy, registrar, :transfer, name, price)
-    :code(_) | :delete | :lock | :unlock | :approve | :reject | :cancel => {}
+    :delete => if registration.stage is :new {
+      ledger.record(edit state, policy, registrar, :refund, name, registration.refundable)
+    }
+    :reject | :cancel => {
+      gaining = registration.gaining else panic("a name in transfer has a gaining registrar")
+      ledger.record(edit state, policy, gaining, :refund, name, registration.refundable)
+    }
+    :code(_) | :lock | :unlock | :approve => {}
   }
 }
 

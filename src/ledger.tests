@@ -168,3 +168,36 @@ test "a session without the feature is charged just the same" {
   expect registry.statement("ann", "1")
     == ["balance 0", "entry 2 2027-01-01 create shop.test -10 0", "more no"]
 }
+
+// ## Refunds
+
+test "a name that's created again isn't refunded for its earlier life" {
+  var registry = Practice.with_contacts(priced)
+  registry.credit("ann", 100)
+  registry.prepare("ann", ["CREATE shop.test 3 pat", "DELETE shop.test", "CREATE shop.test 1 pat"])
+  registry.expect_reply("ann", "DELETE shop.test", "1000", [
+    "entry 5 2027-01-01 refund shop.test 10 100",
+  ])
+  registry.expect_reply("ann", "DELETE shop.test", "2303")
+}
+
+test "a name that's no longer new isn't refunded" {
+  (new_days, days) = each((0, "0"), (5, "5"))
+  var registry = Practice.with_contacts(Policy { ..priced, new_days })
+  registry.credit("ann", 100)
+  registry.prepare("ann", ["CREATE shop.test 1 pat"])
+  registry.advance(days)
+  registry.prepare("ann", ["RENEW shop.test 2028-01-01 1", "DELETE shop.test"])
+  expect registry.field("ann", "STATEMENT", "balance") == "82"
+}
+
+test "a transfer that was free isn't refunded, whatever else was paid for the name" {
+  var registry = Practice.with_contacts(Policy { create_price: 10 })
+  registry.credit("ann", 10)
+  registry.prepare("ann", ["CREATE shop.test 1 pat", "CODE shop.test open-sesame"])
+  registry.advance("2027-06-01")
+  registry.prepare("bo", ["TRANSFER shop.test open-sesame"])
+  registry.policy = priced
+  registry.expect_reply("bo", "CANCEL shop.test", "1000")
+  expect registry.statement("bo") == ["balance 0", "more no"]
+}

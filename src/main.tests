@@ -544,3 +544,67 @@ test "a policy that differs from that in any one setting lets a name be renewed"
     expect send("ann", "INFO shop.test").contains("\nexpires 2029-01-01\n")
   })
 }
+
+// ## Money
+
+// Signs in everyone with every feature. Ann has the contact pat, and this much credit.
+fn open_accounts(credit: Int) {
+  for account in ["ann", "bo", "operator"] { sign_in(account, account, every_feature) }
+
+  expect_reply("ann", "CONTACT CREATE pat pat@example.com Pat", "1000")
+  if credit != 0 { expect_reply("operator", "CREDIT ann {credit}", "1000") }
+}
+
+test "deleting a new name refunds what was paid, though the prices and the entries are gone" {
+  with_policy(prices, () => {
+    open_accounts(100)
+    expect_reply("ann", "CREATE shop.test 1 pat", "1000")
+    expect send("ann", "RENEW shop.test 2028-01-01 2")
+      .ends_with("\nentry 3 2027-01-01 renew shop.test -16 74")
+    expect_reply("ann", "RENEW shop.test 2028-01-01 2", "2306")
+    expect_reply("ann", "STATEMENT", "1000", ["balance 74"])
+    restart_with(prices.replace(": 10,", `: 50, "quota": 1,`))
+    expect_reply("operator", "ADVANCE 2027-01-05", "1000")
+    refund = "entry 4 2027-01-05 refund shop.test 26 100"
+    expect send("ann", "DELETE shop.test").ends_with("\n{refund}")
+    expect send("ann", "STATEMENT") == "1000 ok\nbalance 100\n{refund}\nmore no"
+  })
+}
+
+test "a transfer is charged when it's asked for, and a rejection refunds what was paid" {
+  with_policy(prices, () => {
+    open_accounts(10)
+    expect_reply("ann", "CREATE shop.test 1 pat", "1000")
+    expect_reply("ann", "CODE shop.test open-sesame", "1000")
+    expect_reply("operator", "ADVANCE 2027-03-02", "1000")
+    expect_reply("bo", "TRANSFER shop.test wrong-guess", "2202")
+    ask = "TRANSFER shop.test open-sesame"
+    expect_reply("bo", ask, "2104")
+    expect_reply("operator", "CREDIT bo 7", "1000")
+    expect_reply("bo", ask, "1000", ["entry 2 2027-03-02 transfer shop.test -7 0"])
+    restart_with(prices.replace(": 7,", ": 9,"))
+    rejection = send("ann", "REJECT shop.test")
+    expect rejection.starts_with("1000 ") and not rejection.contains("\nentry ")
+    expect send("bo", "STATEMENT 2")
+      == "1000 ok\nbalance 7\nentry 3 2027-03-02 refund shop.test 7 7\nmore no"
+    expect_reply("ann", "CODE shop.test open-sesame", "1000")
+    expect_reply("operator", "CREDIT bo 2", "1000")
+    expect_reply("bo", ask, "1000")
+    expect_reply("operator", "ADVANCE 2027-03-07", "1000")
+    expect_reply("bo", "INFO shop.test", "1000", ["sponsor bo", "expires 2029-01-01"])
+    expect send("bo", "STATEMENT")
+      .ends_with("\nentry 5 2027-03-02 transfer shop.test -9 0\nmore no")
+  })
+}
+
+test "a name that was created for nothing is refunded nothing once there are prices" {
+  with_server(() => {
+    expect connect("stranger").ends_with("\nfeatures restore lock notices fees")
+    open_accounts(0)
+    expect send("ann", "CREATE shop.test 1 pat").ends_with("\nlocked no")
+    restart_with(prices)
+    expect send("ann", "DELETE shop.test")
+      == "1000 ok\nname shop.test\nstatus available\nnext CREATE"
+    expect send("ann", "STATEMENT") == "1000 ok\nbalance 0\nmore no"
+  })
+}

@@ -38,6 +38,8 @@ pub fn Policy.serves(self, name: DomainName) -> Bool {
   @zones.any(zone => Text(name).ends_with(".{zone}"))
 }
 
+pub fn Policy.price_to_create(self, years: Years) -> Size { years * @create_price }
+
 pub fn Policy.describe_prices(self) -> Fields {
   [
     "create_price {@create_price}",

@@ -17,6 +17,9 @@ pub type Registration {
   pub readonly transferable: Day,  // The first day on which another registrar may ask for it.
   pub readonly gaining: Registrar? = none,  // Who has asked for it.
   code: TransferCode? = none,
+  // What has been paid in this stage and comes back if it's undone, which is the CREATE and the
+  // RENEWs of a new name, or a pending TRANSFER.
+  pub readonly refundable: Size = 0,
 }
   // A name is in transfer exactly when some other registrar has asked for it.
   claim (@stage is :transfer) == (@gaining is not none)
@@ -40,6 +43,7 @@ pub fn Registration.new(
     created: today,
     expires: calendar.add_years(today, years),
     transferable: today + policy.transfer_wait_days,
+    refundable: policy.price_to_create(years),
   }
 
   if policy.new_days == 0 { registration.staged_by_expiry(today, policy) } else { registration }
@@ -299,7 +303,7 @@ pub fn Registration.after(
       // `refusal` has already allowed a single year.
       if years > 1 and today < @first_day_to_add(years, policy) { fail Refusal.term_too_long }
       if @stage is :new {
-        @extended(years)
+        Registration { ..@extended(years), refundable: @refundable + @price(order, today, policy) }
       } else {
         @extended(years).staged_by_expiry(today, policy)
       }
@@ -326,6 +330,7 @@ pub fn Registration.after(
         ends: today + policy.transfer_days,
         gaining: registrar,
         code: none,
+        refundable: @price(order, today, policy),
       }
     }
     :approve => @transferred(today, policy)
@@ -513,5 +518,5 @@ fn Registration.staged_by_expiry(self, today: Day, policy: Policy) -> Registrati
 fn Registration.entering(self, stage: Stage, ends: Day) -> Registration {
   proved require stage is not :transfer
 
-  Registration { ..self, stage, ends, gaining: none }
+  Registration { ..self, stage, ends, gaining: none, refundable: 0 }
 }
