@@ -102,6 +102,16 @@ fn bill(
     :reject | :cancel => {
       gaining = registration.gaining else panic("a name in transfer has a gaining registrar")
       ledger.record(edit state, policy, gaining, :refund, name, registration.refundable)
+      if registration.is_due_to_renew(state.today, policy) {
+        ledger.record(
+          edit state,
+          policy,
+          registration.sponsor,
+          :auto_renew,
+          name,
+          -policy.renew_price,
+        )
+      }
     }
     :code(_) | :lock | :unlock | :approve => {}
   }

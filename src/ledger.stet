@@ -1,5 +1,5 @@
 // Each registrar's balance, and the statement of how it came about.
-import ./calendar
+import ./calendar { Day }
 import ./names { DomainName, Registrar }
 import ./policy { Policy }
 import ./reply { Fields, Refusal }
@@ -54,6 +54,38 @@ pub fn record(
   entry = Entry { day: state.today, kind, name, amount, balance: now.amount }
   state.entries.insert((registrar, now.last_entry), entry)
   settle(edit state, policy, registrar, now)
+}
+
+// A year that the clock adds to a name. They're ordered by day, and then by name. One jump can add
+// ten million, so those of one name share their texts.
+pub data Renewal { day: Day, name: Frozen<DomainName>, sponsor: Frozen<Registrar> }
+
+pub Renewal is Ordered
+
+// Charges the registrar for each of these in turn, but doesn't write an entry that a later one of
+// them would drop.
+pub fn record_renewals(
+  edit state: State,
+  policy: Policy,
+  registrar: Registrar,
+  renewals: [Renewal],
+) {
+  was = state.balance_of(registrar)
+  price = policy.renew_price
+  for i in max(renewals.size - policy.quota, 0)..renewals.size {
+    state.entries.insert((registrar, was.last_entry + i + 1), Entry {
+      day: renewals[i].day,
+      kind: :auto_renew,
+      name: renewals[i].name.value,
+      amount: -price,
+      balance: was.amount - (i + 1) * price,
+    })
+  }
+
+  settle(edit state, policy, registrar, Balance {
+    amount: was.amount - renewals.size * price,
+    last_entry: was.last_entry + renewals.size,
+  })
 }
 
 // Saves the balance that new entries have led to, and drops the oldest to make room for them.

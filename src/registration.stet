@@ -385,6 +385,21 @@ pub fn Registration.on(self, day: Day, policy: Policy) -> Registration? {
   current
 }
 
+// Returns the days, up to the last, on which `auto_renew` will add a year if nobody acts.
+pub fn Registration.auto_renewals(self, last: Day, policy: Policy) -> List<Day> {
+  var current = copy self, days = List<Day>()
+  while current.ends <= last {
+    if current.stage is :new | :active | :renewal | :grace
+        and current.is_due_to_renew(current.ends, policy) {
+      days.push(current.ends)
+    }
+
+    current = current.following(policy) else break
+  }
+
+  days
+}
+
 spec fn in_good_standing(stage: Stage) -> Bool { stage is not :recovery | :release }
 
 // What one jump of the clock does to a name.
@@ -477,12 +492,16 @@ pub fn Registration.following(self, policy: Policy) -> Registration? {
 
 // Carries on with the name's ordinary life, renewing it first if the policy says to.
 fn Registration.resumed(self, today: Day, policy: Policy) -> Registration {
-  renews = policy.auto_renew and today >= @expires + policy.grace_days
-  if renews {
+  if @is_due_to_renew(today, policy) {
     @extended(1).staged_by_expiry(today, policy)
   } else {
     @staged_by_expiry(today, policy)
   }
+}
+
+// Whether `auto_renew` adds a year to a name that carries on with its ordinary life today.
+pub fn Registration.is_due_to_renew(self, today: Day, policy: Policy) -> Bool {
+  policy.auto_renew and today >= @expires + policy.grace_days
 }
 
 // Hands the name over. That adds a year, unless the name would then be paid for too far ahead.

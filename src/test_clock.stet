@@ -1,6 +1,7 @@
 // The test clock, which only moves when the operator says so.
 part jump_proof
 
+import ./auto_renewals
 import ./calendar { Day }
 import ./names { DomainName, Registrar, operator }
 import ./notices
@@ -40,6 +41,7 @@ pub fn advance(edit state: State, policy: Policy, registrar: Registrar, jump: Ju
   if days < 0 { fail Refusal.backward }
   if days > min(max_jump, calendar.last_day - state.today) { fail Refusal.too_far }
   post_all(edit state, policy, approvals_through(state, state.today + days))
+  auto_renewals.bill_through(edit state, policy, state.today + days)
   state.today += days
   catch_up(edit state, policy)
 }
