@@ -15,9 +15,12 @@ pub fn bill_through(edit state: State, policy: Policy, last: Day) {
 
 // Returns the years that will have been added by this day, in order.
 fn renewals_through(state: State, policy: Policy, last: Day) -> List<Renewal> {
-  due = state.registrations.all_by(it => it.ends).through(last).to_list()
+  var due = state.registrations.all_by(it => it.ends).through(last).keys()
+  due.sort()
   var renewals = List<Renewal>()
-  for (key, registration) in due {
+  for key in due {
+    registration = state.registrations.get(key) else panic("the index only has registered names")
+
     // A pending transfer goes ahead before the name can renew itself.
     (name, sponsor) = (Frozen.of(key), Frozen.of(registration.gaining else registration.sponsor))
     for day in registration.auto_renewals(last, policy) {
@@ -25,6 +28,7 @@ fn renewals_through(state: State, policy: Policy, last: Day) -> List<Renewal> {
     }
   }
 
-  renewals.sort()
+  // This keeps each day's in order of name, and is much faster than comparing the names again.
+  renewals.sort_by_int(renewal => renewal.day)
   renewals
 }

@@ -1,6 +1,7 @@
 // Fills the built server with as many names as it allows, from many connections at once. Then it
-// makes the longest jump, kills the server, and checks that everything is still there. Last, it
-// opens more connections than a server has room for.
+// makes the longest jump, in which every name renews itself at a price, kills the server, and
+// checks that everything is still there. Last, it opens more connections than a server has room
+// for.
 import exec
 import io
 import net
@@ -77,7 +78,7 @@ fn crowd(port: net.Port, tries: Int) -> Text {
 
 fn main() {
   port = settings.port("PORT") else panic("PORT isn't set")
-  io.save("policy.json", `{"auto_renew": true}`)
+  io.save("policy.json", `{"auto_renew": true, "renew_price": 1000000}`)
   server = start_server(port)
   _ = tasks.map_index(connections, i => with_session(port, accounts[i % 4], connection => {
     check(edit connection, "CONTACT CREATE c{i} c@example.com C", "1000 ok")
@@ -98,6 +99,18 @@ fn main() {
     check(edit connection, "INFO n0-0.test", "status grace\nuntil 2127-02-15\nthen active\n")
     check(edit connection, "CONTACT INFO c0", "linked {names_each}")
     check(edit connection, "LIST", "more yes")
+
+    // Each of Ann's 25,000 names has been renewed 99 times, and the last time is all that's kept.
+    check(
+      edit connection,
+      "STATEMENT",
+      "balance -2475000000000\nentry 2450001 2126-02-15 auto-renew n0-0.test -1000000 -2450001000000\n",
+    )
+    check(
+      edit connection,
+      "STATEMENT 2474999",
+      "\nentry 2475000 2126-02-15 auto-renew n96-99.test -1000000 -2475000000000\nmore no",
+    )
   })
 
   farewell = crowd(port, 128)
