@@ -36,11 +36,16 @@ pub data Name {
   is_locked: Bool = false,
   contacts: Map<Text, Text> = Map(),  // by role
   hosts: List<Text> = [],
+  paid_for_years: Int = 0,  // by every CREATE and RENEW
+  paid_to_ask: Int = 0,     // by the latest TRANSFER
 }
 
 pub data Contact { creator: Text, email: Text, person: Text }
 pub data Host { creator: Text, addresses: List<Text> }
 pub data Notice { number: Int, fields: List<Text> }
+
+// It forgets nothing, and only leaves the oldest movements out of its statement.
+pub data Account { amounts: List<Int> = [], statement: List<(Int, Text)> = [] }
 
 pub data Model {
   policy: Policy,
@@ -51,6 +56,8 @@ pub data Model {
   hosts: Map<Text, Host> = Map(),
   queues: Map<Text, List<Notice>> = Map(),  // by registrar, oldest first
   notices_sent: Int = 0,
+  accounts: Map<Text, Account> = Map(),
+  latest_entries: List<(Text, Text)> = [],  // since the last command began, with whose they are
 }
 
 // ## Requests
@@ -69,6 +76,7 @@ fn Model.is_agreed(self, feature: Feature) -> Bool {
 // Carries out a well-formed command, and returns whether it was accepted.
 pub fn Model.run(edit self, registrar: Str, line: Str) -> Bool {
   var draft = copy self
+  draft.latest_entries = []
   words = line.words().map(word => Text(word))
   draft.apply(registrar, words) catch _ { return false }
   if draft.is_over_quota(registrar) { return false }
@@ -87,6 +95,10 @@ fn Model.apply(edit self, registrar: Str, words: [Text]) {
     ["CONTACT", verb, id, ..] => @change_contact(registrar, verb, id, words[3..])
     ["HOST", verb, key, ..] => @change_host(registrar, verb, key, words[3..])
     ["ACK", number] => @acknowledge(registrar, number)
+    ["CREDIT", account, amount] => {
+      need(registrar == "operator" and account is "ann" | "bo" | "cy" | "operator")
+      @move_money(account, "credit", "-", amount.to_int() else panic("not a number"))
+    }
     [verb, key, ..] => @change_name(registrar, verb, key, words[2..])
     else => panic("not a command")
   }
@@ -101,6 +113,14 @@ pub fn Model.fields(self, registrar: Str, line: Str, is_accepted: Bool) -> List<
     ["INFO", key] => @summary(registrar, key) + @details(registrar, key)
     ["LIST"] => @names_of(registrar).map(key => @list_line(key)) + ["more no"]
     ["POLL"] | ["ACK", _] => if is_accepted { @describe_queue(registrar) } else { [] }
+    ["CREDIT", account, _] => if is_accepted {
+      ["registrar {account}", "balance {@balance(account)}"]
+    } else {
+      []
+    }
+    ["STATEMENT", after] => @statement(registrar, after.to_int() else panic("not a number"))
+    [_, key, ..] if is_accepted and @is_agreed(:fees) =>
+      @summary(registrar, key) + @latest_entries.filter(it => it.0 == registrar).map(it => it.1)
     [_, key, ..] => @summary(registrar, key)
     else => panic("not a request")
   }
@@ -211,6 +231,34 @@ fn Model.describe_queue(self, registrar: Str) -> List<Text> {
   fields + oldest.fields
 }
 
+// ## Money
+
+fn Model.balance(self, registrar: Str) -> Int { @accounts.get(registrar)?.amounts.sum() else 0 }
+
+fn Model.move_money(edit self, registrar: Str, kind: Str, key: Str, amount: Int) {
+  if amount == 0 { return }
+  edit account = @accounts.get_or_insert(registrar, Account {})
+  account.amounts.push(amount)
+  line = "entry {account.amounts.size} {@today} {kind} {key} {amount} {account.amounts.sum()}"
+  account.statement.push((account.amounts.size, line))
+  while account.statement.size > @policy.quota { _ = account.statement.remove(0) }
+
+  @latest_entries.push((registrar, line))
+}
+
+fn Model.pay(edit self, registrar: Str, verb: Str, key: Str, cost: Int) {
+  need(cost == 0 or cost <= @balance(registrar))
+  @move_money(registrar, verb.lower_ascii(), key, -cost)
+}
+
+fn Model.statement(self, registrar: Str, after: Int) -> List<Text> {
+  account = @accounts.get(registrar) else Account {}
+  lines = account.statement.filter(it => it.0 > after).map(it => it.1)
+  var fields: List<Text> = ["balance {@balance(registrar)}"]
+  fields.extend(lines.first_items(100))
+  fields + [if lines.size > 100 { "more yes" } else { "more no" }]
+}
+
 // ## Names
 
 fn plus_years(date: Date, years: Int) -> Date {
@@ -240,9 +288,12 @@ fn Model.may_add(self, name: Name, years: Int) -> Bool {
   @has_room_for(name, years) or (years == 1 and @status(name) == "renewal")
 }
 
-fn Model.add_term(self, edit name: Name, word: Str) {
+fn Model.add_term(edit self, verb: Str, key: Str, edit name: Name, word: Str) {
   years = word.to_int() else panic("not a number")
   need(@may_add(name, years))
+  cost = years * if verb == "CREATE" { @policy.create_price } else { @policy.renew_price }
+  @pay(name.sponsor, verb, key, cost)
+  name.paid_for_years += cost
   name.expires = plus_years(name.expires, years)
 }
 
@@ -318,7 +369,7 @@ fn Model.list_line(self, key: Str) -> Text {
 
 fn Model.change_name(edit self, registrar: Str, verb: Str, key: Str, arguments: [Text]) {
   need(@allows(registrar, verb, key))
-  var name = @names.get(key) else Name {
+  var name = copy @names.get(key) else Name {
     sponsor: registrar,
     created: @today,
     expires: @today,
@@ -328,39 +379,49 @@ fn Model.change_name(edit self, registrar: Str, verb: Str, key: Str, arguments: 
 
   match verb {
     "CREATE" => {
-      @add_term(edit name, arguments[0])
+      @add_term(verb, key, edit name, arguments[0])
       @set(edit name, "registrant={arguments[1]}")
       for setting in arguments[2..] { @set(edit name, setting) }
     }
     "RENEW" => {
       need(arguments[0] == "{name.expires}")
-      @add_term(edit name, arguments[1])
+      @add_term(verb, key, edit name, arguments[1])
     }
     "UPDATE" => for setting in arguments { @set(edit name, setting) }
     "CODE" => name.code = arguments.first()
     "DELETE" if name.new_left > 0 => {
+      @move_money(registrar, "refund", key, name.paid_for_years)
       _ = @names.swap_remove(key)
       return
     }
     "DELETE" => name.deleted_left = @policy.recovery_days + @policy.release_days
     "RESTORE" => {
       name.deleted_left = 0
-      if name.expires <= @today { name.expires = plus_years(@today, 1) }
+      var cost: Int = @policy.restore_price
+      if name.expires <= @today {
+        name.expires = plus_years(@today, 1)
+        cost += @policy.renew_price
+      }
+
+      @pay(registrar, verb, key, cost)
     }
     "LOCK" | "UNLOCK" => name.is_locked = verb == "LOCK"
     "TRANSFER" => {
       need(name.code == arguments[0])
+      @pay(registrar, verb, key, @policy.transfer_price)
+      name.paid_to_ask = @policy.transfer_price
       name = Name { ..name, gaining: registrar, transfer_left: @policy.transfer_days, code: none }
       @notify(key, name, "requested")
     }
     "APPROVE" => @hand_over(key, edit name)
     else => {
       @notify(key, name, if verb == "REJECT" { "rejected" } else { "canceled" })
+      @move_money(name.gaining, "refund", key, name.paid_to_ask)
       name = Name { ..name, gaining: "", transfer_left: 0 }
     }
   }
 
-  @lapse_if_due(edit name)
+  @lapse_if_due(key, edit name)
   @names[key] = name
 }
 
@@ -389,10 +450,11 @@ fn Model.hand_over(edit self, key: Str, edit name: Name) {
   }
 }
 
-fn Model.lapse_if_due(self, edit name: Name) {
+fn Model.lapse_if_due(edit self, key: Str, edit name: Name) {
   if name.deleted_left > 0 or name.transfer_left > 0 { return }
   if time.days_between(name.expires, @today) < @policy.grace_days { return }
   if @policy.auto_renew {
+    @move_money(name.sponsor, "auto-renew", key, -@policy.renew_price)
     name.expires = plus_years(name.expires, 1)
   } else {
     name.deleted_left = @policy.recovery_days + @policy.release_days
@@ -412,7 +474,7 @@ pub fn Model.tick(edit self) {
     name.transfer_left = max(name.transfer_left - 1, 0)
     name.deleted_left = max(name.deleted_left - 1, 0)
     if ends_transfer { @hand_over(key, edit name) }
-    @lapse_if_due(edit name)
+    @lapse_if_due(key, edit name)
     @names[key] = name
   }
 }

@@ -3,7 +3,7 @@ import random { Rng }
 import time { Date }
 import ./calendar { Years }
 import ./model { Model }
-import ./policy { Days, Policy }
+import ./policy { Days, Policy, Price }
 import ./practice { Practice }
 import ./session { Feature }
 
@@ -40,6 +40,18 @@ fn draw_policy(edit rng: Rng) -> Policy {
     transfer_days: pick(edit rng, [1, 5, 180]),
     transfer_wait_days: pick(edit rng, [0, 3, 60]),
     quota: pick(edit rng, [1, 2, 3, 4, 25_000]),
+  }
+}
+
+// A third of the time, everything is free.
+fn with_drawn_prices(edit rng: Rng, policy: Policy) -> Policy {
+  prices: List<Price> = if rng.below(3) == 0 { [0] } else { [0, 1, 3, 7, 10] }
+  Policy {
+    ..policy,
+    create_price: pick(edit rng, prices),
+    renew_price: pick(edit rng, prices),
+    transfer_price: pick(edit rng, prices),
+    restore_price: pick(edit rng, prices),
   }
 }
 
@@ -194,7 +206,7 @@ fn Trio.expect_agreement(edit self) {
   queries = domain_names.map(key => "INFO {key}")
     + contact_ids.map(id => "CONTACT INFO {id}")
     + host_names.map(host => "HOST INFO {host}")
-    + ["LIST", "POLL"]
+    + ["LIST", "POLL", "STATEMENT 0", "STATEMENT 3"]
   for registrar in registrars {
     for query in queries {
       @expect_reply(registrar, query, @plain.may_ask(registrar, query))
@@ -243,6 +255,21 @@ fn Trio.change_features(edit self, edit rng: Rng) {
   @plain.asked_for = asked_for
 }
 
+// The server restarts with other prices.
+fn Trio.change_prices(edit self, edit rng: Rng) {
+  policy = with_drawn_prices(edit rng, @plain.policy)
+  @jumping.policy = policy
+  @stepping.policy = policy
+  @plain.policy = policy
+}
+
+// Usually gives enough for a few commands, and sometimes takes credit away or is refused.
+fn Trio.credit(edit self, edit rng: Rng) {
+  sender = pick(edit rng, ["operator", "operator", "operator", "ann"])
+  account = pick(edit rng, registrars + ["zed"])
+  @run(sender, "CREDIT {account} {pick(edit rng, [-40, -1, 1, 7, 10, 30, 100])}")
+}
+
 // Compares what a command would do, and leaves the session as it was.
 fn Trio.try_out(self, registrar: Str, line: Str) {
   var trial = copy self
@@ -253,6 +280,9 @@ test "jumping, moving day by day and a plain model all agree" (seed: u64) {
   set_time_limit(120s)
   var rng = random.new(seed)
   var trio = Trio(draw_policy(edit rng), pick(edit rng, ["2027-01-01", "2027-02-28", "2028-02-29"]))
+  trio.change_prices(edit rng)
+  for _ in 0..12 { trio.credit(edit rng) }
+
   for _ in 0..100 {
     if rng.below(7) == 0 {
       trio.advance(draw_days(edit rng, edit trio))
@@ -269,6 +299,8 @@ test "jumping, moving day by day and a plain model all agree" (seed: u64) {
     }
 
     if rng.below(15) == 0 { trio.change_features(edit rng) }
+    if rng.below(15) == 0 { trio.change_prices(edit rng) }
+    if rng.below(4) == 0 { trio.credit(edit rng) }
     trio.expect_agreement()
     for _ in 0..5 {
       (registrar, line) = draw_command(edit rng, trio.plain, 1)
