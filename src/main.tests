@@ -296,6 +296,8 @@ test "a reply doesn't wait for the next command to be saved" {
 
 // Every kind of command that changes something. Each depends on what earlier ones saved.
 const story: List<(Text, Text)> = [
+  ("operator", "CREDIT ann 50"),
+  ("operator", "CREDIT bo 50"),
   ("ann", "CONTACT CREATE pat pat@example.com Pat"),
   ("ann", "CONTACT CREATE kim kim@example.com Kim"),
   ("ann", "CONTACT UPDATE kim lee@example.com Kim Lee"),
@@ -330,11 +332,12 @@ test "after a power failure at each step, the server answers as a registry that 
     "INFO shop.test",
     "LIST",
     "POLL",
+    "STATEMENT",
     "CONTACT INFO kim",
     "HOST INFO ns.shop.test",
   ]
-  with_policy(`{"max_years": 3, "grace_days": 7}`, () => {
-    var steady = Practice { policy: Policy { max_years: 3, grace_days: 7 } }
+  with_policy(prices.replace("}", `, "max_years": 3, "grace_days": 7}`), () => {
+    var steady = Practice { policy: Policy { ..practice.priced, max_years: 3, grace_days: 7 } }
     for account in ["ann", "bo", "operator"] { sign_in(account, account, every_feature) }
 
     for (registrar, line) in story {
@@ -603,6 +606,21 @@ test "a name that was created for nothing is refunded nothing once there are pri
     open_accounts(0)
     expect send("ann", "CREATE shop.test 1 pat").ends_with("\nlocked no")
     restart_with(prices)
+    expect send("ann", "DELETE shop.test")
+      == "1000 ok\nname shop.test\nstatus available\nnext CREATE"
+    expect send("ann", "STATEMENT") == "1000 ok\nbalance 0\nmore no"
+  })
+}
+
+// What the build before billing saved, after Ann had created pat and shop.test.
+const before_billing = embed "../test/before_billing/"
+
+test "data from before billing opens, with no balance and nothing to refund" {
+  scenarios.run(main, autostart: false, files: [("policy.json", prices)], () => {
+    for (name, bytes) in before_billing { scenarios.write_file("data/{name}", bytes) }
+
+    start(["--listen", "127.0.0.1:8090", "--policy", "policy.json", tokens])
+    sign_in("ann", "ann", every_feature)
     expect send("ann", "DELETE shop.test")
       == "1000 ok\nname shop.test\nstatus available\nnext CREATE"
     expect send("ann", "STATEMENT") == "1000 ok\nbalance 0\nmore no"

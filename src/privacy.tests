@@ -28,6 +28,9 @@ const probes: List<Text> = [
   "ADVANCE 1",
   "LIST",
   "POLL",
+  "PRICES",
+  "STATEMENT",
+  "CREDIT ann 1",
   "ACK 1",
   "ACK 2",
   "INFO shop.test",
@@ -123,4 +126,27 @@ test "a name's new sponsor isn't shown the details of the contacts that it came 
   }
 
   expect_alike(one, two, "bo")
+}
+
+test "no two requests tell a registrar another's entries, or any but the operator its balance" {
+  registrar = each("bo", "operator")
+  var (one, two) = worlds()
+  one.credit("ann", 100)
+  for amount in [7, 3, if registrar == "operator" { 90 } else { -50 }] { two.credit("ann", amount) }
+
+  // A CANCEL then charges Ann for a year, and refunds the asker.
+  prices = Policy { ..practice.priced, auto_renew: true }
+  (one.policy, two.policy) = (prices, prices)
+  for (sender, line) in [
+    ("operator", "CREDIT {registrar} 50"),
+    ("operator", "ADVANCE 2028-02-14"),
+    ("ann", "CODE shop.test open-sesame"),
+    (registrar, "TRANSFER shop.test open-sesame"),
+    ("operator", "ADVANCE 2"),
+  ] {
+    one.prepare(sender, [line])
+    two.prepare(sender, [line])
+  }
+
+  expect_alike(one, two, registrar)
 }
