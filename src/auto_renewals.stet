@@ -1,34 +1,142 @@
 // Bills the years that `auto_renew` adds during a jump of the clock.
 import ./calendar { Day }
 import ./ledger { Renewal }
+import ./names { DomainName, Registrar }
 import ./policy { Policy }
+import ./registration as life
 import ./state { State }
 
-// The names have to be as they were before the jump.
-pub fn bill_through(edit state: State, policy: Policy, last: Day) {
-  if not policy.auto_renew or policy.renew_price == 0 { return }
-  by_sponsor = renewals_through(state, policy, last).group_by(renewal => renewal.sponsor.value)
-  for sponsor, renewals in by_sponsor {
-    ledger.record_renewals(edit state, policy, sponsor, renewals)
+// Returns the years that will have been added at a price by this day, in order.
+pub fn through(state: State, policy: Policy, last: Day) -> List<Renewal> {
+  claim result.strictly_sorted((a, b) => a < b)
+  claim every renewal: Renewal {
+    result.has(renewal) == is_renewal(renewal, state, policy, last)
+  }
+
+  proof only_due_names_renew(state, policy, last)
+  if not policy.auto_renew or policy.renew_price == 0 { return [] }
+  var renewals = List<Renewal>()
+  due = due_names(state, last)
+  for done, name in due {
+    invariant renewals.strictly_sorted((a, b) => by_name(a, b))
+    invariant every renewal: Renewal {
+      renewals.has(renewal)
+        == (is_renewal(renewal, state, policy, last) and due[..done].has(renewal.name.value))
+    }
+
+    renewals.append(of_name(state, policy, name, last))
+  }
+
+  in_order_of_day(renewals)
+}
+
+// **Renewals.** On that day the clock adds a year to the name, which has that sponsor then.
+pub spec fn is_renewal(renewal: Renewal, state: State, policy: Policy, last: Day) -> Bool {
+  policy.renew_price > 0
+    and renewal.day <= last
+    and state.registrations.row(renewal.name.value) is some(was)
+    and life.renews_on(was, renewal.day, policy)
+    and life.jump(was, renewal.day, policy)?.sponsor == renewal.sponsor.value
+}
+
+proof fn only_due_names_renew(state: State, policy: Policy, last: Day) {
+  claim every renewal: Renewal {
+    if is_renewal(renewal, state, policy, last) {
+      policy.auto_renew
+        and state.registrations.row(renewal.name.value) is some(was)
+        and was.ends <= last
+    }
+  } by {
+    if state.registrations.row(renewal.name.value) is some(was) {
+      life.who_pays_for_a_renewal(was, renewal.day, policy)
+    }
   }
 }
 
-// Returns the years that will have been added by this day, in order.
-fn renewals_through(state: State, policy: Policy, last: Day) -> List<Renewal> {
+// Returns the names whose stage will have ended by this day, in order.
+fn due_names(state: State, last: Day) -> List<DomainName> {
+  claim result.strictly_sorted((a, b) => a < b)
+  claim every name: DomainName {
+    if state.registrations.row(name) is some(was) and was.ends <= last { result.has(name) }
+  }
+
   var due = state.registrations.all_by(it => it.ends).through(last).keys()
   due.sort()
-  var renewals = List<Renewal>()
-  for key in due {
-    registration = state.registrations.get(key) else panic("the index only has registered names")
+  due.dedup()
+  due
+}
 
-    // A pending transfer goes ahead before the name can renew itself.
-    (name, sponsor) = (Frozen.of(key), Frozen.of(registration.gaining else registration.sponsor))
-    for day in registration.auto_renewals(last, policy) {
-      renewals.push(Renewal { day, name, sponsor })
+fn of_name(state: State, policy: Policy, key: DomainName, last: Day) -> List<Renewal> {
+  proved require policy.renew_price > 0
+
+  claim result.strictly_sorted((a, b) => by_name(a, b))
+  claim every renewal: Renewal {
+    result.has(renewal) == (is_renewal(renewal, state, policy, last) and renewal.name.value == key)
+  }
+
+  registration = state.registrations.get(key) else panic("the index only has registered names")
+
+  // A pending transfer goes ahead before the name can renew itself.
+  (name, sponsor) = (Frozen.of(key), Frozen.of(registration.gaining else registration.sponsor))
+  prove every day: Day {
+    if life.renews_on(registration, day, policy) {
+      life.jump(registration, day, policy)?.sponsor == sponsor.value
+    }
+  } by {
+    life.who_pays_for_a_renewal(registration, day, policy)
+  }
+
+  registration.auto_renewals(last, policy).map(day => Renewal { day, name, sponsor })
+}
+
+spec fn by_name(a: Renewal, b: Renewal) -> Bool {
+  a.name.value < b.name.value or (a.name.value == b.name.value and a.day < b.day)
+}
+
+// This keeps each day's in order of name, and is much faster than comparing the names again.
+fn in_order_of_day(take renewals: List<Renewal>) -> List<Renewal> {
+  proved require renewals.strictly_sorted((a, b) => by_name(a, b))
+
+  claim result.strictly_sorted((a, b) => a < b)
+  claim every renewal: Renewal { result.has(renewal) == (old renewals).has(renewal) }
+
+  renewals.sort_by_int(renewal => renewal.day)
+  renewals
+}
+
+pub fn charge_all(edit state: State, policy: Policy, renewals: [Renewal]) {
+  // Each registrar is charged for its own, in order, and for nothing else.
+  claim every registrar: Registrar {
+    ledger.has_recorded_renewals(old state, state, policy, registrar, paid_by(renewals, registrar))
+  }
+
+  by_sponsor = renewals.group_by(renewal => renewal.sponsor.value)
+  prove every registrar: Registrar {
+    match by_sponsor.get(registrar) {
+      some(own) => identical(own, paid_by(renewals, registrar)) and own.size > 0
+      none => paid_by(renewals, registrar).size == 0
     }
   }
 
-  // This keeps each day's in order of name, and is much faster than comparing the names again.
-  renewals.sort_by_int(renewal => renewal.day)
-  renewals
+  for sponsor, own in by_sponsor {
+    invariant every registrar: Registrar {
+      if _rest.has(registrar) {
+        ledger.has_same_money(old state, state, registrar)
+      } else {
+        ledger.has_recorded_renewals(
+          old state,
+          state,
+          policy,
+          registrar,
+          paid_by(renewals, registrar),
+        )
+      }
+    }
+
+    ledger.record_renewals(edit state, policy, sponsor, own)
+  }
+}
+
+pub spec fn paid_by(renewals: [Renewal], registrar: Registrar) -> [Renewal] {
+  renewals.filter(renewal => renewal.sponsor.value == registrar)
 }

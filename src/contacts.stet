@@ -33,13 +33,12 @@ pub fn delete(edit state: State, registrar: Registrar, id: ContactId) {
 }
 
 pub fn describe(state: State, registrar: Registrar, id: ContactId) -> Fields {
-  contact = find(state, registrar, id)
-  [
-    "contact {id}",
-    "email {contact.email}",
-    "person {contact.person}",
-    "linked {state.names_using_contact(id)}",
-  ]
+  fields_of(id, find(state, registrar, id), state.names_using_contact(id))
+}
+
+// This isn't given the State. The proof in privacy.stet only finishes if it's public.
+pub fn fields_of(id: ContactId, contact: Contact, linked: Int) -> Fields {
+  ["contact {id}", "email {contact.email}", "person {contact.person}", "linked {linked}"]
 }
 
 // Returns one of the registrar's own contacts.

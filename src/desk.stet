@@ -1,4 +1,5 @@
 // Carries out a signed-in registrar's requests, and words the replies. Nothing here waits.
+import ./accounting
 import ./calendar
 import ./contacts
 import ./domains
@@ -108,10 +109,10 @@ fn apply(
   claim if succeeds and (old state).is_up_to_date() { state.is_up_to_date() }
 
   // **What's next.** A command on a registered name is refused if `next` doesn't list it. If `next`
-  // does, it's only refused for its arguments or the quota.
+  // does, it's only refused for its arguments, the quota or its price.
   claim if command is :order(name, order) and (old state).registrations.row(name) is some(was) {
     if status.offers(was.redacted(), session, order.action(), (old state).today, policy) {
-      succeeds or fails :wrong_expiry | :term_too_long | :wrong_code | :over_quota
+      succeeds or fails :wrong_expiry | :term_too_long | :wrong_code | :over_quota | :no_credit
     } else {
       fails
     }
@@ -125,12 +126,14 @@ fn apply(
     }
   }
 
-  // **Renewal.** Whatever the policy, a name in renewal gets another year if its sponsor asks.
+  // **Renewal.** Whatever the policy, a name in renewal gets another year if its sponsor asks and
+  // can pay.
   claim if command is :order(name, :renew(expires, 1))
       and (old state).registrations.row(name) is some(was)
       and was.stage is :renewal
       and was.sponsor == session.registrar
-      and was.expires == expires {
+      and was.expires == expires
+      and accounting.can_pay(old state, policy, session.registrar, command) {
     succeeds and state.registrations.row(name)?.expires == calendar.add_years(expires, 1)
   }
 
@@ -177,6 +180,45 @@ fn apply(
       :order(_, :unlock) => session.features.has(:lock) or not policy.features.has(:lock)
       :acknowledge(_) => session.features.has(:notices)
       else => true
+    }
+  }
+
+  // **Credit.** A command is only refused for money if it costs more than its sender has, and then
+  // it's never accepted. Only the operator gives credit, and only to an account that can sign in.
+  claim if accounting.can_pay(old state, policy, session.registrar, command) {
+    never fails :no_credit
+  } else {
+    fails
+  }
+
+  claim if command is :credit(account, _) {
+    succeeds
+      == (Text(session.registrar) == "operator"
+        and any known in accounts { Text(known) == account })
+  }
+
+  // **Balances.** Each moves by just what the command charges, refunds or credits, in one entry.
+  claim every registrar: Registrar {
+    if succeeds and command is not :advance(_) {
+      amount = accounting.movement(old state, state, policy, session.registrar, command, registrar)
+      ledger.has_recorded(old state, state, policy, registrar, amount)
+    }
+  }
+
+  // **Refunds.** What can be refunded is what was paid.
+  claim every name: DomainName {
+    every registrar: Registrar {
+      if succeeds and command is not :advance(_) {
+        accounting.keeps_deposit(
+          old state,
+          state,
+          policy,
+          session.registrar,
+          command,
+          name,
+          registrar,
+        )
+      }
     }
   }
 

@@ -1,4 +1,5 @@
 // The commands on domain names. registration.stet decides what each stage allows.
+import ./accounting
 import ./calendar { Years }
 import ./contacts
 import ./ledger
@@ -27,12 +28,22 @@ pub fn create(
       and calendar.is_within(policy.max_years, created.expires, state.today)
   }
 
-  // Only an available name is created, and it's only refused for its arguments or for lack of room.
+  // Only an available name is created, and it's only refused for its arguments, or for lack of room
+  // or credit.
   claim if (old state).registrations.row(name) is none and policy.serves(name) {
     succeeds
       or fails :term_too_long | :no_contact | :not_yours | :no_host | :over_quota | :registry_full
+        | :no_credit
   } else {
     fails
+  }
+
+  // Its creator pays for each year, and nobody else pays anything.
+  claim every payer: Registrar {
+    if succeeds {
+      amount = if payer == registrar { -years * policy.create_price } else { 0 }
+      ledger.has_recorded(old state, state, policy, payer, amount)
+    }
   }
 
   if state.registrations.has(name) { fail Refusal.exists }
@@ -65,6 +76,57 @@ pub fn carry_out(
   name: DomainName,
   order: Order,
 ) {
+  // The name ends up as the order leaves it, and no other name changes.
+  claim if succeeds {
+    (old state).registrations.row(name) is some(was)
+      and was.after(order, registrar, state.today, policy) returns replacement
+      and state.registrations.row(name) == replacement
+      and (replacement is none or identical(state.links, (old state).links))
+  }
+
+  // Only a year's renewal of a name in renewal takes it past `max_years`.
+  claim if succeeds
+      and (old state).registrations.row(name) is some(was)
+      and state.registrations.row(name) is some(now)
+      and now.expires != was.expires {
+    calendar.is_within(policy.max_years, now.expires, state.today)
+      or (was.stage is :renewal and order is :renew(_, 1))
+  }
+
+  claim every other: DomainName {
+    other == name
+      or (state.registrations.row(other) == (old state).registrations.row(other)
+        and identical(state.links.row(other), (old state).links.row(other)))
+  }
+
+  // The order's part of what desk.apply claims about money.
+  claim if accounting.can_pay(old state, policy, registrar, :order(name, order)) {
+    never fails :no_credit
+  } else {
+    fails
+  }
+
+  claim every payer: Registrar {
+    if succeeds {
+      amount = accounting.movement(old state, state, policy, registrar, :order(name, order), payer)
+      ledger.has_recorded(old state, state, policy, payer, amount)
+    }
+  }
+
+  claim every payer: Registrar {
+    if succeeds {
+      accounting.keeps_deposit(
+        old state,
+        state,
+        policy,
+        registrar,
+        :order(name, order),
+        name,
+        payer,
+      )
+    }
+  }
+
   registration = state.registrations.get(name) else fail Refusal.no_name
   today = state.today
   replacement = registration.after(order, registrar, today, policy)

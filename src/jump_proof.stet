@@ -52,6 +52,40 @@ pub fn stopping_makes_no_difference(
   proof joined_approvals(all, early, late, stop)
   proof posting_in_two_parts(notices.queues_of(state), policy, early, late)
   prove identical(notices.queues_of(whole), notices.queues_of(split))
+
+  (years, early_years, late_years) = (
+    auto_renewals.through(state, policy, last),
+    auto_renewals.through(state, policy, stop),
+    auto_renewals.through(halfway, policy, last),
+  )
+  prove every renewal: Renewal {
+    auto_renewals.is_renewal(renewal, halfway, policy, last)
+      == (auto_renewals.is_renewal(renewal, state, policy, last) and renewal.day > stop)
+  } by {
+    if state.registrations.row(renewal.name.value) is some(was) {
+      life.renewals_after_a_jump(was, stop, renewal.day, policy)
+      if stop <= renewal.day { life.two_jumps_are_one(was, stop, renewal.day, policy) }
+    }
+  }
+
+  proof joined_renewals(years, early_years, late_years, stop)
+  prove every registrar: Registrar { ledger.has_same_money(whole, split, registrar) } by {
+    prove identical(
+      auto_renewals.paid_by(years, registrar),
+      auto_renewals.paid_by(early_years, registrar) + auto_renewals.paid_by(late_years, registrar),
+    )
+    ledger.recording_in_two_parts(
+      state,
+      whole,
+      halfway,
+      split,
+      policy,
+      registrar,
+      auto_renewals.paid_by(early_years, registrar),
+      auto_renewals.paid_by(late_years, registrar),
+    )
+  }
+
   proof_only(are_the_same(whole, split))
 }
 
@@ -65,6 +99,7 @@ spec fn are_the_same(a: State, b: State) -> Bool {
     and identical(a.hosts, b.hosts)
     and identical(a.notices, b.notices)
     and a.last_notice_id == b.last_notice_id
+    and every registrar: Registrar { ledger.has_same_money(a, b, registrar) }
 }
 
 proof fn joined_approvals(all: [Approval], early: [Approval], late: [Approval], stop: Int) {
@@ -74,6 +109,19 @@ proof fn joined_approvals(all: [Approval], early: [Approval], late: [Approval], 
   require every approval in early { approval.day <= stop and all.has(approval) }
   require every approval in late { approval.day > stop and all.has(approval) }
   require every approval in all { early.has(approval) or late.has(approval) }
+
+  claim identical(all, early + late)
+
+  same_members_sorted(all, early + late, (a, b) => a < b)
+}
+
+proof fn joined_renewals(all: [Renewal], early: [Renewal], late: [Renewal], stop: Int) {
+  require all.strictly_sorted((a, b) => a < b),
+    early.strictly_sorted((a, b) => a < b),
+    late.strictly_sorted((a, b) => a < b)
+  require every renewal in early { renewal.day <= stop and all.has(renewal) }
+  require every renewal in late { renewal.day > stop and all.has(renewal) }
+  require every renewal in all { early.has(renewal) or late.has(renewal) }
 
   claim identical(all, early + late)
 

@@ -1,4 +1,5 @@
 // Each registrar's balance, and the statement of how it came about.
+import server/store
 import ./calendar { Day }
 import ./names { DomainName, Registrar }
 import ./policy { Policy }
@@ -48,12 +49,49 @@ pub fn record(
   name: DomainName?,
   amount: Int,
 ) {
+  claim has_recorded(old state, state, policy, registrar, amount)
+  claim every other: Registrar {
+    other == registrar or has_same_money(old state, state, other)
+  }
+
   if amount == 0 { return }
   was = state.balance_of(registrar)
   now = Balance { amount: was.amount + amount, last_entry: was.last_entry + 1 }
   entry = Entry { day: state.today, kind, name, amount, balance: now.amount }
   state.entries.insert((registrar, now.last_entry), entry)
   settle(edit state, policy, registrar, now)
+}
+
+// The registrar's balance has moved by the amount, which one new entry shows unless it's 0.
+pub spec fn has_recorded(
+  before: State,
+  after: State,
+  policy: Policy,
+  registrar: Registrar,
+  amount: Int,
+) -> Bool {
+  if amount == 0 { return has_same_money(before, after, registrar) }
+  (was, now) = (before.balance_of(registrar), after.balance_of(registrar))
+  now.amount == was.amount + amount
+    and now.last_entry == was.last_entry + 1
+    and after.entries.row((registrar, now.last_entry)) is some(entry)
+    and entry.day == before.today
+    and entry.amount == amount
+    and entry.balance == now.amount
+    and every number: Int {
+      if 1 <= number <= now.last_entry - policy.quota {
+        after.entries.row((registrar, number)) is none
+      } else if number != now.last_entry {
+        after.entries.row((registrar, number)) == before.entries.row((registrar, number))
+      }
+    }
+}
+
+// The registrar has the same balance and entries in both.
+pub spec fn has_same_money(before: State, after: State, registrar: Registrar) -> Bool {
+  after.balances.row(registrar) == before.balances.row(registrar) and every number: Int {
+    after.entries.row((registrar, number)) == before.entries.row((registrar, number))
+  }
 }
 
 // A year that the clock adds to a name. They're ordered by day, and then by name. One jump can add
@@ -70,9 +108,25 @@ pub fn record_renewals(
   registrar: Registrar,
   renewals: [Renewal],
 ) {
+  proved require renewals.size > 0
+
+  claim has_recorded_renewals(old state, state, policy, registrar, renewals)
+  claim every other: Registrar {
+    other == registrar or has_same_money(old state, state, other)
+  }
+
   was = state.balance_of(registrar)
   price = policy.renew_price
-  for i in max(renewals.size - policy.quota, 0)..renewals.size {
+  first = max(renewals.size - policy.quota, 0)
+  for i in first..renewals.size {
+    invariant every key: (Registrar, Int) {
+      if key.0 == registrar and was.last_entry + first < key.1 <= was.last_entry + i {
+        shows_renewal(state.entries.row(key), was, price, renewals, key.1)
+      } else {
+        state.entries.row(key) == (old state).entries.row(key)
+      }
+    }
+
     state.entries.insert((registrar, was.last_entry + i + 1), Entry {
       day: renewals[i].day,
       kind: :auto_renew,
@@ -88,6 +142,67 @@ pub fn record_renewals(
   })
 }
 
+// The registrar has been charged once for each, and has the entries that the quota leaves room for.
+pub spec fn has_recorded_renewals(
+  before: State,
+  after: State,
+  policy: Policy,
+  registrar: Registrar,
+  renewals: [Renewal],
+) -> Bool {
+  if renewals.size == 0 { return has_same_money(before, after, registrar) }
+  was = before.balance_of(registrar)
+  after.balances.row(registrar) is some(now)
+    and now.amount == was.amount - renewals.size * policy.renew_price
+    and now.last_entry == was.last_entry + renewals.size
+    and every number: Int {
+      row = after.entries.row((registrar, number))
+      if 1 <= number <= now.last_entry - policy.quota {
+        row is none
+      } else if was.last_entry < number <= now.last_entry {
+        shows_renewal(row, was, policy.renew_price, renewals, number)
+      } else {
+        row == before.entries.row((registrar, number))
+      }
+    }
+}
+
+// Whether this is the entry with that number, of those that the renewals add after `was`.
+spec fn shows_renewal(
+  row: Entry?,
+  was: Balance,
+  price: Int,
+  renewals: [Renewal],
+  number: Int,
+) -> Bool {
+  count = number - was.last_entry
+  row is some(entry)
+    and renewals.get(count - 1) is some(renewal)
+    and entry.day == renewal.day
+    and entry.kind is :auto_renew
+    and entry.name == renewal.name.value
+    and entry.amount == -price
+    and entry.balance == was.amount - count * price
+}
+
+// Charging for renewals in two parts leaves the same balance and entries as charging for them all.
+pub proof fn recording_in_two_parts(
+  start: State,
+  whole: State,
+  halfway: State,
+  split: State,
+  policy: Policy,
+  registrar: Registrar,
+  early: [Renewal],
+  late: [Renewal],
+) {
+  require has_recorded_renewals(start, whole, policy, registrar, early + late)
+  require has_recorded_renewals(start, halfway, policy, registrar, early)
+  require has_recorded_renewals(halfway, split, policy, registrar, late)
+
+  claim has_same_money(whole, split, registrar)
+}
+
 // Saves the balance that new entries have led to, and drops the oldest to make room for them.
 fn settle(edit state: State, policy: Policy, registrar: Registrar, balance: Balance) {
   state.balances.put(registrar, balance)
@@ -99,9 +214,28 @@ fn settle(edit state: State, policy: Policy, registrar: Registrar, balance: Bala
 
 // The registrar's balance, and one page of its entries.
 pub fn statement(state: State, registrar: Registrar, after: Int) -> Fields {
-  rows =
-    state.entries.all().under(registrar).after((registrar, after)).limit(page_size + 1).to_list()
-  var fields: Fields = ["balance {state.balance_of(registrar).amount}"]
+  describe_page(state.balance_of(registrar), entries_after(state.entries, registrar, after))
+}
+
+type Rows = List<((Registrar, Int), Entry)>
+
+// Returns one more than a page, if there are that many.
+fn entries_after(
+  entries: store.Table<(Registrar, Int), Entry>,
+  registrar: Registrar,
+  after: Int,
+) -> Rows {
+  // A statement only has the registrar's own entries.
+  claim every (key, entry) in result {
+    key.0 == registrar and key.1 > after and entries.row(key) == entry
+  }
+
+  entries.all().under(registrar).after((registrar, after)).limit(page_size + 1).to_list()
+}
+
+// This isn't given the State, so it has nobody else's money to give away.
+fn describe_page(balance: Balance, rows: Rows) -> Fields {
+  var fields: Fields = ["balance {balance.amount}"]
   for ((_, number), entry) in rows.first_items(page_size) { fields.push(describe(number, entry)) }
 
   fields.push("more {if rows.size > page_size { "yes" } else { "no" }}")

@@ -7,7 +7,7 @@ import ./protocol { Command, Query }
 import ./registration { Registration }
 import ./reply
 import ./session { Session }
-import ./state { Contact, Email, Links, Person, State }
+import ./state { Balance, Contact, Email, Entry, Links, Person, State }
 
 // The e-mail address and the person of another registrar's contact make no difference to any query.
 pub fn contact_is_hidden_from_queries(
@@ -52,7 +52,17 @@ pub fn contact_is_hidden_from_commands(
   // allow(lost-edit): only the reply matters
   before = desk.run(edit first, policy, accounts, session, command)
   state.contacts.put(id, Contact { ..contact, email, person })
-  before == desk.run(edit state, policy, accounts, session, command)
+  prove state.contacts.count_by(it => it.sponsor, session.registrar)
+    == (old state).contacts.count_by(it => it.sponsor, session.registrar)
+  prove every other: ContactId {
+    state.contacts.row(other)?.sponsor == (old state).contacts.row(other)?.sponsor
+  }
+
+  after = desk.run(edit state, policy, accounts, session, command)
+  prove if command is :create_contact(_, _, _) { before == after }
+  prove if command is :delete_contact(_) { before == after }
+  prove if command is :update_contact(_, _, _) { before == after }
+  before == after
 }
 
 // Which contacts another registrar's name has makes no difference to any query, even for a
@@ -93,6 +103,41 @@ pub fn code_is_hidden(
   state.registrations.put(name, other)
   after = desk.answer(state, policy, session, query)
   proof_only(before == after or not registration.differs_only_in_code(other))
+}
+
+// Another registrar's balance makes no difference to any query, even for the operator.
+pub fn balance_is_hidden(
+  edit state: State,
+  policy: Policy,
+  session: Session,
+  query: Query,
+  other: Registrar,
+  balance: Balance,
+) -> Bool fails nothing {
+  claim result
+
+  if other == session.registrar { return true }
+  before = desk.answer(state, policy, session, query)
+  state.balances.put(other, balance)
+  before == desk.answer(state, policy, session, query)
+}
+
+// No entry makes a difference to any query but STATEMENT, for which `ledger.entries_after` has a
+// claim of its own.
+pub fn entries_are_hidden(
+  edit state: State,
+  policy: Policy,
+  session: Session,
+  query: Query,
+  key: (Registrar, Int),
+  entry: Entry,
+) -> Bool fails nothing {
+  claim result
+
+  if query is :statement(_) { return true }
+  before = desk.answer(state, policy, session, query)
+  state.entries.put(key, entry)
+  before == desk.answer(state, policy, session, query)
 }
 
 // A session that didn't agree to notices is shown none. As a claim on `desk.look_up`, this would

@@ -287,6 +287,22 @@ pub fn Registration.after(
     next.stage is not :renewal
   }
 
+  // What's paid while a name is new or in transfer is refundable, until that stage ends.
+  claim if succeeds and result is some(next) {
+    match order {
+      :renew(_, years) if @stage is :new =>
+        next.stage is :new and next.refundable == @refundable + years * policy.renew_price
+      :transfer(_) => next.stage is :transfer and next.refundable == policy.transfer_price
+      :code(_) | :lock | :unlock => next.stage == @stage and next.refundable == @refundable
+      else => next.stage is not :new | :transfer
+    }
+  }
+
+  // A transfer that's called off only gains a year by `auto_renew`.
+  claim if succeeds and order is :reject | :cancel and result is some(next) {
+    (next.expires != @expires) == @is_due_to_renew(today, policy)
+  }
+
   // Only deleting a new name skips the recovery period, and no order takes away what's paid for.
   claim if succeeds {
     match result {
@@ -351,6 +367,9 @@ pub fn Registration.on(self, day: Day, policy: Policy) -> Registration? {
   // The clock hands a name over only to the registrar that has asked for it.
   claim if result is some(later) { later.sponsor == @sponsor or @gaining == later.sponsor }
 
+  // It never makes anything refundable, or lets a refund outlast its stage.
+  claim if result is some(later) { later == self or later.refundable == 0 }
+
   // It never sets a code or lifts a lock.
   claim if result is some(later) { later.code == @code and later.is_locked == @is_locked }
 
@@ -369,6 +388,7 @@ pub fn Registration.on(self, day: Day, policy: Policy) -> Registration? {
     invariant jump(current, day, policy) == jump(self, day, policy)
     invariant current.gaining is none or current.gaining == @gaining
     invariant current.expires >= @expires
+    invariant current == self or current.refundable == 0
     invariant current.code == @code and current.is_locked == @is_locked
     invariant if in_good_standing(@stage) {
       lapses = @expires + policy.grace_days
@@ -387,8 +407,19 @@ pub fn Registration.on(self, day: Day, policy: Policy) -> Registration? {
 
 // Returns the days, up to the last, on which `auto_renew` will add a year if nobody acts.
 pub fn Registration.auto_renewals(self, last: Day, policy: Policy) -> List<Day> {
+  claim result.strictly_sorted((a, b) => a < b)
+  claim every day: Day {
+    result.has(day) == (day <= last and renews_on(self, day, policy))
+  }
+
   var current = copy self, days = List<Day>()
   while current.ends <= last {
+    invariant days.strictly_sorted((a, b) => a < b)
+      and every day in days { day < current.ends and day <= last }
+    invariant every day: Day {
+      renews_on(self, day, policy) == (days.has(day) or renews_on(current, day, policy))
+    }
+
     if current.stage is :new | :active | :renewal | :grace
         and current.is_due_to_renew(current.ends, policy) {
       days.push(current.ends)
@@ -398,6 +429,41 @@ pub fn Registration.auto_renewals(self, last: Day, policy: Policy) -> List<Day> 
   }
 
   days
+}
+
+// Whether the clock moves the name's expiry date on that day, other than by a transfer.
+pub spec fn renews_on(start: Registration, day: Int, policy: Policy) -> Bool {
+  decreases day + 1 - start.ends
+
+  if day < start.ends { return false }
+  next = start.following(policy) else return false
+  if day > start.ends { return renews_on(next, day, policy) }
+  start.stage is not :transfer and next.expires != start.expires
+}
+
+// Only `auto_renew` does that. By then, any transfer that was pending has gone ahead.
+pub proof fn who_pays_for_a_renewal(start: Registration, day: Int, policy: Policy) {
+  decreases day + 1 - start.ends
+
+  claim if renews_on(start, day, policy) {
+    policy.auto_renew and jump(start, day, policy)?.sponsor == (start.gaining else start.sponsor)
+  }
+
+  if start.ends < day and start.following(policy) is some(next) {
+    who_pays_for_a_renewal(next, day, policy)
+  }
+}
+
+// A jump leaves a name just the renewals that come after it.
+pub proof fn renewals_after_a_jump(start: Registration, stop: Int, day: Int, policy: Policy) {
+  decreases stop + 1 - start.ends
+
+  claim (jump(start, stop, policy) is some(halfway) and renews_on(halfway, day, policy))
+    == (stop < day and renews_on(start, day, policy))
+
+  if start.ends <= stop and start.following(policy) is some(next) {
+    renewals_after_a_jump(next, stop, day, policy)
+  }
 }
 
 spec fn in_good_standing(stage: Stage) -> Bool { stage is not :recovery | :release }

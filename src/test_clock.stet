@@ -3,6 +3,7 @@ part jump_proof
 
 import ./auto_renewals
 import ./calendar { Day }
+import ./ledger { Renewal }
 import ./names { DomainName, Registrar, operator }
 import ./notices
 import ./policy { Policy }
@@ -32,6 +33,19 @@ pub fn advance(edit state: State, policy: Policy, registrar: Registrar, jump: Ju
       and (fails or state.today == to)
   }
 
+  // **Renewals.** The jump charges each registrar for the years that it adds to its names.
+  claim every payer: Registrar {
+    if succeeds and auto_renewals.through(old state, policy, state.today) returns renewals {
+      ledger.has_recorded_renewals(
+        old state,
+        state,
+        policy,
+        payer,
+        auto_renewals.paid_by(renewals, payer),
+      )
+    }
+  }
+
   if registrar != operator { fail Refusal.not_operator }
   days = match jump {
     :by(count) => count
@@ -41,7 +55,8 @@ pub fn advance(edit state: State, policy: Policy, registrar: Registrar, jump: Ju
   if days < 0 { fail Refusal.backward }
   if days > min(max_jump, calendar.last_day - state.today) { fail Refusal.too_far }
   post_all(edit state, policy, approvals_through(state, state.today + days))
-  auto_renewals.bill_through(edit state, policy, state.today + days)
+  renewals = auto_renewals.through(state, policy, state.today + days)
+  auto_renewals.charge_all(edit state, policy, renewals)
   state.today += days
   catch_up(edit state, policy)
 }
