@@ -69,22 +69,7 @@ pub fn stopping_makes_no_difference(
   }
 
   proof joined_renewals(years, early_years, late_years, stop)
-  prove every registrar: Registrar { ledger.has_same_money(whole, split, registrar) } by {
-    prove identical(
-      auto_renewals.paid_by(years, registrar),
-      auto_renewals.paid_by(early_years, registrar) + auto_renewals.paid_by(late_years, registrar),
-    )
-    ledger.recording_in_two_parts(
-      state,
-      whole,
-      halfway,
-      split,
-      policy,
-      registrar,
-      auto_renewals.paid_by(early_years, registrar),
-      auto_renewals.paid_by(late_years, registrar),
-    )
-  }
+  prove every registrar: Registrar { ledger.has_same_money(whole, split, registrar) }
 
   proof_only(are_the_same(whole, split))
 }

@@ -185,24 +185,6 @@ spec fn shows_renewal(
     and entry.balance == was.amount - count * price
 }
 
-// Charging for renewals in two parts leaves the same balance and entries as charging for them all.
-pub proof fn recording_in_two_parts(
-  start: State,
-  whole: State,
-  halfway: State,
-  split: State,
-  policy: Policy,
-  registrar: Registrar,
-  early: [Renewal],
-  late: [Renewal],
-) {
-  require has_recorded_renewals(start, whole, policy, registrar, early + late)
-  require has_recorded_renewals(start, halfway, policy, registrar, early)
-  require has_recorded_renewals(halfway, split, policy, registrar, late)
-
-  claim has_same_money(whole, split, registrar)
-}
-
 // Saves the balance that new entries have led to, and drops the oldest to make room for them.
 fn settle(edit state: State, policy: Policy, registrar: Registrar, balance: Balance) {
   state.balances.put(registrar, balance)

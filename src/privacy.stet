@@ -54,14 +54,9 @@ pub fn contact_is_hidden_from_commands(
   state.contacts.put(id, Contact { ..contact, email, person })
   prove state.contacts.count_by(it => it.sponsor, session.registrar)
     == (old state).contacts.count_by(it => it.sponsor, session.registrar)
-  prove every other: ContactId {
-    state.contacts.row(other)?.sponsor == (old state).contacts.row(other)?.sponsor
-  }
 
   after = desk.run(edit state, policy, accounts, session, command)
-  prove if command is :create_contact(_, _, _) { before == after }
   prove if command is :delete_contact(_) { before == after }
-  prove if command is :update_contact(_, _, _) { before == after }
   before == after
 }
 

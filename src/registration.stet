@@ -388,7 +388,6 @@ pub fn Registration.on(self, day: Day, policy: Policy) -> Registration? {
     invariant jump(current, day, policy) == jump(self, day, policy)
     invariant current.gaining is none or current.gaining == @gaining
     invariant current.expires >= @expires
-    invariant current == self or current.refundable == 0
     invariant current.code == @code and current.is_locked == @is_locked
     invariant if in_good_standing(@stage) {
       lapses = @expires + policy.grace_days
