@@ -1,7 +1,7 @@
 # Notes
 
 ## Open questions
-None.
+- **Should there be a limit on all registrars' entries together?** There's none, since only `quota` drops entries. So with 100 registrars or more, the longest jump can keep ten million, and takes minutes and over 10 GB (README.md). A lower `quota` or shorter jumps avoid that.
 
 ## Rules that must always hold
 1. My name has exactly one sponsor. It stays mine during a transfer, and only ever passes to the registrar that asked for it with my transfer code.

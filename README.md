@@ -1,18 +1,28 @@
 # Domain Name Registry Desk
-A practice registry that sellers of domain names (*registrars*) can test against, over TCP. They create, renew, transfer and restore names, and manage their contacts and name servers. A test clock moves each name through its life under a policy that you supply. NOTES.md has the finer rules.
+A practice registry that sellers of domain names (*registrars*) can test against, over TCP. They create, renew, transfer and restore names, manage their contacts and name servers, and are billed in play money. A test clock moves each name through its life under a policy that you supply. NOTES.md has the finer rules.
 
 ## Running it
     stet build
     export TOKENS=ann:ann-0123456789abcdef,bo:bo-0123456789abcdef,operator:operator-0123456789abcdef
     tmp/main --listen 127.0.0.1:7000
 
-TOKENS lists the accounts, and the one named `operator` may also move the clock. A token has to be one word, and should be random if others can reach the server. There's no TLS. The registry is saved in `--data DIR` (`data` by default), and an empty one starts on 2027-01-01. A full one, with 13 of the longest hosts on every name, takes about 0.5 GB of memory. Releasing all of its names in one jump takes 1.4 GB, and holds up other commands for as much as half a minute.
+TOKENS lists the accounts, and the one named `operator` may also move the clock and give credit. A token has to be one word, and should be random if others can reach the server. There's no TLS. The registry is saved in `--data DIR` (`data` by default), and an empty one starts on 2027-01-01. A full one, with 13 of the longest hosts on every name, takes about 0.5 GB of memory. Releasing all of its names in one jump takes 1.4 GB, and holds up other commands for as much as half a minute.
+
+The longest jump, on a full registry whose names all renew themselves at a price, makes ten million charges. Its cost depends on how many of their entries are kept, which is at most `quota` for each registrar:
+
+| Registrars | `quota` | Entries kept | Time | Memory |
+|-|-|-|-|-|
+| 4 | 25,000 | 100,000 | 8 s | 0.7 GB |
+| 1, with the longest names | 100,000 | 100,000 | 8 s | 0.8 GB |
+| 100, with the longest names | 100,000 | All 9,900,000 | 95 to 160 s | 10.4 GB, and 2.2 GB on disk |
+
+A second such jump on the last of those replaces all of its entries, and didn't fit in 18 GB. The clock then stays put, and a jump of a year still works.
 
 Connect with any line client, such as `nc 127.0.0.1 7000`. You type the lines marked `>`:
 
     1000 ok
     zones test
-    features restore lock notices
+    features restore lock notices fees
 
     > LOGIN ann ann-0123456789abcdef restore
     1000 ok
@@ -59,13 +69,16 @@ A request is a line of words. A reply is a result code and a message, a line for
 | `TRANSFER name code`, `CANCEL name` | Asks for another registrar's name, or takes that back |
 | `APPROVE name`, `REJECT name` | The sponsor's answer |
 | `POLL`, `ACK number` | Reads your oldest notice about a transfer, or removes one (feature `notices`) |
+| `PRICES` | Gives the policy's four prices |
+| `CREDIT account amount` | The operator adds to a balance, or takes from it, by up to 1,000,000,000 |
+| `STATEMENT [after]` | Gives your `balance`, and up to 100 of your entries numbered above `after`, oldest first |
 | `CONTACT CREATE id email person`, `CONTACT UPDATE id email person` | The person's name is the rest of the line |
 | `HOST CREATE host [address …]`, `HOST UPDATE host [address …]` | A host is a name server |
 | `CONTACT INFO id`, `CONTACT DELETE id`, `HOST INFO host`, `HOST DELETE host` | `linked` counts the names that use it |
 
 The reply to a well-formed request about a name has these fields, even if it's refused. A name that isn't registered has only `status` and `next`.
 - `status` is its stage. If nobody acts, it enters the stage `then` on the day `until`.
-- `next` lists the commands that you can use on it now, given the right arguments and room in your quota and in the registry.
+- `next` lists the commands that you can use on it now, given the right arguments, enough credit, and room in your quota and in the registry.
 - `changes` is the first day on which `status` or `next` may change by itself. It's before `until` if you're waiting to be allowed to renew or transfer.
 
 ## A name's life
@@ -88,7 +101,7 @@ A name goes to recovery when it's deleted or its grace period ends. But deleting
 
     {
       "zones": ["test"],
-      "features": ["restore", "lock", "notices"],
+      "features": ["restore", "lock", "notices", "fees"],
       "max_years": 10,
       "new_days": 5,
       "renewal_days": 30,
@@ -98,10 +111,29 @@ A name goes to recovery when it's deleted or its grace period ends. But deleting
       "release_days": 5,
       "transfer_days": 5,
       "transfer_wait_days": 60,
-      "quota": 25000
+      "quota": 25000,
+      "create_price": 0,
+      "renew_price": 0,
+      "transfer_price": 0,
+      "restore_price": 0
     }
 
-A name can be paid for at most `max_years` ahead (1 to 99), except that one in `renewal` can always be renewed for one year. It can't be transferred for `transfer_wait_days` after it's created or transferred. A period is at most 180 days, and recovery, release and transfer are at least one. `quota` is how many names, contacts, hosts and notices a registrar may have, of each (1 to 100,000). The server won't start with `max_years` 1 if `renewal_days` and `grace_days` are 0 and `auto_renew` is false, since that leaves no day on which to renew.
+A name can be paid for at most `max_years` ahead (1 to 99), except that one in `renewal` can always be renewed for one year. It can't be transferred for `transfer_wait_days` after it's created or transferred. A period is at most 180 days, and recovery, release and transfer are at least one. `quota` is how many names, contacts, hosts, notices and entries a registrar may have, of each (1 to 100,000). A price is from 0 to 1,000,000. The server won't start with `max_years` 1 if `renewal_days` and `grace_days` are 0 and `auto_renew` is false, since that leaves no day on which to renew.
+
+## Money
+Each registrar has a balance, which starts at 0. A command that costs more than that gets 2104, unless something else refuses it, and a free one never does.
+
+| Kind of entry | When | Amount |
+|-|-|-|
+| `credit` | CREDIT | As the operator says |
+| `create`, `renew` | CREATE, RENEW | Costs `create_price` or `renew_price` for each year |
+| `restore` | RESTORE | Costs `restore_price`, plus `renew_price` if it adds a year |
+| `transfer` | TRANSFER | Costs the asker `transfer_price`. Approval moves no money |
+| `auto-renew` | `auto_renew` adds a year | Costs the sponsor `renew_price`, even if that takes it below 0 |
+| `refund` | REJECT, CANCEL | Gives back what the asker paid |
+| `refund` | DELETE of a `new` name | Gives back what was paid for its CREATE and its RENEWs |
+
+An entry is `entry number date kind name amount balance`, as in `entry 2 2027-01-01 create shop.test -20 0`, with the balance just after it. An amount of 0 makes none. The clock's entries are in order of day, and then of name. A new entry drops your oldest beyond `quota`, which changes no balance and no refund. With the feature `fees`, a command about a name that makes an entry in your own statement ends its reply with that line.
 
 ## What's proved
 These hold for calls that return, and take the libraries' word for how tables, dates and tokens work. They start from a request that has been parsed. Where one says that a command is accepted, it means by that command's checks. Unless it says more, that the change is then made and confirmed is only tested.
@@ -110,26 +142,31 @@ These hold for calls that return, and take the libraries' word for how tables, d
 - **Strangers.** Only the operator moves the clock. Apart from that, no command touches another registrar's name except TRANSFER and CANCEL, which leave its sponsor, lock, contacts and hosts alone. No command changes another registrar's contact or host, and ACK leaves its notices alone. Finding the name that a host is under is only tested.
 - **In use.** Every contact and host that a name has exists, in any role, so none is deleted while it's in use. A contact's creator can delete it once no name has it, and a host is only refused as in use if some name has it.
 - **Contacts and hosts.** Each keeps its creator. A name is only given its sponsor's contacts. While it's locked, or in transfer, recovery or release, it isn't given other contacts or hosts, and no host under it is created or updated.
-- **Jumps.** Any jump can be split in two at any day, and so into single days, with the same clock, names, contacts, hosts and notices as a result. The operator's jump is only refused for going back or too far. What a notice says, and which ones a full queue drops, are only tested.
-- **Lapsing.** The clock doesn't put a name in recovery before its grace period is over, or take that name on to release before a whole recovery period more has passed. No command but DELETE puts a name there sooner, and a deleted name gets the whole period too, unless it's `new`. A name that's about to lapse can be renewed on its last day, if its stage is the one that the present policy gives for its expiry date. No name stays in a stage that has ended. The lengths of the other stages are only tested.
-- **Terms.** Under any policy, the sponsor of a name in `renewal` can renew it for one year by giving its expiry date. No other command, and no step of the clock, leaves a name with a new expiry date that's more than `max_years` ahead. RENEW adds just the years asked for, and ends the `renewal` of a name that hasn't expired. That the others add the right number of years is only tested.
-- **What's next.** The rule behind `next` matches the table above, and gives the same answers until the day in `changes`. On a registered name, the checks refuse a command that the rule doesn't allow, and refuse one that it does only for its arguments or the quota. CREATE is refused unless the name is available, and then only for its arguments or for lack of room. `until` and `then` are only tested.
+- **Jumps.** Any jump can be split in two at any day, and so into single days, with the same clock, names, contacts, hosts, notices, balances and entries as a result. The operator's jump is only refused for going back or too far. What a notice says, and which ones a full queue drops, are only tested.
+- **Lapsing.** The clock doesn't put a name in recovery before its grace period is over, or take that name on to release before a whole recovery period more has passed. No command but DELETE puts a name there sooner, and a deleted name gets the whole period too, unless it's `new`. A name that's about to lapse can be renewed on its last day, given the credit, if its stage is the one that the present policy gives for its expiry date. No name stays in a stage that has ended. The lengths of the other stages are only tested.
+- **Terms.** Under any policy, the sponsor of a name in `renewal` can renew it for one year by giving its expiry date, if it can pay. No other command, and no step of the clock, leaves a name with a new expiry date that's more than `max_years` ahead. RENEW adds just the years asked for, and ends the `renewal` of a name that hasn't expired. That the others add the right number of years is only tested.
+- **What's next.** The rule behind `next` matches the table above, and gives the same answers until the day in `changes`. On a registered name, the checks refuse a command that the rule doesn't allow, and refuse one that it does only for its arguments, the quota or its price. CREATE is refused unless the name is available, and then only for its arguments, or for lack of room or credit. `until` and `then` are only tested.
 - **Features.** Negotiation gives just the features that are both asked for and offered, and RESTORE, LOCK, UNLOCK, POLL and ACK each need theirs, except for UNLOCK where the policy doesn't offer `lock`. Passing the two lists from LOGIN and the policy is only tested.
 - **Locks.** Under any policy, the sponsor of a locked name that's `new`, `active`, or in `renewal` or `grace` can UNLOCK it, in a session that agreed to `lock` or in any session if that isn't offered. The name is then unlocked.
-- **Refusals.** A refused command changes nothing.
-- **Secrets.** A *query* is CLOCK, INFO, LIST, POLL, CONTACT INFO or HOST INFO.
+- **Balances.** An accepted command moves each registrar's balance by just the amount in the table above. That makes one entry with the next number, the day, the amount and the new balance, or none for 0, and drops just the entries beyond `quota`. The kind and name in a command's entry, the `entry` line of `fees`, and where a statement's page ends are only tested.
+- **Credit.** A command that costs more than its sender has is refused, and no other is refused for money, so neither is a jump, a REJECT or a CANCEL. CREDIT is accepted exactly when the operator sends it for a listed account. Passing that list from TOKENS is only tested.
+- **Refunds.** A refund is what that registrar paid for the name while it was `new`, or for its pending transfer, whatever the prices are now. It's only given once, and the clock never adds to it.
+- **Automatic renewals.** A jump charges `renew_price` once for each day on which the clock moves a name's expiry date other than by a transfer, to that day's sponsor, and moves no other money. Its entries are in order of day and then of name.
+- **Refusals.** A refused command changes nothing, so it costs nothing.
+- **Secrets.** A *query* is CLOCK, INFO, LIST, POLL, PRICES, STATEMENT, CONTACT INFO or HOST INFO.
   - The e-mail address and person of another registrar's contact make no difference to the reply to a query or a CONTACT command.
   - Which contacts another registrar's name has makes no difference to a query, even during a transfer, except for `linked` on your own contacts.
   - Which code a name has makes no difference to any query but LIST, which the proof leaves out. If `next` lists TRANSFER, every wrong code gets the same refusal.
+  - Another registrar's balance makes no difference to a query. No entry makes a difference to any query but STATEMENT, and the lookup behind that only finds the entries of the registrar that it's given.
   - For the other requests, and for one request after another, tests compare two registries that differ only in their secrets. Nothing checks how long a reply takes.
 
 The rules in src/state.stet are also checked at every change, and nothing is saved if one is broken. Three of them are proved for a registry that kept them before the change, as a new one does: what a name uses exists, it has a record of those exactly while it's registered, and it's never in a stage that has ended.
 
 ## What's only tested
 Everything else is, including parsing, the wording of replies, quotas, hosts' addresses, clients that act at once, and that confirmed changes survive a crash.
-- **Random sessions** run on a registry that jumps, one that moves day by day, and a plain model. They compare whether each request is accepted and every field of its reply, under varied policies, terms and quotas, and with features that change along the way. Only examples check which reason a refusal gives.
-- **The real server** is run on a simulated network and disk, with races, disk faults and a power failure after each kind of change.
-- **test/run.stet** fills the built server with 100,000 names, makes the longest jump and kills it. It also opens connections until one is turned away.
+- **Random sessions** run on a registry that jumps, one that moves day by day, and a plain model. They compare whether each request is accepted and every field of its reply, under varied policies, terms and quotas, and with features, prices and credit that change along the way. Only examples check which reason a refusal gives.
+- **The real server** is run on a simulated network and disk, with races, disk faults and a power failure after each kind of change. It also opens test/before_billing/, which the last build without billing saved.
+- **test/run.stet** fills the built server with 100,000 names, makes the longest jump with each renewing itself at a price, and kills it. It also opens connections until one is turned away.
 
 No test reaches the farewell 2501, for too many wrong tokens, since only a public address gets it.
 
@@ -137,5 +174,6 @@ No test reaches the farewell 2501, for too many wrong tokens, since only a publi
 All of these are in src/.
 - **registration.stet** has the rules for one name, using the tables in **stages.stet**.
 - **state.stet** has the stored tables, and the rules on every change.
-- **talk.stet** handles a connection, **protocol.stet** parses a line, and **desk.stet** passes it to **domains**, **status**, **contacts**, **hosts**, **notices** or **test_clock**. Only talk.stet waits.
-- **rights.stet**, **privacy.stet** and **jump_proof.stet** are only there for the proofs. **model.tests** is the plain model, which **sessions.tests** compares with.
+- **talk.stet** handles a connection, **protocol.stet** parses a line, and **desk.stet** passes it to **domains**, **status**, **contacts**, **hosts**, **notices**, **ledger** or **test_clock**. Only talk.stet waits.
+- **ledger.stet** moves all the money. **domains** tells it what a command costs, and **auto_renewals** what a jump does.
+- **rights.stet**, **accounting.stet**, **privacy.stet** and **jump_proof.stet** are only there for the proofs. **model.tests** is the plain model, which **sessions.tests** compares with.
