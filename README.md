@@ -148,7 +148,7 @@ These hold for calls that return, and take the libraries' word for how tables, d
 - **What's next.** The rule behind `next` matches the table above, and gives the same answers until the day in `changes`. On a registered name, the checks refuse a command that the rule doesn't allow, and refuse one that it does only for its arguments, the quota or its price. CREATE is refused unless the name is available, and then only for its arguments, or for lack of room or credit. `until` and `then` are only tested.
 - **Features.** Negotiation gives just the features that are both asked for and offered, and RESTORE, LOCK, UNLOCK, POLL and ACK each need theirs, except for UNLOCK where the policy doesn't offer `lock`. Passing the two lists from LOGIN and the policy is only tested.
 - **Locks.** Under any policy, the sponsor of a locked name that's `new`, `active`, or in `renewal` or `grace` can UNLOCK it, in a session that agreed to `lock` or in any session if that isn't offered. The name is then unlocked.
-- **Balances.** An accepted command moves each registrar's balance by just the amount in the table above. That makes one entry with the next number, the day, the amount and the new balance, or none for 0, and drops just the entries beyond `quota`. The kind and name in a command's entry, the `entry` line of `fees`, and where a statement's page ends are only tested.
+- **Balances.** An accepted command other than ADVANCE moves each registrar's balance by just the amount in the table above. That makes one entry with the next number, the day, the amount and the new balance, or none for 0, and drops just the entries beyond `quota`. The kind and name in a command's entry, the `entry` line of `fees`, and where a statement's page ends are only tested.
 - **Credit.** A command that costs more than its sender has is refused, and no other is refused for money, so neither is a jump, a REJECT or a CANCEL. CREDIT is accepted exactly when the operator sends it for a listed account. Passing that list from TOKENS is only tested.
 - **Refunds.** A refund is what that registrar paid for the name while it was `new`, or for its pending transfer, whatever the prices are now. It's only given once, and the clock never adds to it.
 - **Automatic renewals.** A jump charges `renew_price` once for each day on which the clock moves a name's expiry date other than by a transfer, to that day's sponsor, and moves no other money. Its entries are in order of day and then of name.
