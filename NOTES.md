@@ -1,7 +1,7 @@
 # Notes
 
 ## Open questions
-- **Should there be a limit on all registrars' entries together?** There's none, since only `quota` drops entries. So with 100 registrars or more, the longest jump can keep ten million, and takes minutes and over 10 GB (README.md). A lower `quota` or shorter jumps avoid that.
+- **What should become of a host that another name still uses when its own name is gone?** The ticket that clears hosts makes no exception, but rule 3 forbids deleting it, so it stays. It isn't cleared later either, when its last user lets go, since hosts that a name only used stay as they are. Such a host still fills its creator's quota and passes to the name's next sponsor. To be rid of it, the registry would have to take it off other registrars' names, or clear it with its last user.
 
 ## Rules that must always hold
 1. My name has exactly one sponsor. It stays mine during a transfer, and only ever passes to the registrar that asked for it with my transfer code.
@@ -18,6 +18,7 @@
 12. No other registrar can read my entries, and none but the operator can learn my balance.
 13. Money never holds up the clock, REJECT, CANCEL or anything else that's free.
 14. A stage that an earlier policy set runs to its promised end, unless a command moves the name on.
+15. While my name is registered, in any stage, the registry never clears a host under it.
 
 ## Other rules
 Names
@@ -44,6 +45,7 @@ Money
 - Whenever `auto_renew` adds a year, the sponsor is charged `renew_price` on that day, even below 0. That includes the year that a late REJECT or CANCEL brings.
 - A command that costs more than the balance gets 2104, unless something else refuses it.
 - Each movement but one of 0 is an entry in the registrar's statement, which keeps the newest `quota`. After a restart with a lower quota, the older ones stay until that registrar's next entry.
+- All registrars' entries together have no limit, and README.md gives what that can cost.
 - CREDIT may take a balance below 0. Its amount may begin with `+`, and one that isn't a number gets 2004. Its account is spelled exactly as in TOKENS.
 - An account that's taken out of TOKENS keeps its balance and is still charged and refunded, but can't be credited.
 - An `after` of any number of digits is accepted, and one past the last entry lists none.
@@ -53,14 +55,17 @@ Contacts and hosts
 - Any registrar can read any host, and give it to a name. A name has up to 13 hosts, and a host up to 13 addresses.
 - A host in one of the registry's zones needs an address, and any other can't have one. Creating or updating the first kind takes the right to UPDATE the name that it's under.
 - A host under a registered name belongs to that name's sponsor, and otherwise to its creator, whose quota it always counts toward, also after a transfer.
-- A name can be deleted or released while hosts are under it. They stay, and can't be updated until someone registers the name again.
+- The hosts under a name are cleared when it stops being registered: at once on DELETE of a `new` name, and otherwise on the day that its `release` ends, even if the policy has dropped its zone. That goes for any depth and any creator, and for a host with the very same name.
+- A cleared host is gone as after HOST DELETE. Clearing makes no notice, entry or field, and never refuses DELETE or ADVANCE.
+- A host isn't cleared if another name, in any stage, still uses it then. A name that's released on that same day doesn't count, and one that's released later in the same jump does.
+- A host that outlives its name, for that reason or in older data, can't be updated until someone registers the name again. It stays until it's deleted, or the name is next gone with nothing using it. Starting the server clears nothing.
 
 The clock and the server
 - The protocol is lines of words, with EPP's result codes but not its XML.
 - The optional features are `restore`, `lock`, `notices` and `fees`. A policy that names its features is listed in its own order in the greeting.
 - All registrars share the clock, so only the account named `operator` moves it. That's an ordinary registrar too.
 - A jump is at most 36,525 days, and the clock stops at 9800-12-31.
-- A jump is saved whole or not at all, and other changes wait for it. The registry holds at most 100,000 names, which bounds that wait, and README.md gives its cost. If the server lacks the memory for a jump, the operator's connection is reset and the clock stays put.
+- A jump is saved whole or not at all, and other changes wait for it. That wait grows with the names, of which the registry holds at most 100,000, and with the hosts under those that are released. README.md gives its cost. If the server lacks the memory for a jump, the operator's connection is reset and the clock stays put.
 - After a restart with another policy, each name's current stage and transfer wait last as long as they were going to, unless a command moves the name on. What follows is worked out from the new policy, so a name may enter the same stage again.
 - So a name that became `active` under `renewal_days` 0 gets no renewal period from a later policy. If that has `max_years` 1, `grace_days` 0 and no `auto_renew`, the name lapses with no day on which to renew it, and has to be restored.
 - A name in a zone that the policy drops carries on until it becomes available, and is then `unserved`.
