@@ -2,6 +2,7 @@
 import ./accounting
 import ./calendar { Years }
 import ./contacts
+import ./hosts
 import ./ledger
 import ./names { ContactId, DomainName, Registrar }
 import ./notices
@@ -142,6 +143,7 @@ pub fn carry_out(
 
   if notice is some(news) { notices.post(edit state, policy, news) }
   state.replace_registration(name, replacement)
+  if replacement is none { hosts.clear_under(edit state, name) }
 }
 
 // Moves the money for an order that nothing else refuses. `registration` is as it was before that.

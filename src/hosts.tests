@@ -48,7 +48,14 @@ test "a host can't be created or updated under a name that can't be updated" {
 
 test "a host that another registrar updates stays in its creator's quota, and goes back to it" {
   var registry = Practice.with_name(Policy { quota: 1 })
-  registry.prepare("ann", ["HOST CREATE ns.shop.test 192.0.2.1", "DELETE shop.test"])
+  registry.prepare("ann", ["HOST CREATE ns.shop.test 192.0.2.1"])
+
+  // Cy's name keeps the host from being cleared.
+  registry.prepare("cy", [
+    "CONTACT CREATE kim kim@example.com Kim",
+    "CREATE cafe.test 5 kim ns=ns.shop.test",
+  ])
+  registry.prepare("ann", ["DELETE shop.test"])
   registry.prepare("bo", [
     "CREATE shop.test 1 sam",
     "HOST UPDATE ns.shop.test 192.0.2.2",
@@ -96,4 +103,81 @@ test "a name has up to 13 hosts, and a host up to 13 addresses" {
   expect registry.outcome("ann", "UPDATE shop.test ns={hosts.join(",")}") == outcome
   addresses = List.filled_by(count, i => "192.0.2.{i}")
   expect registry.outcome("ann", "HOST CREATE ns.shop.test {addresses.join(" ")}") == outcome
+}
+
+// ## Clearing
+
+// Ann has shop.test, and ns1.shop.test under it.
+fn with_host(policy: Policy = Policy {}) -> Practice {
+  var registry = Practice.with_name(policy)
+  registry.prepare("ann", ["HOST CREATE ns1.shop.test 192.0.2.1"])
+  registry
+}
+
+test "deleting a new name clears its host, which the next sponsor can create afresh" {
+  var registry = with_host()
+  expect registry.send("ann", "DELETE shop.test")
+    == "1000 ok\nname shop.test\nstatus available\nnext CREATE"
+  registry.expect_reply("ann", "HOST INFO ns1.shop.test", "2303")
+  registry.expect_reply("ann", "CONTACT INFO pat", "1000")
+  registry.prepare("bo", ["CREATE shop.test 1 sam"])
+  registry.expect_reply("bo", "HOST CREATE ns1.shop.test 192.0.2.9", "1000", [
+    "sponsor bo",
+    "addresses 192.0.2.9",
+    "linked 0",
+  ])
+}
+
+test "hosts are cleared at any depth under the name, and nowhere else" {
+  var registry = with_host()
+  registry.prepare("ann", [
+    "CREATE myshop.test 1 pat",
+    "HOST CREATE shop.test 192.0.2.2",
+    "HOST CREATE a.b.shop.test 192.0.2.3",
+    "HOST CREATE ns1.myshop.test 192.0.2.4",
+    "HOST CREATE shop.test.myshop.test 192.0.2.5",
+    "HOST CREATE ns1.shop.example",
+    "UPDATE shop.test ns=ns1.myshop.test,ns1.shop.example",
+    "DELETE shop.test",
+  ])
+  for host in ["ns1.shop.test", "a.b.shop.test", "shop.test"] {
+    registry.expect_reply("ann", "HOST INFO {host}", "2303")
+  }
+
+  for host in ["ns1.myshop.test", "ns1.shop.example", "shop.test.myshop.test"] {
+    registry.expect_reply("ann", "HOST INFO {host}", "1000", ["linked 0"])
+  }
+}
+
+test "deleting a new name spares a host that another name uses, but not one that only it used" {
+  (user, contact) = each(("ann", "pat"), ("bo", "sam"))
+  var registry = with_host()
+  registry.prepare(user, ["CREATE cafe.test 1 {contact} ns=ns1.shop.test"])
+  registry.prepare("ann", [
+    "HOST CREATE ns2.shop.test 192.0.2.2",
+    "UPDATE shop.test ns=ns1.shop.test,ns2.shop.test",
+    "DELETE shop.test",
+  ])
+  registry.expect_reply("ann", "HOST INFO ns2.shop.test", "2303")
+  registry.expect_reply("ann", "HOST INFO ns1.shop.test", "1000", ["sponsor ann", "linked 1"])
+  registry.expect_reply(user, "INFO cafe.test", "1000", ["ns ns1.shop.test"])
+
+  // It doesn't go with its last user, but with the name that it's under, when that's next gone.
+  registry.prepare(user, [each("DELETE cafe.test", "UPDATE cafe.test ns=")])
+  registry.expect_reply("ann", "HOST INFO ns1.shop.test", "1000", ["linked 0"])
+  registry.prepare("bo", ["CREATE shop.test 1 sam", "DELETE shop.test"])
+  registry.expect_reply("ann", "HOST INFO ns1.shop.test", "2303")
+}
+
+test "a name that's restored finds its hosts as they were" {
+  var registry = with_host()
+  registry.advance("2027-01-06")
+  registry.prepare("ann", ["DELETE shop.test"])
+  registry.advance("2027-02-04")
+  registry.prepare("ann", ["RESTORE shop.test"])
+  registry.advance("2027-03-01")
+  registry.expect_reply("ann", "HOST INFO ns1.shop.test", "1000", [
+    "sponsor ann",
+    "addresses 192.0.2.1",
+  ])
 }

@@ -189,6 +189,14 @@ fn Model.change_host(edit self, registrar: Text, verb: Str, key: Str, addresses:
   @hosts[key] = Host { creator: @hosts.get(key)?.creator else registrar, addresses }
 }
 
+// These names have just gone, and their hosts go too, unless a name still uses them.
+fn Model.clear_hosts(edit self, gone: [Text]) {
+  for key in @hosts.keys() {
+    is_left_behind = gone.any(name => key == name or key.ends_with(".{name}"))
+    if is_left_behind and @host_uses(key) == 0 { _ = @hosts.swap_remove(key) }
+  }
+}
+
 fn Model.describe_host(self, key: Str) -> List<Text> {
   host = @hosts.get(key) else panic("it exists")
   [
@@ -392,6 +400,7 @@ fn Model.change_name(edit self, registrar: Str, verb: Str, key: Str, arguments: 
     "DELETE" if name.new_left > 0 => {
       @move_money(registrar, "refund", key, name.paid_for_years)
       _ = @names.swap_remove(key)
+      @clear_hosts([key])
       return
     }
     "DELETE" => name.deleted_left = @policy.recovery_days + @policy.release_days

@@ -67,7 +67,7 @@ pub data Balance { amount: Int = 0, last_entry: Size = 0 }
 pub data RegistrationIndexes { ends: store.Index<Day>, registrar: store.Index<Registrar> }
 pub data LinkIndexes { contact: store.Index<ContactId>, host: store.Index<HostName> }
 pub data ContactIndexes { sponsor: store.Index<Registrar> }
-pub data HostIndexes { creator: store.Index<Registrar> }
+pub data HostIndexes { creator: store.Index<Registrar>, parent: store.Index<DomainName> }
 
 pub RegistrationIndexes is store.Indexes<DomainName, Registration> {
   fn add_keys(edit self, _name: DomainName, registration: Registration) {
@@ -99,7 +99,10 @@ pub ContactIndexes is store.Indexes<ContactId, Contact> {
 }
 
 pub HostIndexes is store.Indexes<HostName, Host> {
-  fn add_keys(edit self, _name: HostName, host: Host) { @creator.add(host.creator) }
+  fn add_keys(edit self, name: HostName, host: Host) {
+    @creator.add(host.creator)
+    @parent.add(name.parent())
+  }
 }
 
 pub data State {
