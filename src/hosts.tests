@@ -81,7 +81,7 @@ test "a host can't be deleted while any registrar's name uses it" {
   expect registry.outcome("ann", "UPDATE shop.test ns=ns.example.com") == "2303 no such host"
 }
 
-test "a host outlives the name that it's under, and passes to whoever registers that next" {
+test "a host in use outlives the name that it's under, and passes to whoever registers that next" {
   var registry = Practice.with_name()
   registry.prepare("ann", [
     "HOST CREATE ns.shop.test 192.0.2.1",
@@ -180,4 +180,43 @@ test "a name that's restored finds its hosts as they were" {
     "sponsor ann",
     "addresses 192.0.2.1",
   ])
+}
+
+test "a host is cleared whoever created it, and then leaves its creator's quota" {
+  var registry = with_host(Policy { quota: 1 })
+  registry.prepare("ann", ["CODE shop.test open-sesame"])
+  registry.advance("2027-03-02")
+  registry.prepare("bo", ["TRANSFER shop.test open-sesame"])
+  registry.prepare("ann", ["APPROVE shop.test"])
+  registry.prepare("bo", ["DELETE shop.test"])
+  registry.advance("2027-04-05")
+  registry.expect_reply("ann", "HOST CREATE ns1.other.example", "2308")
+  registry.advance("2027-04-06")
+  registry.expect_reply("ann", "HOST CREATE ns1.other.example", "1000")
+}
+
+test "a released name's host is only spared by a name that's released on a later day" {
+  (user, user_delay, shop_delay) = (each("cafe.test", "zoo.test"), each(0, 1), each(0, 1))
+  var registry = with_host()
+  registry.prepare("bo", [
+    "CREATE {user} 1 sam ns=ns1.shop.test",
+    "HOST CREATE ns1.{user} 192.0.2.2",
+  ])
+  registry.prepare("ann", ["UPDATE shop.test ns=ns1.{user}"])
+  registry.advance("2027-01-06")
+  for delay in 0..2 {
+    if delay == user_delay { registry.prepare("bo", ["DELETE {user}"]) }
+    if delay == shop_delay { registry.prepare("ann", ["DELETE shop.test"]) }
+    registry.advance("1")
+  }
+
+  step = each(1, 40)
+  for _ in 0..(40 / step) { registry.advance("{step}") }
+
+  for (host, is_spared) in [
+    ("ns1.shop.test", user_delay > shop_delay),
+    ("ns1.{user}", shop_delay > user_delay),
+  ] {
+    registry.expect_reply("ann", "HOST INFO {host}", if is_spared { "1000" } else { "2303" })
+  }
 }

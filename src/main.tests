@@ -322,7 +322,11 @@ const story: List<(Text, Text)> = [
   ("bo", "DELETE shop.test"),
   ("bo", "RESTORE shop.test"),
   ("operator", "ADVANCE 2040-01-01"),
+  ("ann", "CREATE shop.test 1 pat"),
+  ("ann", "HOST CREATE ns.shop.test 192.0.2.3"),
   ("ann", "HOST DELETE ns.shop.test"),
+  ("ann", "HOST CREATE ns.shop.test 192.0.2.4"),
+  ("ann", "DELETE shop.test"),
   ("ann", "CONTACT DELETE kim"),
 ]
 
@@ -624,5 +628,44 @@ test "data from before billing opens, with no balance and nothing to refund" {
     expect send("ann", "DELETE shop.test")
       == "1000 ok\nname shop.test\nstatus available\nnext CREATE"
     expect send("ann", "STATEMENT") == "1000 ok\nbalance 0\nmore no"
+  })
+}
+
+// ## Clearing hosts
+
+// Signs in everyone with every feature. Ann has shop.test, and ns1.shop.test under it.
+fn create_host() {
+  open_accounts(0)
+  expect_reply("ann", "CREATE shop.test 1 pat", "1000")
+  expect_reply("ann", "HOST CREATE ns1.shop.test 192.0.2.1", "1000")
+}
+
+test "a lapsed name's host is cleared for good on the day that its release ends, with no notice" {
+  with_server(() => {
+    create_host()
+    expect_reply("ann", "UPDATE shop.test ns=ns1.shop.test", "1000")
+    expect_reply("operator", "ADVANCE 2028-03-20", "1000")
+    expect_reply("ann", "INFO shop.test", "1000", ["status release"])
+    expect_reply("ann", "HOST INFO ns1.shop.test", "1000", ["addresses 192.0.2.1", "linked 1"])
+    expect send("operator", "ADVANCE 2028-03-21") == "1000 ok\ntoday 2028-03-21"
+    expect_reply("ann", "INFO shop.test", "1000", ["status available"])
+    expect_reply("ann", "HOST INFO ns1.shop.test", "2303")
+    expect send("ann", "POLL") == "1000 ok\nwaiting 0"
+    expect send("ann", "STATEMENT") == "1000 ok\nbalance 0\nmore no"
+    restart_with("\{}")
+    expect_reply("ann", "HOST INFO ns1.shop.test", "2303")
+  })
+}
+
+test "a host is cleared even if the policy has dropped its zone" {
+  with_server(() => {
+    create_host()
+    expect_reply("operator", "ADVANCE 2027-01-06", "1000")
+    expect_reply("ann", "DELETE shop.test", "1000")
+    restart_with(`{"zones": ["demo"]}`)
+    expect_reply("ann", "HOST INFO ns1.shop.test", "1000")
+    expect_reply("operator", "ADVANCE 2027-02-10", "1000")
+    expect_reply("ann", "INFO shop.test", "1000", ["status unserved"])
+    expect_reply("ann", "HOST INFO ns1.shop.test", "2303")
   })
 }

@@ -474,7 +474,9 @@ fn Model.lapse_if_due(edit self, key: Str, edit name: Name) {
 
 pub fn Model.tick(edit self) {
   @today = @today.plus_days(1) else panic("too late")
-  @names.retain((_, name) => name.deleted_left != 1)
+  gone = @names.keys().filter(key => @names.get(key)?.deleted_left == 1)
+  @names.retain((key, _) => not gone.has(key))
+  @clear_hosts(gone)
   for key in @names.keys().sorted() {
     var name = @names.get(key) else panic("it's registered")
     ends_transfer = name.transfer_left == 1

@@ -404,6 +404,15 @@ pub fn Registration.on(self, day: Day, policy: Policy) -> Registration? {
   current
 }
 
+// Returns the day on which the name will become available if nobody acts, or none if that isn't by
+// the last.
+pub fn Registration.release_day(self, last: Day, policy: Policy) -> Day? {
+  var current = copy self
+  while current.ends <= last { current = current.following(policy) else return current.ends }
+
+  none
+}
+
 // Returns the days, up to the last, on which `auto_renew` will add a year if nobody acts.
 pub fn Registration.auto_renewals(self, last: Day, policy: Policy) -> List<Day> {
   claim result.strictly_sorted((a, b) => a < b)
