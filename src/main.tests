@@ -669,3 +669,33 @@ test "a host is cleared even if the policy has dropped its zone" {
     expect_reply("ann", "HOST INFO ns1.shop.test", "2303")
   })
 }
+
+test "a host isn't cleared just as another name starts to use it" {
+  (connection, line) = each(("ann", "DELETE shop.test"), ("operator", "ADVANCE 2028-03-21"))
+  with_server(() => {
+    create_host()
+    expect_reply("bo", "CONTACT CREATE sam sam@example.com Sam", "1000")
+    codes = race([(connection, line), ("bo", "CREATE cafe.test 5 sam ns=ns1.shop.test")])
+    expect codes == ["1000", "2303"] or codes == ["1000", "1000"]
+    expect_reply("bo", "HOST INFO ns1.shop.test", codes[1])
+  })
+}
+
+// What the last build that cleared no hosts saved. Ann had created shop.test and cafe.test, each
+// with a host under it, and then deleted cafe.test.
+const before_clearing = embed "../test/before_clearing/"
+
+test "in older data, a host that was left behind stays, and one goes with its name" {
+  (connection, line) = each(("ann", "DELETE shop.test"), ("operator", "ADVANCE 2028-03-21"))
+  scenarios.run(main, autostart: false, () => {
+    for (name, bytes) in before_clearing { scenarios.write_file("data/{name}", bytes) }
+
+    start(["--listen", "127.0.0.1:8090", tokens])
+    for account in ["ann", "operator"] { sign_in(account, account) }
+
+    expect_reply("ann", "HOST INFO ns1.shop.test", "1000")
+    expect_reply(connection, line, "1000")
+    expect_reply("ann", "HOST INFO ns1.shop.test", "2303")
+    expect_reply("ann", "HOST INFO ns1.cafe.test", "1000", ["addresses 192.0.2.2"])
+  })
+}

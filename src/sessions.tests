@@ -308,3 +308,31 @@ test "jumping, moving day by day and a plain model all agree" (seed: u64) {
     }
   }
 }
+
+// The sessions above seldom release both a host's name and its user in one jump.
+test "they agree when names that use each other's hosts go at about the same time" (seed: u64) {
+  set_time_limit(120s)
+  var rng = random.new(seed)
+  var trio = Trio(Policy { new_days: 1, recovery_days: 3, release_days: 1 }, "2027-01-01")
+  sponsors = domain_names.map(key => (key, pick(edit rng, registrars)))
+  for (key, sponsor) in sponsors {
+    trio.run(sponsor, "CREATE {key} 1 {sponsor}")
+    for host in host_names.filter(it => model.parent_of(it) == key) {
+      trio.run(sponsor, "HOST CREATE {host} 192.0.2.1")
+    }
+  }
+
+  for (key, sponsor) in sponsors {
+    used = trio.plain.hosts.keys().filter(_ => rng.below(2) == 0)
+    trio.run(sponsor, "UPDATE {key} ns={used.join(",")}")
+  }
+
+  for days in [1, 1, 1, pick(edit rng, [1, 2, 3, 4]), 500] {
+    for (key, sponsor) in sponsors {
+      if rng.below(4) == 0 { trio.run(sponsor, "DELETE {key}") }
+    }
+
+    trio.advance(days)
+    trio.expect_agreement()
+  }
+}

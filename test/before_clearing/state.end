@@ -1,0 +1,2 @@
+
+3931822396 3386 10 2 2824
