@@ -2,12 +2,12 @@
 import ./accounting
 import ./calendar { Years }
 import ./contacts
-import ./hosts
 import ./ledger
 import ./names { ContactId, DomainName, Registrar }
 import ./notices
 import ./policy { Policy }
 import ./registration { Order, Registration }
+import ./release
 import ./reply { Refusal }
 import ./state { Links, Notice, Servers, State, max_names }
 
@@ -142,8 +142,11 @@ pub fn carry_out(
   }
 
   if notice is some(news) { notices.post(edit state, policy, news) }
-  state.replace_registration(name, replacement)
-  if replacement is none { hosts.clear_under(edit state, name) }
+  if replacement is some(next) {
+    state.registrations.put(name, next)
+  } else {
+    release.carry_out(edit state, Map.of_pairs([(name, today)]))
+  }
 }
 
 // Moves the money for an order that nothing else refuses. `registration` is as it was before that.

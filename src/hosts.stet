@@ -45,14 +45,6 @@ pub fn delete(edit state: State, registrar: Registrar, name: HostName) {
   state.hosts.remove(name)
 }
 
-// Clears away the hosts under a name that has just stopped being registered. One that another name
-// still uses has to stay.
-pub fn clear_under(edit state: State, parent: DomainName) {
-  for name in state.hosts.all_with_key(it => it.parent, parent).keys() {
-    if state.names_using_host(name) == 0 { state.hosts.remove(name) }
-  }
-}
-
 pub fn describe(state: State, name: HostName) -> Fields {
   host = state.hosts.get(name) else fail Refusal.no_host
   [

@@ -160,8 +160,11 @@ pub State is saved_state.Stored {
     kept_contacts = tx.keeps_rule("a contact that's in use isn't deleted", contacts_stay)
     proved require kept_contacts
 
+    // `targets_exist` has covered any new user. This finds the others in `before`, since an index
+    // that the change has edited is slow to search, and a jump may clear a million hosts.
     hosts_stay = after.hosts.all_changes(before.hosts, (name, _, _) => {
-      after.hosts.has(name) or after.names_using_host(name) == 0
+      after.hosts.has(name)
+        or before.users_of_host(name).all(user => after.links.get(user)?.servers.has(name) != true)
     })
 
     kept_hosts = tx.keeps_rule("a host that's in use isn't deleted", hosts_stay)
@@ -256,14 +259,10 @@ pub fn State.links_of(self, name: DomainName) -> Links {
   @links.get(name) else panic("every registered name has links")
 }
 
-// With none, the name becomes available, and frees what it referred to.
-pub fn State.replace_registration(edit self, name: DomainName, replacement: Registration?) {
-  if replacement is some(registration) {
-    @registrations.put(name, registration)
-  } else {
-    @registrations.remove(name)
-    @links.remove(name)
-  }
+// The name becomes available, and frees what it referred to.
+pub fn State.remove_name(edit self, name: DomainName) {
+  @registrations.remove(name)
+  @links.remove(name)
 }
 
 // Every registrar starts with nothing.
@@ -276,3 +275,7 @@ pub fn State.names_using_contact(self, id: ContactId) -> Int {
 }
 
 pub fn State.names_using_host(self, name: HostName) -> Int { @links.count_by(it => it.host, name) }
+
+pub fn State.users_of_host(self, name: HostName) -> List<DomainName> {
+  @links.all_with_key(it => it.host, name).keys()
+}

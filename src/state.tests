@@ -32,7 +32,7 @@ test "a name and its links go together" {
   rule = "a name has links exactly while it's registered"
   expect broken_by(state => state.links.remove("shop.test")) == rule
   expect broken_by(state => state.registrations.remove("shop.test")) == rule
-  expect broken_by(state => state.replace_registration("shop.test", none)) is none
+  expect broken_by(state => state.remove_name("shop.test")) is none
 }
 
 test "a name can't be left with a missing contact or host" {

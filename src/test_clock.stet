@@ -3,12 +3,12 @@ part jump_proof
 
 import ./auto_renewals
 import ./calendar { Day }
-import ./hosts
 import ./ledger { Renewal }
 import ./names { DomainName, Registrar, operator }
 import ./notices
 import ./policy { Policy }
 import ./registration as life
+import ./release { Departures }
 import ./reply { Fields, Refusal }
 import ./state { Notice, State }
 
@@ -179,7 +179,7 @@ fn catch_up(edit state: State, policy: Policy) {
 
   prove every i in 0..due.size { state.registrations.row(due[i].0) == due[i].1 }
 
-  var releases = Releases()
+  var departures = Departures()
   for done, (name, registration) in due {
     invariant state.today == (old state).today
     invariant every other: DomainName { has_rightful_sponsor(old state, state, other) }
@@ -200,29 +200,12 @@ fn catch_up(edit state: State, policy: Policy) {
     if registration.on(state.today, policy) is some(later) {
       state.registrations.put(name, later)
     } else {
-      day = registration.release_day(state.today, policy) else panic("it's gone by today")
-      releases.get_or_insert(day, []).push(name)
+      departures[name] =
+        registration.release_day(state.today, policy) else panic("it's gone by today")
     }
   }
 
-  release_all(edit state, releases)
-}
-
-// The names that become available on each day.
-type Releases = Map<Day, List<DomainName>>
-
-// This goes a day at a time, since whether a host is cleared depends on which names still use it on
-// the day that its own is released.
-fn release_all(edit state: State, releases: Releases) {
-  for day in releases.keys().sorted() {
-    release(edit state, releases.get(day) else panic("the day is one of its keys"))
-  }
-}
-
-// All of the names go before any host, so that their order makes no difference.
-fn release(edit state: State, released: [DomainName]) {
-  for name in released { state.replace_registration(name, none) }
-  for name in released { hosts.clear_under(edit state, name) }
+  release.carry_out(edit state, departures)
 }
 
 spec fn has_rightful_sponsor(before: State, after: State, name: DomainName) -> Bool {
