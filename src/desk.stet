@@ -8,6 +8,7 @@ import ./ledger
 import ./notices
 import ./policy { Policy }
 import ./protocol { Command, Query }
+import ./release
 import ./reply { Fields, Refusal }
 import ./rights
 import ./names { DomainName, HostName, Registrar }
@@ -46,10 +47,12 @@ pub fn run(
 
   claim rights.respects_contacts(old state, state, session.registrar)
   claim every host: HostName {
-    if host.parent() returns parent {
+    if command is not :advance(_) and host.parent() returns parent {
       rights.respects_host(old state, state, session.registrar, host, parent)
     }
   }
+
+  claim if command is :advance(_) { release.clears_only_what_is_left(old state, state) }
 
   claim if command is :acknowledge(_) {
     rights.respects_queues(old state, state, session.registrar)
@@ -219,6 +222,17 @@ fn apply(
           registrar,
         )
       }
+    }
+  }
+
+  // **Clearing.** Other than by HOST DELETE, a host only goes as the name that it's under does.
+  claim every host: HostName {
+    if succeeds
+        and (old state).hosts.row(host) is not none
+        and state.hosts.row(host) is none
+        and not (command is :delete_host(deleted) and deleted == host) {
+      (old state).registrations.row(host.parent()) is not none
+        and state.registrations.row(host.parent()) is none
     }
   }
 

@@ -3,7 +3,7 @@ import ./accounting
 import ./calendar { Years }
 import ./contacts
 import ./ledger
-import ./names { ContactId, DomainName, Registrar }
+import ./names { ContactId, DomainName, HostName, Registrar }
 import ./notices
 import ./policy { Policy }
 import ./registration { Order, Registration }
@@ -99,6 +99,23 @@ pub fn carry_out(
       or (state.registrations.row(other) == (old state).registrations.row(other)
         and identical(state.links.row(other), (old state).links.row(other)))
   }
+
+  // **Clearing.** If the name goes, so does each host under it that no name uses now. No other host
+  // changes.
+  claim every host: HostName {
+    if succeeds
+        and state.registrations.row(name) is none
+        and host.parent() returns _
+        and host.parent() == name
+        and every user: DomainName { not state.uses_host(user, host) } {
+      state.hosts.row(host) is none
+    } else {
+      identical(state.hosts.row(host), (old state).hosts.row(host))
+    }
+  }
+
+  claim if succeeds and (old state).is_valid() { state.is_valid() }
+  claim if succeeds { release.clears_only_what_is_left(old state, state) }
 
   // The order's part of what desk.apply claims about money.
   claim if accounting.can_pay(old state, policy, registrar, :order(name, order)) {

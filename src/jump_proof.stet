@@ -35,6 +35,9 @@ pub fn stopping_makes_no_difference(
 
   prove every name: DomainName { identical(whole.links.row(name), split.links.row(name)) }
 
+  proof clearing_in_two_parts(state, halfway, policy, stop, last)
+  prove every host: HostName { identical(whole.hosts.row(host), split.hosts.row(host)) }
+
   (all, early, late) = (
     approvals_through(state, last),
     approvals_through(state, stop),
@@ -81,10 +84,46 @@ spec fn are_the_same(a: State, b: State) -> Bool {
         and identical(a.links.row(name), b.links.row(name))
     })
     and identical(a.contacts, b.contacts)
-    and identical(a.hosts, b.hosts)
+    and (every host: HostName { identical(a.hosts.row(host), b.hosts.row(host)) })
     and identical(a.notices, b.notices)
     and a.last_notice_id == b.last_notice_id
     and every registrar: Registrar { ledger.has_same_money(a, b, registrar) }
+}
+
+proof fn clearing_in_two_parts(start: State, halfway: State, policy: Policy, stop: Day, last: Day) {
+  require stop <= last
+  require every name: DomainName {
+    has_rightful_links(start, halfway, name) and match start.registrations.row(name) {
+      some(was) => halfway.registrations.row(name) == life.jump(was, stop, policy)
+      none => halfway.registrations.row(name) is none
+    }
+  }
+
+  require every host: HostName {
+    (halfway.hosts.row(host) is none)
+      == (start.hosts.row(host) is none or is_cleared(start, policy, stop, host))
+  }
+
+  claim every host: HostName {
+    is_cleared(start, policy, last, host)
+      == (is_cleared(start, policy, stop, host) or is_cleared(halfway, policy, last, host))
+  }
+
+  prove every name: DomainName {
+    every day: Day {
+      if is_released(start, policy, stop, name) {
+        not is_released(halfway, policy, day, name)
+          and (day < stop or is_released(start, policy, day, name))
+      } else {
+        is_released(halfway, policy, day, name) == is_released(start, policy, day, name)
+          and (stop < day or not is_released(start, policy, day, name))
+      }
+    }
+  } by {
+    if start.registrations.row(name) is some(was) {
+      life.release_after_a_jump(was, stop, day, policy)
+    }
+  }
 }
 
 proof fn joined_approvals(all: [Approval], early: [Approval], late: [Approval], stop: Int) {

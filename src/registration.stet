@@ -407,8 +407,21 @@ pub fn Registration.on(self, day: Day, policy: Policy) -> Registration? {
 // Returns the day on which the name will become available if nobody acts, or none if that isn't by
 // the last.
 pub fn Registration.release_day(self, last: Day, policy: Policy) -> Day? {
+  claim if result is some(released) { released <= last }
+  claim every day: Day {
+    if day <= last {
+      (jump(self, day, policy) is none) == (result is some(released) and released <= day)
+    }
+  }
+
   var current = copy self
-  while current.ends <= last { current = current.following(policy) else return current.ends }
+  while current.ends <= last {
+    invariant every day: Day {
+      (jump(current, day, policy) is none) == (jump(self, day, policy) is none)
+    }
+
+    current = current.following(policy) else return current.ends
+  }
 
   none
 }
@@ -520,6 +533,21 @@ pub proof fn two_jumps_are_one(start: Registration, stop: Int, last: Int, policy
 
   if start.ends <= stop and start.following(policy) is some(next) {
     two_jumps_are_one(next, stop, last, policy)
+  }
+}
+
+// Nor does it change the day on which a name is released.
+pub proof fn release_after_a_jump(start: Registration, stop: Int, day: Int, policy: Policy) {
+  decreases stop + 1 - start.ends
+
+  claim match jump(start, stop, policy) {
+    some(halfway) => (jump(start, day, policy) is none) == (jump(halfway, day, policy) is none)
+      and (stop < day or jump(start, day, policy) is not none)
+    none => day < stop or jump(start, day, policy) is none
+  }
+
+  if start.ends <= stop and start.following(policy) is some(next) {
+    release_after_a_jump(next, stop, day, policy)
   }
 }
 

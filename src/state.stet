@@ -277,5 +277,11 @@ pub fn State.names_using_contact(self, id: ContactId) -> Int {
 pub fn State.names_using_host(self, name: HostName) -> Int { @links.count_by(it => it.host, name) }
 
 pub fn State.users_of_host(self, name: HostName) -> List<DomainName> {
+  claim every user: DomainName { result.has(user) == @uses_host(user, name) }
+
   @links.all_with_key(it => it.host, name).keys()
+}
+
+pub spec fn State.uses_host(self, user: DomainName, host: HostName) -> Bool {
+  @links.row(user) is some(links) and links.servers.has(host)
 }

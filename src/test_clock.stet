@@ -4,7 +4,7 @@ part jump_proof
 import ./auto_renewals
 import ./calendar { Day }
 import ./ledger { Renewal }
-import ./names { DomainName, Registrar, operator }
+import ./names { DomainName, HostName, Registrar, operator }
 import ./notices
 import ./policy { Policy }
 import ./registration as life
@@ -44,6 +44,15 @@ pub fn advance(edit state: State, policy: Policy, registrar: Registrar, jump: Ju
         payer,
         auto_renewals.paid_by(renewals, payer),
       )
+    }
+  }
+
+  // **Clearing.** The jump clears just the hosts that its released names leave behind.
+  claim every host: HostName {
+    if succeeds and is_cleared(old state, policy, state.today, host) {
+      state.hosts.row(host) is none
+    } else {
+      identical(state.hosts.row(host), (old state).hosts.row(host))
     }
   }
 
@@ -166,9 +175,19 @@ fn catch_up(edit state: State, policy: Policy) {
   claim every name: DomainName { has_rightful_sponsor(old state, state, name) }
 
   claim state.is_up_to_date()
+  claim if (old state).is_valid() { state.is_valid() }
+  claim release.clears_only_what_is_left(old state, state)
 
   // A name keeps its contacts and hosts until it's released.
   claim every name: DomainName { has_rightful_links(old state, state, name) }
+
+  claim every host: HostName {
+    if is_cleared(old state, policy, state.today, host) {
+      state.hosts.row(host) is none
+    } else {
+      identical(state.hosts.row(host), (old state).hosts.row(host))
+    }
+  }
 
   due = state.registrations.all_by(it => it.ends).through(state.today).to_list()
   prove every name: DomainName {
@@ -183,13 +202,21 @@ fn catch_up(edit state: State, policy: Policy) {
   for done, (name, registration) in due {
     invariant state.today == (old state).today
     invariant every other: DomainName { has_rightful_sponsor(old state, state, other) }
-    invariant every other: DomainName { has_rightful_links(old state, state, other) }
-    invariant every i in 0..done {
-      if state.registrations.row(due[i].0) is some(now) { state.today < now.ends }
+    invariant every other: DomainName {
+      if departures.get(other) is some(released) {
+        released <= state.today and every day: Day {
+          if day <= state.today {
+            is_released(old state, policy, day, other) == (released <= day)
+          }
+        }
+      }
     }
 
     invariant every i in 0..done {
-      state.registrations.row(due[i].0) == life.jump(due[i].1, state.today, policy)
+      match life.jump(due[i].1, state.today, policy) {
+        some(now) => state.registrations.row(due[i].0) == now and state.today < now.ends
+        none => departures.has(due[i].0)
+      }
     }
 
     invariant every other: DomainName {
@@ -205,7 +232,38 @@ fn catch_up(edit state: State, policy: Policy) {
     }
   }
 
+  prove every name: DomainName {
+    departures.has(name) == is_released(old state, policy, state.today, name)
+  }
+
+  prove every host: HostName {
+    release.is_left_behind(state, departures, host)
+      == is_cleared(old state, policy, state.today, host)
+  }
+
   release.carry_out(edit state, departures)
+}
+
+// **Clearing.** The name that the host is under is released by the last day, and no name that uses
+// the host is still registered on the day that it is.
+spec fn is_cleared(state: State, policy: Policy, last: Day, host: HostName) -> Bool {
+  opaque
+  state.hosts.row(host) is not none
+    and host.parent() returns _
+    and is_released(state, policy, last, host.parent())
+    and every user: DomainName {
+      every day: Day {
+        if day <= last
+            and state.uses_host(user, host)
+            and is_released(state, policy, day, host.parent()) {
+          is_released(state, policy, day, user)
+        }
+      }
+    }
+}
+
+spec fn is_released(state: State, policy: Policy, day: Day, name: DomainName) -> Bool {
+  state.registrations.row(name) is some(was) and life.jump(was, day, policy) is none
 }
 
 spec fn has_rightful_sponsor(before: State, after: State, name: DomainName) -> Bool {
@@ -215,8 +273,8 @@ spec fn has_rightful_sponsor(before: State, after: State, name: DomainName) -> B
 }
 
 spec fn has_rightful_links(before: State, after: State, name: DomainName) -> Bool {
-  is_released = before.registrations.row(name) is not none and after.registrations.row(name) is none
-  if is_released {
+  is_gone = before.registrations.row(name) is not none and after.registrations.row(name) is none
+  if is_gone {
     after.links.row(name) is none
   } else {
     identical(after.links.row(name), before.links.row(name))
