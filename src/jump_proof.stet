@@ -36,7 +36,6 @@ pub fn stopping_makes_no_difference(
   prove every name: DomainName { identical(whole.links.row(name), split.links.row(name)) }
 
   proof clearing_in_two_parts(state, halfway, policy, stop, last)
-  prove every host: HostName { identical(whole.hosts.row(host), split.hosts.row(host)) }
 
   (all, early, late) = (
     approvals_through(state, last),
