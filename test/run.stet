@@ -8,60 +8,11 @@ import net
 import settings
 import tasks
 import server/listener
+import ./support/client { check, read_reply, start_server, token, with_session }
 
 const connections = 200
 const names_each = 500
 const accounts: List<Text> = ["ann", "bo", "cy", "di", "operator"]
-
-fn token(account: Str) -> Text { "{account}-0123456789abcdef" }
-
-// Sends a line, and returns the reply without its empty line.
-fn ask(edit connection: listener.Connection, line: Str) -> Text {
-  connection.send("{line}\n")
-  read_reply(edit connection)
-}
-
-fn read_reply(edit connection: listener.Connection) -> Text {
-  var answer = ""
-  loop {
-    line = connection.read_line(8_192).utf8_lossy()
-    if line.is_empty() { return answer }
-    answer.add("{line}\n")
-  }
-}
-
-fn check(edit connection: listener.Connection, line: Str, wanted: Str) {
-  answer = ask(edit connection, line)
-  if not answer.contains(wanted) { panic("{line} gave {answer}") }
-}
-
-fn with_session(
-  port: net.Port,
-  account: Str,
-  work: fn(edit listener.Connection) fails listener.EndReason,
-) {
-  socket = net.connect("127.0.0.1", port)
-  var connection = listener.wrap_outgoing(socket.id(), 120s)
-  _ = read_reply(edit connection)
-  check(edit connection, "LOGIN {account} {token(account)}", "1000 ok")
-  work(edit connection)
-}
-
-fn start_server(port: net.Port, max_files: Int = 1_000) -> exec.Child {
-  program = Env.get("PROGRAM") else panic("PROGRAM isn't set")
-  script = `ulimit -n "$1" && exec "$0" --listen "$2" --policy policy.json`
-  command =
-    exec.any_program("sh", ["-c", script, copy Str(program), "{max_files}", "127.0.0.1:{port}"])
-  tokens = accounts.map(account => "{account}:{token(account)}").join(",")
-  :started(server) = exec.start(command, exec.Start {
-    output: :pipe,
-    error: :inherit,
-    env: [exec.Variable { name: "TOKENS", value: tokens }],
-  }) else panic("the server didn't start")
-
-  if Exec.stream(server, :output)?.next() is none { panic("the server didn't start") }
-  server
-}
 
 // Signs in on one connection after another, and returns the greeting that turns one away.
 fn crowd(port: net.Port, tries: Int) -> Text {
@@ -79,7 +30,7 @@ fn crowd(port: net.Port, tries: Int) -> Text {
 fn main() {
   port = settings.port("PORT") else panic("PORT isn't set")
   io.save("policy.json", `{"auto_renew": true, "renew_price": 1000000}`)
-  server = start_server(port)
+  server = start_server(port, accounts)
   _ = tasks.map_index(connections, i => with_session(port, accounts[i % 4], connection => {
     check(edit connection, "CONTACT CREATE c{i} c@example.com C", "1000 ok")
     for n in 0..names_each {
@@ -94,7 +45,7 @@ fn main() {
   })
 
   _ = exec.stop(server, :kill, 10s)
-  restarted = start_server(port, max_files: 128)
+  restarted = start_server(port, accounts, max_files: 128)
   with_session(port, "ann", connection => {
     check(edit connection, "INFO n0-0.test", "status grace\nuntil 2127-02-15\nthen active\n")
     check(edit connection, "CONTACT INFO c0", "linked {names_each}")
