@@ -2,6 +2,7 @@
 
 ## Open questions
 - **What should become of a host that another name still uses when its own name is gone?** The ticket that clears hosts makes no exception, but rule 3 forbids deleting it, so it stays. It isn't cleared later either, when its last user lets go, since hosts that a name only used stay as they are. Such a host still fills its creator's quota and passes to the name's next sponsor. To be rid of it, the registry would have to take it off other registrars' names, or clear it with its last user.
+- **Should there be a limit on all registrars' hosts together?** There's none, and the store gives up on a change after two minutes. Clearing 1.3 million of the longest hosts, which is 13 for every name, takes about one. A jump that clears several million could get 2500. Shorter jumps avoid that, unless the names all go on one day, and then some hosts have to be deleted first.
 
 ## Rules that must always hold
 1. My name has exactly one sponsor. It stays mine during a transfer, and only ever passes to the registrar that asked for it with my transfer code.
@@ -65,7 +66,7 @@ The clock and the server
 - The optional features are `restore`, `lock`, `notices` and `fees`. A policy that names its features is listed in its own order in the greeting.
 - All registrars share the clock, so only the account named `operator` moves it. That's an ordinary registrar too.
 - A jump is at most 36,525 days, and the clock stops at 9800-12-31.
-- A jump is saved whole or not at all, and other changes wait for it. That wait grows with the names, of which the registry holds at most 100,000, and with the hosts under those that are released. README.md gives its cost. If the server lacks the memory for a jump, the operator's connection is reset and the clock stays put.
+- A jump is saved whole or not at all, and other changes wait for it. That wait grows with the names, of which the registry holds at most 100,000, and with the hosts under those that are released. README.md gives its cost. If the server lacks the memory for a jump, the operator's connection is reset and the clock stays put. It also stays put, with 2500, if working out the jump takes over two minutes.
 - After a restart with another policy, each name's current stage and transfer wait last as long as they were going to, unless a command moves the name on. What follows is worked out from the new policy, so a name may enter the same stage again.
 - So a name that became `active` under `renewal_days` 0 gets no renewal period from a later policy. If that has `max_years` 1, `grace_days` 0 and no `auto_renew`, the name lapses with no day on which to renew it, and has to be restored.
 - A name in a zone that the policy drops carries on until it becomes available, and is then `unserved`.

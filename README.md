@@ -6,7 +6,17 @@ A practice registry that sellers of domain names (*registrars*) can test against
     export TOKENS=ann:ann-0123456789abcdef,bo:bo-0123456789abcdef,operator:operator-0123456789abcdef
     tmp/main --listen 127.0.0.1:7000
 
-TOKENS lists the accounts, and the one named `operator` may also move the clock and give credit. A token has to be one word, and should be random if others can reach the server. There's no TLS. The registry is saved in `--data DIR` (`data` by default), and an empty one starts on 2027-01-01. A full one, with 13 of the longest hosts on every name, takes about 0.5 GB of memory. Releasing all of its names in one jump takes 1.4 GB, and holds up other commands for as much as half a minute.
+TOKENS lists the accounts, and the one named `operator` may also move the clock and give credit. A token has to be one word, and should be random if others can reach the server. There's no TLS. The registry is saved in `--data DIR` (`data` by default), and an empty one starts on 2027-01-01.
+
+Releasing all 100,000 names of a full registry in one jump holds up other commands. Its cost depends on how many hosts it clears. With the longest names and hosts:
+
+| Each name uses | Hosts cleared | Memory before | Time | Memory |
+|-|-|-|-|-|
+| The same 13, in another zone | None | 0.6 GB | 12 to 30 s | 1.6 GB |
+| 1 of its own | 100,000 | 0.2 GB | 5 to 7 s | 0.6 GB |
+| 13 of its own | 1,300,000 | 1.7 GB | 50 to 65 s | 4.9 GB |
+
+The store gives up on a change that it has worked on for two minutes, so a jump that clears millions more can get 2500, and the clock then stays put. DELETE of a `new` name with 100,000 hosts under it takes 2 s.
 
 The longest jump, on a full registry whose names all renew themselves at a price, makes ten million charges. Its cost depends on how many of their entries are kept, which is at most `quota` for each registrar:
 
@@ -97,6 +107,8 @@ If the policy doesn't offer `lock`, a name that was locked earlier stays locked,
 
 A name goes to recovery when it's deleted or its grace period ends. But deleting a `new` name makes it available at once, and with `auto_renew` the end of grace adds a year instead. A name that isn't registered and is outside the policy's zones has the status `unserved`.
 
+When a name stops being registered, the hosts under it are cleared away as if by HOST DELETE, at any depth and whoever created them. Until then they stay, so RESTORE finds them as they were. A host that another name still uses on that day is kept, and isn't cleared when that name lets go of it.
+
 `--policy FILE` names a JSON file with any of these fields. These are the defaults:
 
     {
@@ -139,9 +151,10 @@ An entry is `entry number date kind name amount balance`, as in `entry 2 2027-01
 These hold for calls that return, and take the libraries' word for how tables, dates and tokens work. They start from a request that has been parsed. Where one says that a command is accepted, it means by that command's checks. Unless it says more, that the change is then made and confirmed is only tested.
 - **Signing in.** A token only opens a session for its own account. Every request on that connection runs as that registrar, with that session's features and the server's policy.
 - **One sponsor.** No request or jump changes a registered name's sponsor, except to the registrar whose transfer was pending. Asking for a name takes its code, uses that up, and leaves the sponsor as it was. Only CODE sets a code, and only LOCK and UNLOCK change a lock. Hashing the code is only tested.
-- **Strangers.** Only the operator moves the clock. Apart from that, no command touches another registrar's name except TRANSFER and CANCEL, which leave its sponsor, lock, contacts and hosts alone. No command changes another registrar's contact or host, and ACK leaves its notices alone. Finding the name that a host is under is only tested.
+- **Strangers.** Only the operator moves the clock. Apart from that, no command touches another registrar's name except TRANSFER and CANCEL, which leave its sponsor, lock, contacts and hosts alone. No command changes another registrar's contact, none but ADVANCE changes its host, and ACK leaves its notices alone. Finding the name that a host is under is only tested.
 - **In use.** Every contact and host that a name has exists, in any role, so none is deleted while it's in use. A contact's creator can delete it once no name has it, and a host is only refused as in use if some name has it.
 - **Contacts and hosts.** Each keeps its creator. A name is only given its sponsor's contacts. While it's locked, or in transfer, recovery or release, it isn't given other contacts or hosts, and no host under it is created or updated.
+- **Clearing.** Other than by HOST DELETE, a host only goes when the name that it's under does, so never while that's registered. DELETE of a `new` name clears just the hosts under it that no other name uses. A jump clears just those whose name it releases, and whose users are all released by that same day, and it changes no other host. Neither is refused because of a host. Finding the name that a host is under is only tested, and so is freeing its creator's quota.
 - **Jumps.** Any jump can be split in two at any day, and so into single days, with the same clock, names, contacts, hosts, notices, balances and entries as a result. The operator's jump is only refused for going back or too far. What a notice says, and which ones a full queue drops, are only tested.
 - **Lapsing.** The clock doesn't put a name in recovery before its grace period is over, or take that name on to release before a whole recovery period more has passed. No command but DELETE puts a name there sooner, and a deleted name gets the whole period too, unless it's `new`. A name that's about to lapse can be renewed on its last day, given the credit, if its stage is the one that the present policy gives for its expiry date. No name stays in a stage that has ended. The lengths of the other stages are only tested.
 - **Terms.** Under any policy, the sponsor of a name in `renewal` can renew it for one year by giving its expiry date, if it can pay. No other command, and no step of the clock, leaves a name with a new expiry date that's more than `max_years` ahead. RENEW adds just the years asked for, and ends the `renewal` of a name that hasn't expired. That the others add the right number of years is only tested.
@@ -165,8 +178,9 @@ The rules in src/state.stet are also checked at every change, and nothing is sav
 ## What's only tested
 Everything else is, including parsing, the wording of replies, quotas, hosts' addresses, clients that act at once, and that confirmed changes survive a crash.
 - **Random sessions** run on a registry that jumps, one that moves day by day, and a plain model. They compare whether each request is accepted and every field of its reply, under varied policies, terms and quotas, and with features, prices and credit that change along the way. Only examples check which reason a refusal gives.
-- **The real server** is run on a simulated network and disk, with races, disk faults and a power failure after each kind of change. It also opens test/before_billing/, which the last build without billing saved.
+- **The real server** is run on a simulated network and disk, with races, disk faults and a power failure after each kind of change. It also opens test/before_billing/ and test/before_clearing/, which earlier builds saved.
 - **test/run.stet** fills the built server with 100,000 names, makes the longest jump with each renewing itself at a price, and kills it. It also opens connections until one is turned away.
+- **slow/release.stet** releases a full registry with 13 hosts under every name, in one jump. It takes minutes, so it's run by hand, as its first lines say.
 
 No test reaches the farewell 2501, for too many wrong tokens, since only a public address gets it.
 
@@ -176,4 +190,5 @@ All of these are in src/.
 - **state.stet** has the stored tables, and the rules on every change.
 - **talk.stet** handles a connection, **protocol.stet** parses a line, and **desk.stet** passes it to **domains**, **status**, **contacts**, **hosts**, **notices**, **ledger** or **test_clock**. Only talk.stet waits.
 - **ledger.stet** moves all the money. **domains** tells it what a command costs, and **auto_renewals** what a jump does.
+- **release.stet** makes names available and clears their hosts, for both **domains** and **test_clock**.
 - **rights.stet**, **accounting.stet**, **privacy.stet** and **jump_proof.stet** are only there for the proofs. **model.tests** is the plain model, which **sessions.tests** compares with.

@@ -24,7 +24,7 @@ data Options is cli.Cli {
   data: cli.File?,      // the folder that holds the registry (data by default)
 }
 
-// A jump that was too large to save would stop the clock for good. `max_names` bounds its size.
+// A jump that was too large to save would stop the clock for good.
 const store_options = saved_state.Options { max_change_bytes: system.no_limit }
 
 // The exit code is 2 for a bad setting, 3 if the data is in use, 4 if it's damaged, and 1 for any

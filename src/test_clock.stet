@@ -161,7 +161,8 @@ spec fn posted(start: notices.Queues, policy: Policy, approvals: [Approval]) -> 
   earlier.after_posting(policy, last.as_notice())
 }
 
-// No name's life depends on another's, so each is taken straight to the new day.
+// No name's life depends on another's, so each is taken straight to the new day. A host's does
+// depend on which names go first, so those that are released are given with their days.
 fn catch_up(edit state: State, policy: Policy) {
   // Every name makes the jump, and none is skipped.
   claim every name: DomainName {
