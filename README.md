@@ -148,32 +148,37 @@ Each registrar has a balance, which starts at 0. A command that costs more than 
 An entry is `entry number date kind name amount balance`, as in `entry 2 2027-01-01 create shop.test -20 0`, with the balance just after it. An amount of 0 makes none. The clock's entries are in order of day, and then of name. A new entry drops your oldest beyond `quota`, which changes no balance and no refund. With the feature `fees`, a command about a name that makes an entry in your own statement ends its reply with that line.
 
 ## What's proved
-These hold for calls that return, and take the libraries' word for how tables, dates and tokens work. They start from a request that has been parsed. Where one says that a command is accepted, it means by that command's checks. Unless it says more, that the change is then made and confirmed is only tested.
+The proofs start from a request that has been parsed, and trust the libraries for tables, dates and tokens. They share three gaps:
+- Where a rule says that a command is accepted, that means that it passes its checks. Unless the rule says more, making and confirming the change is only tested.
+- Nothing proves that a change finishes and is saved. A jump that passes its checks can still run out of time or memory, and the clock then stays put. That has happened with millions of hosts to clear, and with ten million entries to keep.
+- Working out which name a host is under is only tested.
+
+The rules:
 - **Signing in.** A token only opens a session for its own account. Every request on that connection runs as that registrar, with that session's features and the server's policy.
 - **One sponsor.** No request or jump changes a registered name's sponsor, except to the registrar whose transfer was pending. Asking for a name takes its code, uses that up, and leaves the sponsor as it was. Only CODE sets a code, and only LOCK and UNLOCK change a lock. Hashing the code is only tested.
-- **Strangers.** Only the operator moves the clock. Apart from that, no command touches another registrar's name except TRANSFER and CANCEL, which leave its sponsor, lock, contacts and hosts alone. No command changes another registrar's contact, none but ADVANCE changes its host, and ACK leaves its notices alone. Finding the name that a host is under is only tested.
-- **In use.** Every contact and host that a name has exists, in any role, so none is deleted while it's in use. A contact's creator can delete it once no name has it, and a host is only refused as in use if some name has it.
-- **Contacts and hosts.** Each keeps its creator. A name is only given its sponsor's contacts. While it's locked, or in transfer, recovery or release, it isn't given other contacts or hosts, and no host under it is created or updated.
-- **Clearing.** Other than by HOST DELETE, a host only goes when the name that it's under does, so never while that's registered. DELETE of a `new` name clears just the hosts under it that no other name uses. A jump clears just those whose name it releases, and whose users are all released by that same day, and it changes no other host. Neither is refused because of a host. Finding the name that a host is under is only tested, and so is freeing its creator's quota.
-- **Jumps.** Any jump can be split in two at any day, and so into single days, with the same clock, names, contacts, hosts, notices, balances and entries as a result. The operator's jump is only refused for going back or too far. What a notice says, and which ones a full queue drops, are only tested.
-- **Lapsing.** The clock doesn't put a name in recovery before its grace period is over, or take that name on to release before a whole recovery period more has passed. No command but DELETE puts a name there sooner, and a deleted name gets the whole period too, unless it's `new`. A name that's about to lapse can be renewed on its last day, given the credit, if its stage is the one that the present policy gives for its expiry date. No name stays in a stage that has ended. The lengths of the other stages are only tested.
-- **Terms.** Under any policy, the sponsor of a name in `renewal` can renew it for one year by giving its expiry date, if it can pay. No other command, and no step of the clock, leaves a name with a new expiry date that's more than `max_years` ahead. RENEW adds just the years asked for, and ends the `renewal` of a name that hasn't expired. That the others add the right number of years is only tested.
-- **What's next.** The rule behind `next` matches the table above, and gives the same answers until the day in `changes`. On a registered name, the checks refuse a command that the rule doesn't allow, and refuse one that it does only for its arguments, the quota or its price. CREATE is refused unless the name is available, and then only for its arguments, or for lack of room or credit. `until` and `then` are only tested.
-- **Features.** Negotiation gives just the features that are both asked for and offered, and RESTORE, LOCK, UNLOCK, POLL and ACK each need theirs, except for UNLOCK where the policy doesn't offer `lock`. Passing the two lists from LOGIN and the policy is only tested.
+- **Strangers.** Only the operator moves the clock. No other command touches another registrar's name, except TRANSFER and CANCEL, which leave its sponsor, lock, contacts and hosts alone. Nor does one change another registrar's contact or host, and ACK only removes your own notices. A host under a registered name belongs to that name's sponsor, so one that you created can pass to another registrar.
+- **In use.** Every contact and host that a name has exists, so none is deleted while it's in use. A contact's creator can delete it once no name has it, and a host is only refused as in use if some name has it.
+- **Contacts and hosts.** Each keeps its creator. A name is only given its sponsor's contacts, though after a transfer it still has the old sponsor's. While it's locked, or in transfer, recovery or release, it isn't given other contacts or hosts, and no host under it is created or updated. That doesn't stop HOST DELETE.
+- **Clearing.** Other than by HOST DELETE, a host only goes when the name that it's under does, so never while that's registered. DELETE of a `new` name clears just the hosts under it that no other name uses. A jump clears just the hosts under the names that it releases, except those that another name still uses after the day of that release, and it changes no other host. No host makes DELETE or ADVANCE fail its checks. Freeing the creator's quota is only tested.
+- **Jumps.** Any jump can be split in two at any day, and so into single days, with the same clock, names, contacts, hosts, notices, balances and entries as a result. The operator's jump passes its checks unless it goes back or too far. What a notice says, and which ones a full queue drops, are only tested.
+- **Lapsing.** Only DELETE puts a name in recovery before its grace period is over. A deleted name gets the whole recovery period, unless it's `new`. A name that lapses gets the whole period too, and could be renewed on its last day before that, given the credit. Those two aren't proved if an earlier policy set its stage, and it may then have no day on which to renew. No name stays in a stage that has ended. The lengths of the other stages are only tested.
+- **Terms.** Under any policy, the sponsor of a name in `renewal` can renew it for one year, if it can pay. Nothing else gives a name an expiry date that's more than `max_years` ahead. RENEW adds just the years asked for, and ends the `renewal` of a name that hasn't expired. That CREATE, RESTORE, a transfer and `auto_renew` give the right number of years is only tested.
+- **What's next.** `next` follows the table of a name's life, and doesn't change by itself before the day in `changes`. On a registered name, a command that it doesn't list is refused, and one that it lists is only refused for its arguments, the quota or its price. CREATE is refused if the name isn't available, and otherwise only for its arguments, or for lack of room or credit. Writing `next` and `changes` into the reply is only tested. So are `until` and `then`.
+- **Features.** A session gets just the features that are both asked for and offered. RESTORE, LOCK, UNLOCK, POLL and ACK each need theirs, except for UNLOCK where the policy doesn't offer `lock`. Passing the two lists from LOGIN and the policy is only tested.
 - **Locks.** Under any policy, the sponsor of a locked name that's `new`, `active`, or in `renewal` or `grace` can UNLOCK it, in a session that agreed to `lock` or in any session if that isn't offered. The name is then unlocked.
-- **Balances.** An accepted command other than ADVANCE moves each registrar's balance by just the amount in the table above. That makes one entry with the next number, the day, the amount and the new balance, or none for 0, and drops just the entries beyond `quota`. The kind and name in a command's entry, the `entry` line of `fees`, and where a statement's page ends are only tested.
-- **Credit.** A command that costs more than its sender has is refused, and no other is refused for money, so neither is a jump, a REJECT or a CANCEL. CREDIT is accepted exactly when the operator sends it for a listed account. Passing that list from TOKENS is only tested.
+- **Balances.** An accepted command other than ADVANCE moves each registrar's balance by just the amount in the table under Money. Unless that's 0, it makes one entry with the next number, the day, the amount and the new balance, and drops just the entries beyond `quota`. The kind and name in a command's entry, the `entry` line of `fees`, and that STATEMENT lists all of your entries are only tested.
+- **Credit.** A command with a price is refused if its sender can't pay that. No other is refused for money, so a jump, a REJECT or a CANCEL never is. CREDIT is accepted exactly when the operator sends it for a listed account. Passing that list from TOKENS is only tested.
 - **Refunds.** A refund is what that registrar paid for the name while it was `new`, or for its pending transfer, whatever the prices are now. It's only given once, and the clock never adds to it.
-- **Automatic renewals.** A jump charges `renew_price` once for each day on which the clock moves a name's expiry date other than by a transfer, to that day's sponsor, and moves no other money. Its entries are in order of day and then of name.
-- **Refusals.** A refused command changes nothing, so it costs nothing.
+- **Automatic renewals.** Each time that `auto_renew` renews a name during a jump, that day's sponsor is charged `renew_price` once. A jump moves no other money, and its entries are in order of day and then of name.
+- **Refusals.** A refused command changes nothing, so it costs nothing. That doesn't cover a closed connection, or a 2500 that says that the change may have been saved. After one of those, look before you send the command again.
 - **Secrets.** A *query* is CLOCK, INFO, LIST, POLL, PRICES, STATEMENT, CONTACT INFO or HOST INFO.
-  - The e-mail address and person of another registrar's contact make no difference to the reply to a query or a CONTACT command.
-  - Which contacts another registrar's name has makes no difference to a query, even during a transfer, except for `linked` on your own contacts.
-  - Which code a name has makes no difference to any query but LIST, which the proof leaves out. If `next` lists TRANSFER, every wrong code gets the same refusal.
-  - Another registrar's balance makes no difference to a query. No entry makes a difference to any query but STATEMENT, and the lookup behind that only finds the entries of the registrar that it's given.
+  - No query or CONTACT command gives away the e-mail address or person of another registrar's contact.
+  - No query gives away which contacts another registrar's name has, even during a transfer, except by `linked` on your own contacts.
+  - No query gives away a transfer code, though for LIST that's only tested. `next` can show that a name has one. If it lists TRANSFER, every wrong code gets the same refusal.
+  - No query gives away another registrar's balance or entries. For STATEMENT, the proof is that looking up one registrar's entries finds no other's. That it looks up yours is only tested.
   - For the other requests, and for one request after another, tests compare two registries that differ only in their secrets. Nothing checks how long a reply takes.
 
-The rules in src/state.stet are also checked at every change, and nothing is saved if one is broken. Three of them are proved for a registry that kept them before the change, as a new one does: what a name uses exists, it has a record of those exactly while it's registered, and it's never in a stage that has ended.
+The rules in src/state.stet are also checked at every change, and nothing is saved if one is broken.
 
 ## What's only tested
 Everything else is, including parsing, the wording of replies, quotas, hosts' addresses, clients that act at once, and that confirmed changes survive a crash.
