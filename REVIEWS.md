@@ -28,3 +28,33 @@ README.md or NOTES.md names each of these gaps, and each was seen.
 3. **Should the old sponsor keep a hold on a transferred name's contacts?** After the name passed to bo, ann's `CONTACT UPDATE pat` changed who its registrant is. She couldn't delete pat (2305), and only bo can take it off the name.
 4. **Should wrong transfer codes be limited?** One connection made 3,000 guesses in 0.2 s, and the right code still worked.
 5. **Should a change of policy be able to leave a name with no day on which to renew?** A name became `active` under `renewal_days` 0, and the server restarted with `max_years` 1 and `grace_days` 0. On its last day RENEW got 2304, with `then recovery`.
+
+## 2027-01-07, of 248d6b1
+This looked where the review above didn't, at the same code. Two more bugs turned up, and no wrong balance or panic.
+
+**Tried,** on the built server:
+- 219 random sessions with about 1,600 changes of zones, quota and periods. They checked which hosts are cleared or kept, `sponsor`, `linked`, LIST, quotas and queues of notices, and that a jump or a restart makes no other difference.
+- During a long jump: queries, new sign-ins, 200 waiting writers, 5,000 lines sent at once, half a line, SIGTERM, the operator hanging up, and the same date sent twice.
+- Restarts after one change of 2.2 GB, which took 30 s, and with a lower quota. Approving 100,000 transfers into full queues took 6 to 25 s.
+- Half-closed and silent connections, odd TOKENS, and odd spellings of IPv6 addresses across a restart.
+- A file that can't grow, and full memory, where even REJECT and ADVANCE got 2500. Nothing that was confirmed was lost.
+- The data folder removed, moved or replaced in use, which soon gave 2500. After a backup was copied over its files, changes still got 1000, and the next start refused the data as damaged. That's the store library's, so it isn't counted.
+
+### Bugs
+**1. After `quota` is lowered, a jump of one day works for two minutes and gets 2500.**
+- **Input.** The policy is `{"quota": 100000, "auto_renew": true, "renew_price": 3}`. On an empty registry, each of 100 registrars creates a contact and 1,000 names for a year, as in `CREATE n0.test 1 c0`. The operator sends `ADVANCE 12175` three times, which takes 11 to 14 s each. The server restarts with `quota` 1000, and the operator sends `ADVANCE 2127-02-14` and `ADVANCE 1`.
+- **Right answer.** 1000 and `today 2127-02-15`, in seconds. README.md says that a billing jump's cost depends on how many entries are kept, and gives 8 s for the 100,000 that are kept here. Dropping the old ones needn't take minutes either: from the same data, a CREDIT for each registrar dropped them in 20 s altogether, and `ADVANCE 1` then took 1.4 s.
+- **What it did.** It gave `2500 the change wasn't saved` after 131 s, and the clock stayed put. No shorter jump can pass that day, and nothing tells the operator about the way round by CREDIT. Two runs with the longest names, one of them with `quota` 1, failed in the same way. With 10, 25 and 50 such registrars, the day took 2.5, 8 and 25 s.
+
+**2. A host that has outlived its name can be updated once its zone is dropped, and loses its addresses.**
+- **Input.** Under the default policy, ann creates shop.test and sends `HOST CREATE ns1.shop.test 192.0.2.1`. Bo creates blog.test with `ns=ns1.shop.test`. Ann sends `DELETE shop.test`, and the host is kept. The server restarts with `{"zones": ["demo"]}`, and she sends `HOST UPDATE ns1.shop.test`.
+- **Right answer.** A refusal, like the 2303 that she gets before the restart. NOTES.md says that such a host "can't be updated until someone registers the name again".
+- **What it did.** It gave 1000 and `addresses none`, while bo's name still used the host. Putting the address back got 2306. This is a small one, and the owner may prefer to change the rule.
+
+### For the owner to decide
+Each of these follows from README.md or NOTES.md, and each was seen.
+1. **Should adding a zone hand existing hosts to a stranger?** Ann's locked shop.test used her ns1.dns.demo, and the server restarted with the zone `demo` added. Bo registered dns.demo, gave that host his own address, and deleted the name. Her unused ns2.dns.demo was cleared. The other kept his address, her HOST UPDATE got 2303, and she had no notice.
+2. **Should another registrar's CANCEL be able to send my name to recovery?** Bo asked for ann's name, with its code, on its last day of grace, and canceled on the next. It went straight to recovery, and he got his refund. She had the credit to renew it, but RENEW got 2304 both before and after his CANCEL, and RESTORE got 2104, since it costs `restore_price` too.
+3. **Should a name in recovery still be restorable if the policy drops `restore`?** Ann deleted a name that was paid for until 2032, and was told `next RESTORE` until 2027-02-10. After a restart without the feature, RESTORE got 2103. UNLOCK has an exception for the like case.
+4. **Should a transferred name's hosts go on filling the old sponsor's quota?** With `quota` 1, after her name passed to bo, ann's HOST CREATE got 2308, and her HOST DELETE of the host under it got 2201.
+5. **How should the operator tell whether a CREDIT was saved?** One that's sent twice is paid twice. README.md says to look first after a closed connection, but the operator can't read another registrar's statement, and only learns its balance by changing it.
