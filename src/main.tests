@@ -616,6 +616,30 @@ test "a name that was created for nothing is refunded nothing once there are pri
   })
 }
 
+test "a lower quota drops entries at the next automatic renewal, and for good" {
+  policy = `{"quota": 100, "auto_renew": true, "renew_price": 3}`
+  with_policy(policy, () => {
+    open_accounts(0)
+    expect_reply("ann", "CREATE shop.test 1 pat", "1000")
+    expect_reply("operator", "ADVANCE 2037-01-01", "1000")
+    before = send("ann", "STATEMENT")
+    expect before.count("\nentry ") == 9
+    restart_with(policy.replace("100", "2"))
+    expect send("ann", "STATEMENT") == before
+    expect_reply("operator", "ADVANCE 2037-02-15", "1000")
+    after = """
+      1000 ok
+      balance -30
+      entry 9 2036-02-15 auto-renew shop.test -3 -27
+      entry 10 2037-02-15 auto-renew shop.test -3 -30
+      more no
+      """
+    expect send("ann", "STATEMENT") == after
+    restart_with(policy)
+    expect send("ann", "STATEMENT") == after
+  })
+}
+
 // What the build before billing saved, after Ann had created pat and shop.test.
 const before_billing = embed "../test/before_billing/"
 
