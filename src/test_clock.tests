@@ -29,3 +29,40 @@ test "the clock stops at the end of 9800" {
   expect registry.send("operator", "ADVANCE 1") == "1000 ok\ntoday 9800-12-31"
   expect registry.send("operator", "ADVANCE 1") == "2004 the clock can't go that far"
 }
+
+// ## What a day costs
+
+// Counts the rows that were added, changed or removed.
+fn count_edits<K: Equal, V: Equal>(before: [(K, V)], after: [(K, V)]) -> Int {
+  after.count(row => not before.has(row))
+    + before.count(was => not after.any(now => now.0 == was.0))
+}
+
+type Few = Int where 0 <= it <= 40
+
+// No jump is shorter than a day, and the store gives up on a change with too many edits. So a day's
+// edits have to depend on what happens that day, and not on how much has piled up before it.
+test "a day makes a few edits for each name that it moves on, whatever the quota now drops" (
+  entries: Few,
+  transfers: Few,
+  quota: Few,
+) {
+  var registry = Practice.with_name(Policy { auto_renew: true, renew_price: 3, transfer_days: 1 })
+  registry.prepare("ann", ["CREATE cafe.test 1 pat"])
+  registry.advance("2028-02-14")
+  for _ in 0..entries { registry.credit("ann", 1) }
+
+  for i in 0..=transfers {
+    if i > 0 { registry.prepare("bo", ["CANCEL cafe.test"]) }
+    registry.prepare("ann", ["CODE cafe.test open-sesame"])
+    registry.prepare("bo", ["TRANSFER cafe.test open-sesame"])
+  }
+
+  // Today shop.test renews itself, and cafe.test passes to Bo.
+  registry.policy.quota = quota + 1
+  before = copy registry.state
+  registry.advance("1")
+  after = registry.state
+  expect count_edits(before.entries.all().to_list(), after.entries.all().to_list()) is 1..=3
+  expect count_edits(before.notices.all().to_list(), after.notices.all().to_list()) is 2..=6
+}
