@@ -79,15 +79,22 @@ pub fn Model.run(edit self, registrar: Str, line: Str) -> Bool {
   draft.latest_entries = []
   words = line.words().map(word => Text(word))
   draft.apply(registrar, words) catch _ { return false }
-  if draft.is_over_quota(registrar) { return false }
+  (had, has) = (@holdings(registrar), draft.holdings(registrar))
+  for kind, count in has {
+    if count > had[kind] and count > @policy.quota { return false }
+  }
+
   self = draft
   true
 }
 
-fn Model.is_over_quota(self, registrar: Str) -> Bool {
-  @names_of(registrar).size > @policy.quota
-    or @contacts.count((_, contact) => contact.creator == registrar) > @policy.quota
-    or @hosts.count((_, host) => host.creator == registrar) > @policy.quota
+// How many names, contacts and hosts count toward the registrar's quota.
+fn Model.holdings(self, registrar: Str) -> List<Int> {
+  [
+    @names_of(registrar).size,
+    @contacts.count((_, contact) => contact.creator == registrar),
+    @hosts.count((_, host) => host.creator == registrar),
+  ]
 }
 
 fn Model.apply(edit self, registrar: Str, words: [Text]) {
@@ -222,7 +229,7 @@ fn Model.notify(edit self, key: Str, name: Name, event: Str) {
     @notices_sent += 1
     edit queue = @queues.get_or_insert(registrar, [])
     queue.push(Notice { number: @notices_sent, fields })
-    if queue.size > @policy.quota { _ = queue.remove(0) }
+    while queue.size > @policy.quota { _ = queue.remove(0) }
   }
 }
 

@@ -3,7 +3,7 @@ import random { Rng }
 import time { Date }
 import ./calendar { Years }
 import ./model { Model }
-import ./policy { Days, Policy, Price }
+import ./policy { Days, Policy, Price, Quota }
 import ./practice { Practice }
 import ./session { Feature }
 
@@ -39,9 +39,11 @@ fn draw_policy(edit rng: Rng) -> Policy {
     release_days: pick(edit rng, [1, 5]),
     transfer_days: pick(edit rng, [1, 5, 180]),
     transfer_wait_days: pick(edit rng, [0, 3, 60]),
-    quota: pick(edit rng, [1, 2, 3, 4, 25_000]),
+    quota: draw_quota(edit rng),
   }
 }
+
+fn draw_quota(edit rng: Rng) -> Quota { pick(edit rng, [1, 2, 3, 4, 25_000]) }
 
 // A third of the time, everything is free.
 fn with_drawn_prices(edit rng: Rng, policy: Policy) -> Policy {
@@ -255,12 +257,18 @@ fn Trio.change_features(edit self, edit rng: Rng) {
   @plain.asked_for = asked_for
 }
 
-// The server restarts with other prices.
-fn Trio.change_prices(edit self, edit rng: Rng) {
-  policy = with_drawn_prices(edit rng, @plain.policy)
+fn Trio.restart_with(edit self, policy: Policy) {
   @jumping.policy = policy
   @stepping.policy = policy
   @plain.policy = policy
+}
+
+fn Trio.change_prices(edit self, edit rng: Rng) {
+  @restart_with(with_drawn_prices(edit rng, @plain.policy))
+}
+
+fn Trio.change_quota(edit self, edit rng: Rng) {
+  @restart_with(Policy { ..@plain.policy, quota: draw_quota(edit rng) })
 }
 
 // Usually gives enough for a few commands, and sometimes takes credit away or is refused.
@@ -300,12 +308,49 @@ test "jumping, moving day by day and a plain model all agree" (seed: u64) {
 
     if rng.below(15) == 0 { trio.change_features(edit rng) }
     if rng.below(15) == 0 { trio.change_prices(edit rng) }
+    if rng.below(25) == 0 { trio.change_quota(edit rng) }
     if rng.below(4) == 0 { trio.credit(edit rng) }
     trio.expect_agreement()
     for _ in 0..5 {
       (registrar, line) = draw_command(edit rng, trio.plain, 1)
       trio.try_out(registrar, line)
     }
+  }
+}
+
+// The sessions above seldom pile up much more than a later quota keeps.
+test "they agree when a lower quota drops many entries and notices" (seed: u64) {
+  set_time_limit(120s)
+  var rng = random.new(seed)
+  policy = Policy {
+    auto_renew: true,
+    renew_price: 3,
+    new_days: 0,
+    transfer_days: 2,
+    transfer_wait_days: 0,
+  }
+
+  var trio = Trio(policy, "2027-01-01")
+  for key in domain_names[..2] {
+    sponsor = pick(edit rng, registrars)
+    trio.run(sponsor, "CREATE {key} 1 {sponsor}")
+  }
+
+  for _ in 0..30 { trio.credit(edit rng) }
+  for _ in 0..6 {
+    trio.start_transfers(edit rng)
+    trio.advance(2)
+  }
+
+  for _ in 0..8 {
+    trio.change_quota(edit rng)
+    match rng.below(4) {
+      0 => trio.credit(edit rng)
+      1 => trio.start_transfers(edit rng)
+      else => trio.advance(pick(edit rng, [2, 400, 1_100]))
+    }
+
+    trio.expect_agreement()
   }
 }
 
