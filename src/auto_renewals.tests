@@ -82,3 +82,22 @@ test "the operator's jump doesn't show the entries that it makes" {
   expect registry.send("operator", "ADVANCE 2028-02-15") == "1000 ok\ntoday 2028-02-15"
   expect registry.field("operator", "STATEMENT", "balance") == "-8"
 }
+
+test "the rows of dropped entries go as the clock makes new ones, or all at once with a command" {
+  var registry = Practice.with_name(Policy { auto_renew: true, renew_price: 3 })
+  registry.advance("2037-01-01")
+  registry.policy.quota = 2
+  for (date, rows) in [("2037-02-15", 8), ("2038-02-15", 7), ("2040-02-15", 5)] {
+    registry.advance(date)
+    expect registry.state.entries.size() == rows
+  }
+
+  if each(true, false) {
+    registry.credit("ann", 1)
+  } else {
+    registry.advance("2042-02-15")
+    registry.advance("2044-02-15")
+  }
+
+  expect registry.state.entries.size() == 2
+}

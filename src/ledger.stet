@@ -1,4 +1,7 @@
 // Each registrar's balance, and the statement of how it came about.
+//
+// A lower quota can drop millions of entries on one day, which is more rows than one change can
+// remove. So an entry is dropped by moving `last_dropped` past it, and its row may go later.
 import server/store
 import ./calendar { Day }
 import ./names { DomainName, Registrar }
@@ -55,11 +58,10 @@ pub fn record(
   }
 
   if amount == 0 { return }
-  was = state.balance_of(registrar)
-  now = Balance { amount: was.amount + amount, last_entry: was.last_entry + 1 }
+  now = moved(state.balance_of(registrar), policy, amount, 1)
   entry = Entry { day: state.today, kind, name, amount, balance: now.amount }
   state.entries.insert((registrar, now.last_entry), entry)
-  settle(edit state, policy, registrar, now)
+  settle(edit state, registrar, now, max_removed: now.last_dropped)
 }
 
 // The registrar's balance has moved by the amount, which one new entry shows unless it's 0.
@@ -74,15 +76,15 @@ pub spec fn has_recorded(
   (was, now) = (before.balance_of(registrar), after.balance_of(registrar))
   now.amount == was.amount + amount
     and now.last_entry == was.last_entry + 1
-    and after.entries.row((registrar, now.last_entry)) is some(entry)
+    and after.entry(registrar, now.last_entry) is some(entry)
     and entry.day == before.today
     and entry.amount == amount
     and entry.balance == now.amount
     and every number: Int {
       if 1 <= number <= now.last_entry - policy.quota {
-        after.entries.row((registrar, number)) is none
+        after.entry(registrar, number) is none
       } else if number != now.last_entry {
-        after.entries.row((registrar, number)) == before.entries.row((registrar, number))
+        after.entry(registrar, number) == before.entry(registrar, number)
       }
     }
 }
@@ -90,7 +92,7 @@ pub spec fn has_recorded(
 // The registrar has the same balance and entries in both.
 pub spec fn has_same_money(before: State, after: State, registrar: Registrar) -> Bool {
   after.balances.row(registrar) == before.balances.row(registrar) and every number: Int {
-    after.entries.row((registrar, number)) == before.entries.row((registrar, number))
+    after.entry(registrar, number) == before.entry(registrar, number)
   }
 }
 
@@ -136,10 +138,9 @@ pub fn record_renewals(
     })
   }
 
-  settle(edit state, policy, registrar, Balance {
-    amount: was.amount - renewals.size * price,
-    last_entry: was.last_entry + renewals.size,
-  })
+  // Removing two rows for each new one clears a backlog in time, and keeps each day's work small.
+  now = moved(was, policy, -renewals.size * price, renewals.size)
+  settle(edit state, registrar, now, max_removed: 2 * (renewals.size - first))
 }
 
 // The registrar has been charged once for each, and has the entries that the quota leaves room for.
@@ -155,14 +156,15 @@ pub spec fn has_recorded_renewals(
   after.balances.row(registrar) is some(now)
     and now.amount == was.amount - renewals.size * policy.renew_price
     and now.last_entry == was.last_entry + renewals.size
+    and now.last_dropped == max(was.last_dropped, now.last_entry - policy.quota)
     and every number: Int {
-      row = after.entries.row((registrar, number))
+      row = after.entry(registrar, number)
       if 1 <= number <= now.last_entry - policy.quota {
         row is none
       } else if was.last_entry < number <= now.last_entry {
         shows_renewal(row, was, policy.renew_price, renewals, number)
       } else {
-        row == before.entries.row((registrar, number))
+        row == before.entry(registrar, number)
       }
     }
 }
@@ -185,18 +187,29 @@ spec fn shows_renewal(
     and entry.balance == was.amount - count * price
 }
 
-// Saves the balance that new entries have led to, and drops the oldest to make room for them.
-fn settle(edit state: State, policy: Policy, registrar: Registrar, balance: Balance) {
+// The balance after that many new entries, which drop the oldest to make room for themselves.
+fn moved(was: Balance, policy: Policy, amount: Int, entries: Size) -> Balance {
+  last_entry = was.last_entry + entries
+  Balance {
+    amount: was.amount + amount,
+    last_entry,
+    last_dropped: max(was.last_dropped, last_entry - policy.quota),
+  }
+}
+
+// Saves the balance, and removes the rows of the entries that it has dropped, up to a limit.
+fn settle(edit state: State, registrar: Registrar, balance: Balance, max_removed: Int) {
   state.balances.put(registrar, balance)
-  first_kept = balance.last_entry - policy.quota + 1
+  first_kept = balance.last_dropped + 1
   if first_kept > 1 {
-    _ = state.entries.remove_range(:between((registrar, 1), (registrar, first_kept)))
+    _ = state.entries.remove_range(:between((registrar, 1), (registrar, first_kept)), max_removed)
   }
 }
 
 // The registrar's balance, and one page of its entries.
 pub fn statement(state: State, registrar: Registrar, after: Int) -> Fields {
-  describe_page(state.balance_of(registrar), entries_after(state.entries, registrar, after))
+  balance = state.balance_of(registrar)
+  describe_page(balance, entries_after(state.entries, registrar, max(after, balance.last_dropped)))
 }
 
 type Rows = List<((Registrar, Int), Entry)>

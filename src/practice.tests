@@ -108,7 +108,8 @@ pub fn Practice.prepare(edit self, registrar: Str, lines: [Str]) {
   for line in lines { expect @outcome(registrar, line) == "1000 ok" }
 }
 
-// Everything that a registry has stored, in a form that can be compared.
+// Everything that a registry has stored, in a form that can be compared. It leaves out the rows of
+// dropped entries, since how soon those are removed depends on the jumps.
 pub data Contents {
   today: Int,
   registrations: List<(DomainName, Registration)>,
@@ -131,6 +132,8 @@ pub fn Practice.contents(self) -> Contents {
     notices: @state.notices.all().to_list(),
     last_notice_id: @state.last_notice_id,
     balances: @state.balances.all().to_list(),
-    entries: @state.entries.all().to_list(),
+    entries: @state.entries.all()
+      .to_list()
+      .filter((((registrar, number), _)) => number > @state.balance_of(registrar).last_dropped),
   }
 }

@@ -62,7 +62,11 @@ pub fn EntryKind.word(self) -> Text { @name.replace("_", "-") }
 pub data Entry { day: Day, kind: EntryKind, name: DomainName?, amount: Int, balance: Int }
 
 // What a registrar has, as of the entry with that number.
-pub data Balance { amount: Int = 0, last_entry: Size = 0 }
+pub data Balance {
+  amount: Int = 0,
+  last_entry: Size = 0,
+  last_dropped: Size = 0,  // The entries up to this one are gone, even if their rows aren't yet.
+} where last_dropped <= last_entry
 
 pub data RegistrationIndexes { ends: store.Index<Day>, registrar: store.Index<Registrar> }
 pub data LinkIndexes { contact: store.Index<ContactId>, host: store.Index<HostName> }
@@ -268,6 +272,15 @@ pub fn State.remove_name(edit self, name: DomainName) {
 // Every registrar starts with nothing.
 pub fn State.balance_of(self, registrar: Registrar) -> Balance {
   @balances.get(registrar) else Balance {}
+}
+
+// The entry with that number in the registrar's statement.
+pub spec fn State.entry(self, registrar: Registrar, number: Int) -> Entry? {
+  if number > @balance_of(registrar).last_dropped {
+    @entries.row((registrar, number))
+  } else {
+    none
+  }
 }
 
 pub fn State.names_using_contact(self, id: ContactId) -> Int {
