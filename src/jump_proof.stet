@@ -85,6 +85,7 @@ spec fn are_the_same(a: State, b: State) -> Bool {
     and identical(a.contacts, b.contacts)
     and (every host: HostName { identical(a.hosts.row(host), b.hosts.row(host)) })
     and identical(a.notices, b.notices)
+    and identical(a.dropped_notices, b.dropped_notices)
     and a.last_notice_id == b.last_notice_id
     and every registrar: Registrar { ledger.has_same_money(a, b, registrar) }
 }

@@ -394,6 +394,29 @@ test "a new policy leaves the current stage to end when it was promised to" {
   })
 }
 
+test "a lower quota drops notices at a registrar's next one, and for good" {
+  with_server(() => {
+    prepare()
+    for _ in 0..4 {
+      expect_reply("bo", "TRANSFER shop.test open-sesame", "1000")
+      expect_reply("ann", "REJECT shop.test", "1000")
+      expect_reply("ann", "CODE shop.test open-sesame", "1000")
+    }
+
+    expect_reply("bo", "TRANSFER shop.test open-sesame", "1000")
+    restart_with(`{"quota": 2}`)
+    expect_reply("ann", "POLL", "1000", ["waiting 9", "notice 1"])
+    expect_reply("operator", "ADVANCE 5", "1000")
+    restart_with("\{}")
+    expect_reply("ann", "POLL", "1000", ["waiting 2", "notice 17"])
+    for id in 1..17 { expect_reply("ann", "ACK {id}", "2303") }
+
+    expect_reply("ann", "ACK 19", "1000", ["waiting 1", "notice 17"])
+    expect_reply("ann", "ACK 17", "1000", ["waiting 0"])
+    expect_reply("bo", "POLL", "1000", ["waiting 2", "notice 18"])
+  })
+}
+
 test "a new policy that starts the next stage later prolongs the current one" {
   (policy, restart, today, forecast) = each(
     (`{"renewal_days": 60}`, "2027-06-01", "2027-11-02", "active\nuntil 2027-12-02\nthen renewal"),

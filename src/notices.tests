@@ -84,3 +84,27 @@ test "a full queue drops its oldest notice" {
   registry.advance("5")
   expect drain(edit registry, "ann") == ["2027-06-06 shop.test approved"]
 }
+
+// Bo cancels his transfer and asks again, which gives each side two notices.
+fn ask_again(edit registry: Practice) {
+  registry.prepare("bo", ["CANCEL shop.test"])
+  registry.prepare("ann", ["CODE shop.test open-sesame"])
+  registry.prepare("bo", ["TRANSFER shop.test open-sesame"])
+}
+
+test "the rows of dropped notices go as new ones come, or all at once with an ACK" {
+  var registry = Practice.with_transfer("2027-06-01")
+  for _ in 0..4 { ask_again(edit registry) }
+
+  registry.policy.quota = 2
+  ask_again(edit registry)
+  expect registry.state.notices.count_under("ann") == 7
+  registry.prepare("ann", ["ACK 21"])
+  expect registry.state.notices.count_under("ann") == 1
+  for rows in [5, 3, 2, 2] {
+    ask_again(edit registry)
+    expect registry.state.notices.count_under("bo") == rows
+  }
+
+  expect registry.state.dropped_notices.size() == 0
+}

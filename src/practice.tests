@@ -118,6 +118,7 @@ pub data Contents {
   hosts: List<(HostName, Host)>,
   notices: List<((Registrar, Int), Notice)>,
   last_notice_id: Int,
+  dropped_notices: List<(Registrar, Size)>,
   balances: List<(Registrar, Balance)>,
   entries: List<((Registrar, Int), Entry)>,
 }
@@ -131,6 +132,7 @@ pub fn Practice.contents(self) -> Contents {
     hosts: @state.hosts.all().to_list(),
     notices: @state.notices.all().to_list(),
     last_notice_id: @state.last_notice_id,
+    dropped_notices: @state.dropped_notices.all().to_list(),
     balances: @state.balances.all().to_list(),
     entries: @state.entries.all()
       .to_list()

@@ -55,6 +55,8 @@ pub spec fn respects_host(
 // A registrar can only acknowledge its own notices.
 pub spec fn respects_queues(before: State, after: State, registrar: Registrar) -> Bool {
   every key: (Registrar, Int) {
-    key.0 == registrar or after.notices.row(key) == before.notices.row(key)
+    key.0 == registrar
+      or (after.notices.row(key) == before.notices.row(key)
+        and after.dropped_notices.row(key.0) == before.dropped_notices.row(key.0))
   }
 }

@@ -350,6 +350,10 @@ test "they agree when a lower quota drops many entries and notices" (seed: u64) 
       else => trio.advance(pick(edit rng, [2, 400, 1_100]))
     }
 
+    for registrar in registrars {
+      trio.try_out(registrar, "ACK {rng.below(trio.plain.notices_sent + 1)}")
+    }
+
     trio.expect_agreement()
   }
 }

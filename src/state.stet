@@ -118,6 +118,8 @@ pub data State {
   hosts: store.Table<HostName, Host, store.InMemory, HostIndexes> = store.Table(),
   notices: store.Table<(Registrar, Int), Notice> = store.Table(),
   last_notice_id: Int = 0,
+  // How many of each registrar's oldest notices are gone, though their rows aren't yet.
+  dropped_notices: store.Table<Registrar, Size> = store.Table(),
   balances: store.Table<Registrar, Balance> = store.Table(),
   entries: store.Table<(Registrar, Int), Entry> = store.Table(),
 }
