@@ -220,3 +220,33 @@ test "a released name's host is only spared by a name that's released on a later
     registry.expect_reply("ann", "HOST INFO {host}", if is_spared { "1000" } else { "2303" })
   }
 }
+
+// ## Other zones
+
+test "a host that has outlived its name can't be updated, even once its zone is dropped" {
+  var registry = with_host()
+  registry.prepare("bo", ["CREATE blog.test 1 sam ns=ns1.shop.test"])
+  registry.prepare("ann", ["DELETE shop.test"])
+  registry.policy.zones = [each("test", "demo")]
+  for line in ["HOST UPDATE ns1.shop.test", "HOST UPDATE ns1.shop.test 192.0.2.2"] {
+    registry.expect_reply("ann", line, "2303")
+    registry.expect_reply("bo", line, "2201")
+  }
+
+  registry.expect_reply("ann", "HOST INFO ns1.shop.test", "1000", [
+    "sponsor ann",
+    "addresses 192.0.2.1",
+    "linked 1",
+  ])
+  registry.prepare("bo", ["UPDATE blog.test ns="])
+  registry.expect_reply("ann", "HOST DELETE ns1.shop.test", "1000")
+}
+
+test "dropping a zone changes nothing for a host whose name is registered, or that's elsewhere" {
+  var registry = with_host()
+  registry.prepare("ann", ["HOST CREATE ns1.far.example"])
+  registry.policy.zones = ["demo"]
+  registry.expect_reply("ann", "HOST UPDATE ns1.shop.test 192.0.2.2", "1000")
+  registry.expect_reply("ann", "HOST UPDATE ns1.far.example", "1000")
+  registry.expect_reply("ann", "HOST UPDATE ns1.far.example 192.0.2.3", "2306")
+}
