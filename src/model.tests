@@ -73,6 +73,10 @@ fn Model.is_agreed(self, feature: Feature) -> Bool {
   @asked_for.has(feature) and @policy.features.has(feature)
 }
 
+fn Model.is_in_a_zone(self, key: Str) -> Bool {
+  @policy.zones.any(zone => key.cut_last('.').1 == zone)
+}
+
 // Carries out a well-formed command, and returns whether it was accepted.
 pub fn Model.run(edit self, registrar: Str, line: Str) -> Bool {
   var draft = copy self
@@ -190,9 +194,13 @@ fn Model.change_host(edit self, registrar: Text, verb: Str, key: Str, addresses:
     return
   }
 
-  is_inside = key.ends_with(".test")
-  need(is_inside == (addresses.size > 0))
-  if is_inside { need(@allows(registrar, "UPDATE", parent_of(key))) }
+  if @names.has(parent_of(key)) {
+    need(addresses.size > 0 and @allows(registrar, "UPDATE", parent_of(key)))
+  } else {
+    had_addresses = @hosts.get(key) is some(host) and host.addresses.size > 0
+    need(addresses.size == 0 and not @is_in_a_zone(key) and not had_addresses)
+  }
+
   @hosts[key] = Host { creator: @hosts.get(key)?.creator else registrar, addresses }
 }
 
@@ -314,7 +322,7 @@ fn Model.add_term(edit self, verb: Str, key: Str, edit name: Name, word: Str) {
 
 // The commands that the registrar can use on the name, in the order that a reply lists them.
 fn Model.offer(self, registrar: Str, key: Str) -> List<Verb> {
-  name = @names.get(key) else return [:create]
+  name = @names.get(key) else return if @is_in_a_zone(key) { [:create] } else { [] }
   status = @status(name)
   if name.sponsor != registrar {
     if name.gaining == registrar { return [:cancel] }
@@ -346,7 +354,11 @@ fn Model.allows(self, registrar: Str, word: Str, key: Str) -> Bool {
 }
 
 fn Model.summary(self, registrar: Str, key: Str) -> List<Text> {
-  name = @names.get(key) else return ["name {key}", "status available", "next CREATE"]
+  name = @names.get(key) else {
+    if @is_in_a_zone(key) { return ["name {key}", "status available", "next CREATE"] }
+    return ["name {key}", "status unserved", "next none"]
+  }
+
   var fields: List<Text> = [
     "name {key}",
     "status {@status(name)}",

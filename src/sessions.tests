@@ -3,6 +3,7 @@ import random { Rng }
 import time { Date }
 import ./calendar { Years }
 import ./model { Model }
+import ./names { Zone }
 import ./policy { Days, Policy, Price, Quota }
 import ./practice { Practice }
 import ./session { Feature }
@@ -221,10 +222,13 @@ fn Trio.expect_agreement(edit self) {
     for notice in queue.first_items(5) { reader.run(registrar, "ACK {notice.number}") }
   }
 
-  // Each owner tries to delete each of its contacts and hosts.
+  // Each owner tries to delete each of its contacts and hosts, and to change each host's addresses.
   for id, contact in @plain.contacts { @try_out(contact.creator, "CONTACT DELETE {id}") }
   for key, _ in @plain.hosts {
-    @try_out(@plain.host_owner(key) else panic("it exists"), "HOST DELETE {key}")
+    owner = @plain.host_owner(key) else panic("it exists")
+    for line in ["HOST DELETE {key}", "HOST UPDATE {key}", "HOST UPDATE {key} 192.0.2.250"] {
+      @try_out(owner, line)
+    }
   }
 }
 
@@ -271,6 +275,12 @@ fn Trio.change_quota(edit self, edit rng: Rng) {
   @restart_with(Policy { ..@plain.policy, quota: draw_quota(edit rng) })
 }
 
+// Drops the zone that the names are in, or puts it back, and may add one that a host is in.
+fn Trio.change_zones(edit self, edit rng: Rng) {
+  zones: List<Zone> = [pick(edit rng, ["test", "test", "demo"]), pick(edit rng, ["org", "net"])]
+  @restart_with(Policy { ..@plain.policy, zones })
+}
+
 // Usually gives enough for a few commands, and sometimes takes credit away or is refused.
 fn Trio.credit(edit self, edit rng: Rng) {
   sender = pick(edit rng, ["operator", "operator", "operator", "ann"])
@@ -309,6 +319,7 @@ test "jumping, moving day by day and a plain model all agree" (seed: u64) {
     if rng.below(15) == 0 { trio.change_features(edit rng) }
     if rng.below(15) == 0 { trio.change_prices(edit rng) }
     if rng.below(25) == 0 { trio.change_quota(edit rng) }
+    if rng.below(25) == 0 { trio.change_zones(edit rng) }
     if rng.below(4) == 0 { trio.credit(edit rng) }
     trio.expect_agreement()
     for _ in 0..5 {
@@ -381,6 +392,7 @@ test "they agree when names that use each other's hosts go at about the same tim
       if rng.below(4) == 0 { trio.run(sponsor, "DELETE {key}") }
     }
 
+    trio.change_zones(edit rng)
     trio.advance(days)
     trio.expect_agreement()
   }

@@ -209,6 +209,15 @@ pub State is saved_state.Stored {
     )
     proved require kept_frozen
 
+    addresses_stay = after.hosts.all_changes(before.hosts, (host, earlier, later) => {
+      (some(was), some(now)) = (earlier, later) else return true
+      now.addresses == was.addresses or before.registrations.has(host.parent())
+    })
+
+    kept_addresses =
+      tx.keeps_rule("a host keeps its addresses while its name isn't registered", addresses_stay)
+    proved require kept_addresses
+
     is_up_to_date = after.registrations.all_by(it => it.ends).through(after.today).count() == 0
     tx.guard_rule("no name stays in a stage that has ended", is_up_to_date)
 

@@ -84,3 +84,14 @@ test "a name that's locked, in transfer or in recovery can't be updated, and nor
   expect broken_in(registry, state => state.hosts.put("ns.shop.test", host)) == rule
   expect broken_in(registry, state => state.hosts.put("ns.cafe.test", host)) is none
 }
+
+test "a host's addresses can only change while the name that it's under is registered" {
+  var registry = Practice.with_name()
+  registry.prepare("ann", ["HOST CREATE ns.shop.test 192.0.2.1"])
+  registry.prepare("bo", ["CREATE blog.test 1 sam ns=ns.shop.test"])
+  stripped = Host { creator: "ann", addresses: [] }
+  expect broken_in(registry, state => state.hosts.put("ns.shop.test", stripped)) is none
+  registry.prepare("ann", ["DELETE shop.test"])
+  expect broken_in(registry, state => state.hosts.put("ns.shop.test", stripped))
+    == "a host keeps its addresses while its name isn't registered"
+}
