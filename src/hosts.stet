@@ -26,6 +26,12 @@ pub fn update(
   addresses: Addresses,
 ) {
   host = find_own(state, registrar, name)
+
+  // Only a host that has outlived its name has addresses without one, and its zone may be gone too.
+  if not host.addresses.is_empty() and not state.registrations.has(name.parent()) {
+    fail Refusal.no_parent
+  }
+
   check_addresses(state, policy, registrar, name, addresses)
   state.hosts.put(name, Host { ..host, addresses })
 }
