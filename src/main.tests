@@ -466,6 +466,40 @@ test "a name outlasts its zone and its lock's feature" {
   })
 }
 
+// Ann deletes shop.test, and the server restarts without its zone. The name is then released
+// tomorrow.
+fn release_without_zone() {
+  open_accounts(0)
+  expect_reply("ann", "CREATE shop.test 1 pat", "1000")
+  expect_reply("operator", "ADVANCE 2027-01-06", "1000")
+  expect_reply("ann", "DELETE shop.test", "1000")
+  restart_with(`{"zones": ["demo"]}`)
+  expect_reply("ann", "INFO shop.test", "1000", ["status recovery", "then release"])
+  expect_reply("operator", "ADVANCE 2027-02-09", "1000")
+}
+
+test "a name whose zone is gone is said to become unserved, and does" {
+  with_server(() => {
+    release_without_zone()
+    forecast = ["status release", "until 2027-02-10", "then unserved"]
+    for account in ["ann", "bo"] { expect_reply(account, "INFO shop.test", "1000", forecast) }
+
+    expect_reply("ann", "RESTORE shop.test", "2304", forecast)
+    expect_reply("operator", "ADVANCE 2027-02-10", "1000")
+    expect_reply("ann", "INFO shop.test", "1000", ["status unserved"])
+  })
+}
+
+test "a name whose zone is back is said to become available, and does" {
+  with_server(() => {
+    release_without_zone()
+    restart_with("\{}")
+    expect_reply("ann", "INFO shop.test", "1000", ["then available"])
+    expect_reply("operator", "ADVANCE 2027-02-10", "1000")
+    expect_reply("ann", "CREATE shop.test 1 pat", "1000")
+  })
+}
+
 // Ann locks shop.test, and the server restarts without that feature. Then everyone signs in again.
 fn strand_lock() {
   sign_in("locker", "ann", every_feature)
