@@ -523,7 +523,7 @@ pub fn Model.forecast(self, registrar: Str, key: Str) -> List<Text> {
     next_status = match future.names.get(key) {
       some(later) if future.status(later) == status and later.expires == name.expires => continue
       some(later) => future.status(later)
-      none => "available"
+      none => if @is_in_a_zone(key) { "available" } else { "unserved" }
     }
 
     return ["until {future.today}", "then {next_status}", "changes {changes else future.today}"]

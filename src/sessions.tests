@@ -58,6 +58,12 @@ fn with_drawn_prices(edit rng: Rng, policy: Policy) -> Policy {
   }
 }
 
+// The zone that the names are in may be dropped, and one that a host is in may be added.
+fn with_drawn_zones(edit rng: Rng, policy: Policy) -> Policy {
+  zones: List<Zone> = [pick(edit rng, ["test", "test", "demo"]), pick(edit rng, ["org", "net"])]
+  Policy { ..policy, zones }
+}
+
 // Each registrar starts with a contact whose id is its own name.
 fn draw_contact(edit rng: Rng, registrar: Text) -> Text {
   if rng.below(2) == 0 { registrar } else { pick(edit rng, contact_ids) }
@@ -275,10 +281,8 @@ fn Trio.change_quota(edit self, edit rng: Rng) {
   @restart_with(Policy { ..@plain.policy, quota: draw_quota(edit rng) })
 }
 
-// Drops the zone that the names are in, or puts it back, and may add one that a host is in.
 fn Trio.change_zones(edit self, edit rng: Rng) {
-  zones: List<Zone> = [pick(edit rng, ["test", "test", "demo"]), pick(edit rng, ["org", "net"])]
-  @restart_with(Policy { ..@plain.policy, zones })
+  @restart_with(with_drawn_zones(edit rng, @plain.policy))
 }
 
 // Usually gives enough for a few commands, and sometimes takes credit away or is refused.
@@ -395,5 +399,28 @@ test "they agree when names that use each other's hosts go at about the same tim
     trio.change_zones(edit rng)
     trio.advance(days)
     trio.expect_agreement()
+  }
+}
+
+// This needs no model, so the periods can change too.
+test "whatever policies came before, `then` is the name's status on the day `until`" (seed: u64) {
+  var rng = random.new(seed)
+  var registry = Practice.with_name(draw_policy(edit rng))
+  for _ in 0..30 {
+    registry.policy = with_drawn_zones(edit rng, draw_policy(edit rng))
+    (registrar, line) = pick(edit rng, [
+      ("ann", "INFO shop.test"),
+      ("ann", "CREATE shop.test 1 pat"),
+      ("ann", "DELETE shop.test"),
+      ("ann", "RESTORE shop.test"),
+      ("bo", "TRANSFER shop.test open-sesame"),
+      ("bo", "CANCEL shop.test"),
+    ])
+    _ = registry.send("ann", "CODE shop.test open-sesame")
+    [until, then, _] = forecast_in(registry.send(registrar, line)).lines()[..] else continue
+    var untouched = copy registry
+    untouched.advance(until.trim_prefix("until "))
+    expect untouched.field(registrar, "INFO shop.test", "status") == then.trim_prefix("then ")
+    if rng.below(2) == 0 { registry = untouched }
   }
 }
