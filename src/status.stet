@@ -13,11 +13,15 @@ const page_size = 100
 // The name's status, what this registrar can do next, and when that will change if nobody acts.
 pub fn summary(state: State, policy: Policy, session: Session, name: DomainName) -> Fields {
   registration = state.registrations.get(name) else {
-    if not policy.serves(name) { return ["name {name}", "status unserved", "next none"] }
-    return ["name {name}", "status available", "next CREATE"]
+    next = if policy.serves(name) { "CREATE" } else { "none" }
+    return ["name {name}", "status {unregistered_status(name, policy)}", "next {next}"]
   }
 
   describe(name, registration.redacted(), session, state.today, policy)
+}
+
+fn unregistered_status(name: DomainName, policy: Policy) -> Literal {
+  if policy.serves(name) { "available" } else { "unserved" }
 }
 
 // This isn't given the State or the transfer code, so it has no secret to give away.
@@ -35,7 +39,7 @@ fn describe(
     "name {name}",
     "status {registration.stage.name}",
     "until {calendar.format(registration.ends)}",
-    "then {registration.following(policy)?.stage.name else "available"}",
+    "then {registration.following(policy)?.stage.name else unregistered_status(name, policy)}",
     reply.list_field("next", verbs),
     "changes {calendar.format(registration.next_change(session.registrar, today, policy))}",
     "sponsor {registration.sponsor}",
