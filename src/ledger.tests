@@ -14,6 +14,31 @@ test "the operator credits an account, which then sees that in its own statement
   expect registry.statement(each("bo", "operator")) == ["balance 0", "more no"]
 }
 
+test "a credit of 0 shows the operator a balance, and changes nothing" {
+  var registry = Practice {}
+  registry.credit("ann", 100)
+  before = registry.contents()
+  zero = each("0", "-0", "+0")
+  expect registry.send("operator", "CREDIT ann {zero}") == "1000 ok\nregistrar ann\nbalance 100"
+  expect registry.send("operator", "CREDIT bo {zero}") == "1000 ok\nregistrar bo\nbalance 0"
+  expect registry.send("operator", "CREDIT zed {zero}") == "2303 no such account"
+  expect registry.send(each("ann", "bo"), "CREDIT ann {zero}")
+    == "2201 only the operator may give credit"
+  expect registry.statement("ann")
+    == ["balance 100", "entry 1 2027-01-01 credit - 100 100", "more no"]
+  expect registry.contents() == before
+}
+
+test "a credit of 0 drops no entry, even under a lower quota" {
+  var registry = Practice {}
+  for _ in 0..3 { registry.credit("ann", 5) }
+
+  before = registry.statement("ann")
+  registry.policy.quota = 1
+  registry.expect_reply("operator", "CREDIT ann 0", "1000", ["balance 15"])
+  expect before.size == 5 and registry.statement("ann") == before
+}
+
 test "CREDIT checks its amount, then its sender, and then its account" {
   (sender, line, code) = each(
     ("ann", "CREDIT zed 0", "2004"),
