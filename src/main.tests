@@ -261,6 +261,45 @@ test "a jump is whole if its connection is reset while it's being saved" {
   expect_whole_jump_or_none("{faults}, order(3705528000), dice(926382)")
 }
 
+test "whatever fails, an operator who looks before sending a CREDIT again pays just once" {
+  with_server(() => {
+    sign_in("first", "operator")
+    answer = simulate(() => send("first", "CREDIT ann 5"))
+
+    // The server may not have read the line yet.
+    if answer.is_empty() { scenarios.wait(10s) }
+    sign_in("second", "operator")
+    look = send("second", "CREDIT ann 0")
+    power_loss()
+    start([])
+    sign_in("third", "operator")
+    if look != "1000 ok\nregistrar ann\nbalance 5" {
+      expect look == "1000 ok\nregistrar ann\nbalance 0" and not answer.starts_with("1000 ")
+      expect_reply("third", "CREDIT ann 5", "1000")
+    }
+
+    sign_in("ann", "ann")
+    expect send("ann", "STATEMENT")
+      == "1000 ok\nbalance 5\nentry 1 2027-01-01 credit - 5 5\nmore no"
+  })
+}
+
+test "a look at a balance waits for a CREDIT that's still being saved" {
+  with_server(() => {
+    for connection in ["first", "second"] { sign_in(connection, "operator") }
+
+    set_disk_fault(:slow(2s))
+    expect write_bytes("first", "CREDIT ann 5\n", 100ms).bytes().is_empty()
+    scenarios.close("first")
+    expect_reply("second", "CREDIT ann 0", "1000", ["balance 5"])
+    power_loss()
+    set_disk_fault(:ok)
+    start([])
+    sign_in("ann", "ann")
+    expect_reply("ann", "STATEMENT", "1000", ["balance 5"])
+  })
+}
+
 test "a command that can't be saved ends its session, and isn't seen by others" {
   with_server(() => {
     prepare()

@@ -31,6 +31,7 @@ const probes: List<Text> = [
   "PRICES",
   "STATEMENT",
   "CREDIT ann 1",
+  "CREDIT ann 0",
   "ACK 1",
   "ACK 2",
   "INFO shop.test",

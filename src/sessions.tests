@@ -289,7 +289,7 @@ fn Trio.change_zones(edit self, edit rng: Rng) {
 fn Trio.credit(edit self, edit rng: Rng) {
   sender = pick(edit rng, ["operator", "operator", "operator", "ann"])
   account = pick(edit rng, registrars + ["zed"])
-  @run(sender, "CREDIT {account} {pick(edit rng, [-40, -1, 1, 7, 10, 30, 100])}")
+  @run(sender, "CREDIT {account} {pick(edit rng, [-40, -1, 0, 1, 7, 10, 30, 100])}")
 }
 
 // Compares what a command would do, and leaves the session as it was.
