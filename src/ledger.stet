@@ -11,8 +11,8 @@ import ./state { Balance, Entry, EntryKind, State }
 
 const page_size = 100
 
-// What one CREDIT may add or take away.
-pub type Credit = Int where -1_000_000_000 <= it <= 1_000_000_000 and it != 0
+// What one CREDIT may add or take away. With 0, it only shows the balance.
+pub type Credit = Int where -1_000_000_000 <= it <= 1_000_000_000
 
 // `accounts` are those that can sign in.
 pub fn credit(

@@ -41,7 +41,8 @@ test "a credit of 0 drops no entry, even under a lower quota" {
 
 test "CREDIT checks its amount, then its sender, and then its account" {
   (sender, line, code) = each(
-    ("ann", "CREDIT zed 0", "2004"),
+    ("ann", "CREDIT zed 1.5", "2004"),
+    ("ann", "CREDIT zed 0", "2201"),
     ("ann", "CREDIT zed 20", "2201"),
     ("ann", "CREDIT é 20", "2201"),
     ("ann", "CREDIT ann 20", "2201"),
@@ -55,11 +56,9 @@ test "CREDIT checks its amount, then its sender, and then its account" {
   expect registry.contents() == Practice {}.contents()
 }
 
-test "a credit is a whole number other than 0, of at most a billion either way" {
+test "a credit is a whole number of at most a billion either way" {
   var registry = Practice {}
-  for amount in [
-    "0", "-0", "1000000001", "-1000000001", "1.5", "ten", "-", "99999999999999999999",
-  ] {
+  for amount in ["0.0", "1000000001", "-1000000001", "1.5", "ten", "-", "99999999999999999999"] {
     expect registry.outcome("operator", "CREDIT ann {amount}").starts_with("2004 ")
   }
 
@@ -122,7 +121,7 @@ test "CREATE takes credit, and costs its price for each year" {
   registry.expect_reply("ann", "CREATE shop.test 11 pat", "2306")
   registry.expect_reply("ann", "CREDIT ann 20", "2201")
   registry.expect_reply("operator", "CREDIT zed 20", "2303")
-  registry.expect_reply("operator", "CREDIT ann 0", "2004")
+  registry.expect_reply("operator", "CREDIT ann 0", "1000", ["balance 0"])
   registry.expect_reply("operator", "CREDIT ann 20", "1000", ["registrar ann", "balance 20"])
   entry = "entry 2 2027-01-01 create shop.test -20 0"
   registry.expect_reply("ann", "CREATE shop.test 2 pat", "1000", [entry])

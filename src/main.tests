@@ -284,6 +284,21 @@ test "whatever fails, an operator who looks before sending a CREDIT again pays j
   })
 }
 
+test "after a CREDIT whose saving is in doubt, a look only gives a balance that will last" {
+  with_server(() => {
+    sign_in("first", "operator")
+    set_disk_fault(:error)
+    expect send("first", "CREDIT ann 5") == "2500 the change may or may not have been saved"
+    set_disk_fault(:ok)
+    sign_in("second", "operator")
+    look = send("second", "CREDIT ann 0")
+    power_loss()
+    start([])
+    sign_in("third", "operator")
+    expect send("third", "CREDIT ann 0") == look
+  })
+}
+
 test "a look at a balance waits for a CREDIT that's still being saved" {
   with_server(() => {
     for connection in ["first", "second"] { sign_in(connection, "operator") }

@@ -19,7 +19,7 @@ pub table Refusal | code: Int | message: Str {
   too_far         | 2004      | "the clock can't go that far"
   bad_years       | 2004      | "not a number of years from 1 to 99"
   too_many        | 2004      | "more than 13 hosts or addresses"
-  bad_amount      | 2004      | "not a whole number from -1000000000 to 1000000000, other than 0"
+  bad_amount      | 2004      | "not a whole number from -1000000000 to 1000000000"
   bad_contact_id  | 2005      | "not a contact id"
   bad_email       | 2005      | "not an e-mail address"
   bad_person      | 2005      | "not a contact's name"
