@@ -39,6 +39,13 @@ pub fn create(
     fails
   }
 
+  // It goes to its creator, and no other name changes.
+  claim if succeeds {
+    state.registrations.row(name)?.sponsor == registrar
+      and state.registrations.differs_only_at((old state).registrations, name)
+      and state.links.differs_only_at((old state).links, name)
+  }
+
   // Its creator pays for each year, and nobody else pays anything.
   claim every payer: Registrar {
     if succeeds {

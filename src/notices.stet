@@ -9,6 +9,7 @@ import ./names { DomainName, Registrar }
 import ./policy { Policy }
 import ./registration { Registration }
 import ./reply { Fields, Refusal }
+import ./rights
 import ./state { Notice, State, TransferEvent }
 
 // `pending` is the name as it is while the transfer is pending.
@@ -53,6 +54,12 @@ fn drop_oldest(
   count: Size,
   max_removed: Size,
 ) {
+  claim every key: (Registrar, Int) {
+    key.0 == registrar or notices.row(key) == (old notices).row(key)
+  }
+
+  claim dropped.differs_only_at(old dropped, registrar)
+
   if count == 0 { return }
   removed = min(count, max_removed)
   for key in notices.all().under(registrar).limit(removed).keys() { notices.remove(key) }
@@ -91,6 +98,8 @@ pub fn describe_oldest(state: State, registrar: Registrar) -> Fields {
 }
 
 pub fn acknowledge(edit state: State, registrar: Registrar, id: Int) {
+  claim rights.respects_queues(old state, state, registrar)
+
   dropped = state.dropped_notices.get(registrar) else 0
   position = state.notices.all().under(registrar).before((registrar, id)).count()
   if not state.notices.has((registrar, id)) or position < dropped { fail Refusal.no_notice }
