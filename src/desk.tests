@@ -52,3 +52,10 @@ test "each optional command needs its own feature, whichever others were agreed"
       "2103 that needs a feature which wasn't agreed at sign-in"
     }
 }
+
+test "a policy that drops `restore` refuses it for a name that's already in recovery" {
+  var registry = Practice.with_name(Policy { new_days: 0 })
+  registry.expect_reply("ann", "DELETE shop.test", "1000", ["next RESTORE"])
+  registry.policy.features = []
+  registry.expect_reply("ann", "RESTORE shop.test", "2103", ["status recovery", "next none"])
+}

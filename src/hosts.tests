@@ -250,3 +250,13 @@ test "dropping a zone changes nothing for a host whose name is registered, or th
   registry.expect_reply("ann", "HOST UPDATE ns1.far.example", "1000")
   registry.expect_reply("ann", "HOST UPDATE ns1.far.example 192.0.2.3", "2306")
 }
+
+test "when a zone is added, its hosts come under its names like any others" {
+  var registry = Practice.with_name()
+  registry.prepare("ann", ["HOST CREATE ns1.dns.demo"])
+  registry.policy.zones = ["test", "demo"]
+  registry.expect_reply("ann", "HOST UPDATE ns1.dns.demo", "2303")
+  registry.prepare("bo", ["CREATE dns.demo 1 sam", "HOST UPDATE ns1.dns.demo 192.0.2.1"])
+  registry.prepare("bo", ["DELETE dns.demo"])
+  registry.expect_reply("ann", "HOST INFO ns1.dns.demo", "2303")
+}
