@@ -766,6 +766,24 @@ test "data from before billing opens, with no balance and nothing to refund" {
   })
 }
 
+// What the last build that removed every dropped entry at once saved. Under a quota of 3, Ann had
+// been credited 5 five times.
+const before_dropping = embed "../test/before_dropping/"
+
+test "in older data, a statement has the entries that it had, and goes on from there" {
+  scenarios.run(main, autostart: false, files: [("policy.json", `{"quota": 2}`)], () => {
+    for (name, bytes) in before_dropping { scenarios.write_file("data/{name}", bytes) }
+
+    start(["--listen", "127.0.0.1:8090", "--policy", "policy.json", tokens])
+    for account in ["ann", "operator"] { sign_in(account, account) }
+
+    entries = [3, 4, 5, 6].map(n => "entry {n} 2027-01-01 credit - 5 {5 * n}")
+    expect send("ann", "STATEMENT") == "1000 ok\nbalance 25\n{entries[..3].join("\n")}\nmore no"
+    expect_reply("operator", "CREDIT ann 5", "1000")
+    expect send("ann", "STATEMENT") == "1000 ok\nbalance 30\n{entries[2..].join("\n")}\nmore no"
+  })
+}
+
 // ## Clearing hosts
 
 // Signs in everyone with every feature. Ann has shop.test, and ns1.shop.test under it.
