@@ -16,7 +16,7 @@ Releasing all 100,000 names of a full registry in one jump holds up other comman
 | 1 of its own | 100,000 | 0.2 GB | 5 to 7 s | 0.6 GB |
 | 13 of its own | 1,300,000 | 1.7 GB | 50 to 65 s | 4.9 GB |
 
-The store gives up on a change that it has worked on for two minutes, so a jump that clears millions more can get 2500, and the clock then stays put. DELETE of a `new` name with 100,000 hosts under it takes 2 s.
+The store gives up on a change that it has worked on for two minutes, so a jump that clears millions more can get 2500, and the clock then stays put. Shorter jumps avoid that, unless the names all go on one day, and then some hosts have to be deleted first. DELETE of a `new` name with 100,000 hosts under it takes 2 s.
 
 The longest jump, on a full registry whose names all renew themselves at a price, makes ten million charges. Its cost depends on how many of their entries are kept, which is at most `quota` for each registrar:
 
@@ -26,7 +26,17 @@ The longest jump, on a full registry whose names all renew themselves at a price
 | 1, with the longest names | 100,000 | 100,000 | 8 s | 0.8 GB |
 | 100, with the longest names | 100,000 | All 9,900,000 | 95 to 160 s | 10.4 GB, and 2.2 GB on disk |
 
-A second such jump on the last of those replaces all of its entries, and didn't fit in 18 GB. The clock then stays put, and a jump of a year still works.
+The last of those is at the store's limit, and may get 2500. A second such jump replaces all of its entries, and didn't fit in 18 GB. Either way the clock stays put, and a jump of a year still works.
+
+Lowering `quota` doesn't stall a jump, whose time depends on what it writes and not on how much it drops. With 100 registrars, and `quota` lowered from 100,000 to 1,000:
+
+| The registry had | The jump | Time |
+|-|-|-|
+| 9,900,000 entries | A day that renews 100,000 names | 2 to 3 s |
+| The same | The longest | 9 s |
+| 9,800,000 notices | A day that approves 100,000 transfers | 24 to 27 s. It takes 17 s if the queues are just full, and 4 s if they have room |
+
+But what's dropped keeps its memory and disk for a while, and until then the server takes as long to start as before (7 to 26 s for those). A registrar's dropped entries are freed two for each entry that a jump writes, or all at once when a command makes one, as `CREDIT ann 1` does in 0.2 s. Its dropped notices are freed two for each new one, or all at once by an accepted ACK.
 
 Connect with any line client, such as `nc 127.0.0.1 7000`. You type the lines marked `>`:
 
@@ -80,14 +90,14 @@ A request is a line of words. A reply is a result code and a message, a line for
 | `APPROVE name`, `REJECT name` | The sponsor's answer |
 | `POLL`, `ACK number` | Reads your oldest notice about a transfer, or removes one (feature `notices`) |
 | `PRICES` | Gives the policy's four prices |
-| `CREDIT account amount` | The operator adds to a balance, or takes from it, by up to 1,000,000,000 |
+| `CREDIT account amount` | The operator adds to a balance, or takes from it, by up to 1,000,000,000. An amount of 0 just gives the balance |
 | `STATEMENT [after]` | Gives your `balance`, and up to 100 of your entries numbered above `after`, oldest first |
 | `CONTACT CREATE id email person`, `CONTACT UPDATE id email person` | The person's name is the rest of the line |
 | `HOST CREATE host [address …]`, `HOST UPDATE host [address …]` | A host is a name server |
 | `CONTACT INFO id`, `CONTACT DELETE id`, `HOST INFO host`, `HOST DELETE host` | `linked` counts the names that use it |
 
 The reply to a well-formed request about a name has these fields, even if it's refused. A name that isn't registered has only `status` and `next`.
-- `status` is its stage. If nobody acts, it enters the stage `then` on the day `until`.
+- `status` is its stage. If nobody acts and the policy stays the same, its status on the day `until` is `then`.
 - `next` lists the commands that you can use on it now, given the right arguments, enough credit, and room in your quota and in the registry.
 - `changes` is the first day on which `status` or `next` may change by itself. It's before `until` if you're waiting to be allowed to renew or transfer.
 
@@ -101,13 +111,13 @@ The reply to a well-formed request about a name has these fields, even if it's r
 | `grace` | The `grace_days` from when it expires | The same | TRANSFER |
 | `transfer` | `transfer_days`, and then it's approved | APPROVE, REJECT | CANCEL, if they asked |
 | `recovery` | `recovery_days` | RESTORE | |
-| `release` | `release_days`, and then it's available | | |
+| `release` | `release_days`, and then it's `available` or `unserved` | | |
 
 If the policy doesn't offer `lock`, a name that was locked earlier stays locked, and UNLOCK of it needs no feature.
 
 A name goes to recovery when it's deleted or its grace period ends. But deleting a `new` name makes it available at once, and with `auto_renew` the end of grace adds a year instead. A name that isn't registered and is outside the policy's zones has the status `unserved`.
 
-When a name stops being registered, the hosts under it are cleared away as if by HOST DELETE, at any depth and whoever created them. Until then they stay, so RESTORE finds them as they were. A host that another name still uses on that day is kept, and isn't cleared when that name lets go of it.
+When a name stops being registered, the hosts under it are cleared away as if by HOST DELETE, at any depth and whoever created them. Until then they stay, so RESTORE finds them as they were. A host that another name still uses on that day is kept, and isn't cleared when that name lets go of it. So to leave nothing behind, delete the names that use a host first, or the host afterwards. A host that has addresses can't be updated while the name that it's under isn't registered.
 
 `--policy FILE` names a JSON file with any of these fields. These are the defaults:
 
@@ -147,6 +157,8 @@ Each registrar has a balance, which starts at 0. A command that costs more than 
 
 An entry is `entry number date kind name amount balance`, as in `entry 2 2027-01-01 create shop.test -20 0`, with the balance just after it. An amount of 0 makes none. The clock's entries are in order of day, and then of name. A new entry drops your oldest beyond `quota`, which changes no balance and no refund. With the feature `fees`, a command about a name that makes an entry in your own statement ends its reply with that line.
 
+A CREDIT that's sent twice is paid twice. If you can't tell whether one was saved, sign in again and send `CREDIT account 0`, which gives the balance and changes nothing.
+
 ## What's proved
 The proofs start from a request that has been parsed, and trust the libraries for tables, dates and tokens. They share three gaps:
 - Where a rule says that a command is accepted, that means that it passes its checks. Unless the rule says more, making and confirming the change is only tested.
@@ -158,7 +170,7 @@ The rules:
 - **One sponsor.** No request or jump changes a registered name's sponsor, except to the registrar whose transfer was pending. Asking for a name takes its code, uses that up, and leaves the sponsor as it was. Only CODE sets a code, and only LOCK and UNLOCK change a lock. Hashing the code is only tested.
 - **Strangers.** Only the operator moves the clock. No other command touches another registrar's name, except TRANSFER and CANCEL, which leave its sponsor, lock, contacts and hosts alone. Nor does one change another registrar's contact or host, and ACK only removes your own notices. A host under a registered name belongs to that name's sponsor, so one that you created can pass to another registrar.
 - **In use.** Every contact and host that a name has exists, so none is deleted while it's in use. A contact's creator can delete it once no name has it, and a host is only refused as in use if some name has it.
-- **Contacts and hosts.** Each keeps its creator. A name is only given its sponsor's contacts, though after a transfer it still has the old sponsor's. While it's locked, or in transfer, recovery or release, it isn't given other contacts or hosts, and no host under it is created or updated. That doesn't stop HOST DELETE.
+- **Contacts and hosts.** Each keeps its creator. A name is only given its sponsor's contacts, though after a transfer it still has the old sponsor's. While it's locked, or in transfer, recovery or release, it isn't given other contacts or hosts, and no host under it is created or updated. That doesn't stop HOST DELETE. While the name that a host is under isn't registered, no request changes that host's addresses, short of deleting it.
 - **Clearing.** Other than by HOST DELETE, a host only goes when the name that it's under does, so never while that's registered. DELETE of a `new` name clears just the hosts under it that no other name uses. A jump clears just the hosts under the names that it releases, except those that another name still uses after the day of that release, and it changes no other host. No host makes DELETE or ADVANCE fail its checks. Freeing the creator's quota is only tested.
 - **Jumps.** Any jump can be split in two at any day, and so into single days, with the same clock, names, contacts, hosts, notices, balances and entries as a result. The operator's jump passes its checks unless it goes back or too far. What a notice says, and which ones a full queue drops, are only tested.
 - **Lapsing.** Only DELETE puts a name in recovery before its grace period is over. A deleted name gets the whole recovery period, unless it's `new`. A name that lapses gets the whole period too, and could be renewed on its last day before that, given the credit. Those two aren't proved if an earlier policy set its stage, and it may then have no day on which to renew. No name stays in a stage that has ended. The lengths of the other stages are only tested.
@@ -166,11 +178,11 @@ The rules:
 - **What's next.** `next` follows the table of a name's life, and doesn't change by itself before the day in `changes`. On a registered name, a command that it doesn't list is refused, and one that it lists is only refused for its arguments, the quota or its price. CREATE is refused if the name isn't available, and otherwise only for its arguments, or for lack of room or credit. Writing `next` and `changes` into the reply is only tested. So are `until` and `then`.
 - **Features.** A session gets just the features that are both asked for and offered. RESTORE, LOCK, UNLOCK, POLL and ACK each need theirs, except for UNLOCK where the policy doesn't offer `lock`. Passing the two lists from LOGIN and the policy is only tested.
 - **Locks.** Under any policy, the sponsor of a locked name that's `new`, `active`, or in `renewal` or `grace` can UNLOCK it, in a session that agreed to `lock` or in any session if that isn't offered. The name is then unlocked.
-- **Balances.** An accepted command other than ADVANCE moves each registrar's balance by just the amount in the table under Money. Unless that's 0, it makes one entry with the next number, the day, the amount and the new balance, and drops just the entries beyond `quota`. The kind and name in a command's entry, the `entry` line of `fees`, and that STATEMENT lists all of your entries are only tested.
-- **Credit.** A command with a price is refused if its sender can't pay that. No other is refused for money, so a jump, a REJECT or a CANCEL never is. CREDIT is accepted exactly when the operator sends it for a listed account. Passing that list from TOKENS is only tested.
+- **Balances.** An accepted command other than ADVANCE moves each registrar's balance by just the amount in the table under Money. Unless that's 0, it makes one entry with the next number, the day, the amount and the new balance, and drops just the entries beyond `quota`. The kind and name in a command's entry, the `entry` line of `fees`, and that STATEMENT lists all of your entries and none that was dropped are only tested.
+- **Credit.** A command with a price is refused if its sender can't pay that. No other is refused for money, so a jump, a REJECT or a CANCEL never is. CREDIT is accepted exactly when the operator sends it for a listed account, and one of 0 changes no balance or entry. Passing that list from TOKENS, and the balance in the reply, are only tested.
 - **Refunds.** A refund is what that registrar paid for the name while it was `new`, or for its pending transfer, whatever the prices are now. It's only given once, and the clock never adds to it.
 - **Automatic renewals.** Each time that `auto_renew` renews a name during a jump, that day's sponsor is charged `renew_price` once. A jump moves no other money, and its entries are in order of day and then of name.
-- **Refusals.** A refused command changes nothing, so it costs nothing. That doesn't cover a closed connection, or a 2500 that says that the change may have been saved. After one of those, look before you send the command again.
+- **Refusals.** A refused command changes nothing, so it costs nothing. That doesn't cover a closed connection, or a 2500 that says that the change may have been saved. After one of those, look before you send the command again, which for CREDIT is by an amount of 0.
 - **Secrets.** A *query* is CLOCK, INFO, LIST, POLL, PRICES, STATEMENT, CONTACT INFO or HOST INFO.
   - No query or CONTACT command gives away the e-mail address or person of another registrar's contact.
   - No query gives away which contacts another registrar's name has, even during a transfer, except by `linked` on your own contacts.
@@ -181,11 +193,12 @@ The rules:
 The rules in src/state.stet are also checked at every change, and nothing is saved if one is broken.
 
 ## What's only tested
-Everything else is, including parsing, the wording of replies, quotas, hosts' addresses, clients that act at once, and that confirmed changes survive a crash.
-- **Random sessions** run on a registry that jumps, one that moves day by day, and a plain model. They compare whether each request is accepted and every field of its reply, under varied policies, terms and quotas, and with features, prices and credit that change along the way. Only examples check which reason a refusal gives.
-- **The real server** is run on a simulated network and disk, with races, disk faults and a power failure after each kind of change. It also opens test/before_billing/ and test/before_clearing/, which earlier builds saved.
+Everything else is, including parsing, the wording of replies, quotas, which addresses a host may have, clients that act at once, and that confirmed changes survive a crash.
+- **Random sessions** run on a registry that jumps, one that moves day by day, and a plain model. They compare whether each request is accepted and every field of its reply, under varied policies and terms, and with features, prices, quotas, zones and credit that change along the way. Only examples check which reason a refusal gives.
+- **Other drawn tests** check `then` against the status on the day `until`, with a new policy before each request, and that a day's edits don't grow with what a lower quota drops.
+- **The real server** is run on a simulated network and disk, with races, disk faults and a power failure after each kind of change. It also opens test/before_billing/, test/before_clearing/ and test/before_dropping/, which earlier builds saved.
 - **test/run.stet** fills the built server with 100,000 names, makes the longest jump with each renewing itself at a price, and kills it. It also opens connections until one is turned away.
-- **slow/release.stet** releases a full registry with 13 hosts under every name, in one jump. It takes minutes, so it's run by hand, as its first lines say.
+- **slow/release.stet** releases a full registry with 13 hosts under every name, in one jump. **slow/lower_quota.stet** times the day that drops 9.9 million entries. They take minutes, so they're run by hand, as their first lines say.
 
 No test reaches the farewell 2501, for too many wrong tokens, since only a public address gets it.
 
