@@ -30,3 +30,11 @@ test "a malformed contact is refused" {
   var registry = Practice {}
   expect registry.send("ann", line) == refusal
 }
+
+test "a transferred name's contact stays its creator's, and the new sponsor can't use it again" {
+  var registry = Practice.with_transfer("2027-06-01")
+  registry.prepare("ann", ["APPROVE shop.test"])
+  registry.expect_reply("ann", "CONTACT UPDATE pat lee@example.com Pat Lee", "1000", ["linked 1"])
+  registry.expect_reply("bo", "CONTACT UPDATE pat bo@example.com Bo", "2201")
+  registry.expect_reply("bo", "UPDATE shop.test admin=pat", "2201")
+}

@@ -384,6 +384,18 @@ test "a transfer can outlast the grace period" {
 
 // ## Extremes
 
+test "the asker's CANCEL after the grace period sends the name to recovery" {
+  var registry = Practice.with_transfer("2028-02-14")
+  registry.advance("2028-02-15")
+  registry.expect_reply("bo", "CANCEL shop.test", "1000", [
+    "status recovery",
+    "until 2028-03-16",
+    "next none",
+    "sponsor ann",
+  ])
+  registry.expect_reply("ann", "INFO shop.test", "1000", ["next RESTORE"])
+}
+
 test "the longest term works on the clock's last day, even if the policy then shortens it" {
   var registry = Practice.with_contacts(Policy { max_years: 99 })
   registry.state.today = calendar.last_day

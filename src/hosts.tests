@@ -46,6 +46,14 @@ test "a host can't be created or updated under a name that can't be updated" {
   expect registry.send("ann", "HOST UPDATE ns1.shop.test 192.0.2.2") == refusal
 }
 
+test "a lock on a name stops a host under it from being updated, but not from being deleted" {
+  var registry = Practice.with_name()
+  registry.prepare("ann", ["HOST CREATE ns1.shop.test 192.0.2.1", "LOCK shop.test"])
+  registry.expect_reply("ann", "HOST UPDATE ns1.shop.test 192.0.2.2", "2304")
+  registry.expect_reply("ann", "HOST DELETE ns1.shop.test", "1000")
+  registry.expect_reply("ann", "HOST INFO ns1.shop.test", "2303")
+}
+
 test "a host that another registrar updates stays in its creator's quota, and goes back to it" {
   var registry = Practice.with_name(Policy { quota: 1 })
   registry.prepare("ann", ["HOST CREATE ns.shop.test 192.0.2.1"])

@@ -131,6 +131,35 @@ test "only the accounts in TOKENS can be credited, whether or not they have sign
   })
 }
 
+test "an account that's taken out of TOKENS is still charged, but can't be credited" {
+  with_policy(`{"auto_renew": true, "renew_price": 3}`, () => {
+    open_accounts(0)
+    expect_reply("ann", "CREATE shop.test 1 pat", "1000")
+    expect_reply("operator", "CREDIT ann 10", "1000")
+    start(["TOKENS=operator:operator-0123456789abcdef"])
+    sign_in("alone", "operator")
+    expect_reply("alone", "CREDIT ann 0", "2303")
+    expect_reply("alone", "ADVANCE 2028-02-15", "1000")
+    start([tokens])
+    sign_in("back", "ann")
+    expect send("back", "STATEMENT") == """
+      1000 ok
+      balance 7
+      entry 1 2027-01-01 credit - 10 10
+      entry 2 2028-02-15 auto-renew shop.test -3 7
+      more no
+      """
+  })
+}
+
+test "the greeting lists the features in the policy's order, and a session in the usual one" {
+  with_policy(`{"features": ["fees", "lock"]}`, () => {
+    expect connect("ann") == "1000 ok\nzones test\nfeatures fees lock"
+    expect send("ann", "LOGIN ann ann-0123456789abcdef fees restore lock")
+      == "1000 ok\nregistrar ann\nfeatures lock fees"
+  })
+}
+
 test "a session gets the features that it asks for and the policy offers" {
   (asked_for, agreed) =
     each(("", "none"), ("lock", "none"), ("dnssec restore lock restore", "restore"))
@@ -424,6 +453,15 @@ test "each folder that --data names holds a registry of its own" {
   })
 }
 
+test "a second server doesn't start on the same data, and the first carries on" {
+  with_server(() => {
+    open_accounts(0)
+    expect_reply("ann", "CREATE shop.test 1 pat", "1000")
+    expect scenarios.run_command("--listen 127.0.0.1:8091").exit_code == 3
+    expect_reply("ann", "CONTACT CREATE kim kim@example.com Kim", "1000")
+  })
+}
+
 test "no token or transfer code is saved or logged" {
   with_server(() => {
     since = checkpoint()
@@ -468,6 +506,26 @@ test "a lower quota drops notices at a registrar's next one, and for good" {
     expect_reply("ann", "ACK 19", "1000", ["waiting 1", "notice 17"])
     expect_reply("ann", "ACK 17", "1000", ["waiting 0"])
     expect_reply("bo", "POLL", "1000", ["waiting 2", "notice 18"])
+  })
+}
+
+test "a higher quota brings back no notice that was dropped, and makes room for new ones" {
+  with_server(() => {
+    prepare()
+    for _ in 0..4 {
+      expect_reply("bo", "TRANSFER shop.test open-sesame", "1000")
+      expect_reply("ann", "REJECT shop.test", "1000")
+      expect_reply("ann", "CODE shop.test open-sesame", "1000")
+    }
+
+    restart_with(`{"quota": 2}`)
+    expect_reply("bo", "TRANSFER shop.test open-sesame", "1000")
+    expect_reply("ann", "POLL", "1000", ["waiting 2", "notice 15"])
+    restart_with(`{"quota": 4}`)
+    expect_reply("ann", "REJECT shop.test", "1000")
+    expect_reply("ann", "POLL", "1000", ["waiting 3", "notice 15"])
+    expect_reply("ann", "ACK 13", "2303")
+    expect_reply("ann", "ACK 15", "1000", ["waiting 2", "notice 17"])
   })
 }
 
