@@ -1,54 +1,14 @@
 // These tests run the real main on a simulated network, disk and clock.
 import tasks
 import server/scenarios { checkpoint, power_loss, send_sigterm, set_disk_fault, start, write_bytes }
+import ./live {
+  connect, expect_reply, prepare, prices, restart_with, send, set_up_contacts, set_up_name,
+  set_up_transferable_name, sign_in, sign_in_everyone, start_with, tokens, with_policy, with_server,
+  with_stopped_server,
+}
 import ./practice { Practice }
 
 with scenarios
-
-const tokens =
-  "TOKENS=ann:ann-0123456789abcdef,bo:bo-0123456789abcdef,operator:operator-0123456789abcdef"
-
-fn with_server(scenario: fn()) { with_policy("\{}", scenario) }
-
-fn with_policy(json: Str, scenario: fn()) {
-  scenarios.run(
-    main,
-    settings: ["--listen", "127.0.0.1:8090", "--policy", "policy.json", tokens],
-    files: [("policy.json", json)],
-    scenario,
-  )
-}
-
-// Sends a line on the named connection, which stays open. Returns the reply without its empty line.
-fn send(connection: Str, line: Str) -> Text {
-  write_bytes(connection, "{line}\n", 10s).bytes().utf8_lossy().trim_end()
-}
-
-// Opens a connection, and returns the greeting.
-fn connect(connection: Str) -> Text {
-  write_bytes(connection, "", 10s).bytes().utf8_lossy().trim_end()
-}
-
-const every_feature = "restore lock notices fees"
-
-fn sign_in(connection: Str, account: Str, features: Str = "notices") {
-  _ = connect(connection)
-  expect send(connection, "LOGIN {account} {account}-0123456789abcdef {features}")
-    .starts_with("1000 ")
-}
-
-const prices = `{"create_price": 10, "renew_price": 8, "transfer_price": 7, "restore_price": 40}`
-
-// Kills the server and starts it under this policy. Then everyone signs in with every feature.
-fn restart_with(policy: Str) {
-  scenarios.kill()
-  scenarios.write_file("policy.json", policy)
-  start([])
-  for account in ["ann", "bo", "operator"] {
-    scenarios.close(account)
-    sign_in(account, account, every_feature)
-  }
-}
 
 test "anything but a valid sign-in closes the connection, and the lines after it aren't run" {
   (line, refusal) = each(
@@ -133,8 +93,7 @@ test "only the accounts in TOKENS can be credited, whether or not they have sign
 
 test "an account that's taken out of TOKENS is still charged, but can't be credited" {
   with_policy(`{"auto_renew": true, "renew_price": 3}`, () => {
-    open_accounts(0)
-    expect_reply("ann", "CREATE shop.test 1 pat", "1000")
+    set_up_name()
     expect_reply("operator", "CREDIT ann 10", "1000")
     start(["TOKENS=operator:operator-0123456789abcdef"])
     sign_in("alone", "operator")
@@ -172,35 +131,18 @@ test "a session gets the features that it asks for and the policy offers" {
 
 test "one registrar's sessions each keep to their own features" {
   with_server(() => {
-    prepare()
-    _ = connect("locker")
-    _ = send("locker", "LOGIN ann ann-0123456789abcdef lock")
-    expect send("ann", "LOCK shop.test").starts_with("2103 ")
+    set_up_transferable_name()
+    sign_in("poller", "ann", "notices")
+    sign_in("locker", "ann", "lock")
+    expect send("poller", "LOCK shop.test").starts_with("2103 ")
     expect send("locker", "POLL").starts_with("2103 ")
     expect send("locker", "LOCK shop.test").contains("\nnext RENEW UNLOCK\n")
-    expect send("ann", "INFO shop.test").contains("\nnext RENEW\n")
-    expect send("ann", "DELETE shop.test").starts_with("2304 the name is locked\n")
+    expect send("poller", "INFO shop.test").contains("\nnext RENEW\n")
+    expect send("poller", "DELETE shop.test").starts_with("2304 the name is locked\n")
   })
 }
 
 // ## Races and failures
-
-// Signs in everyone. Ann has shop.test, which can be transferred, and a spare contact and host.
-fn prepare() {
-  for account in ["ann", "bo", "operator"] { sign_in(account, account) }
-
-  for (account, line) in [
-    ("ann", "CONTACT CREATE pat pat@example.com Pat"),
-    ("ann", "CONTACT CREATE kim kim@example.com Kim"),
-    ("ann", "HOST CREATE ns.example.com"),
-    ("ann", "CREATE shop.test 1 pat"),
-    ("ann", "CODE shop.test open-sesame"),
-    ("bo", "CONTACT CREATE sam sam@example.com Sam"),
-    ("operator", "ADVANCE 2027-06-01"),
-  ] {
-    expect send(account, line).starts_with("1000 ")
-  }
-}
 
 // Sends each line on its connection at the same time, and returns the result codes.
 fn race(requests: [(Str, Str)]) -> List<Text> {
@@ -211,7 +153,7 @@ fn race(requests: [(Str, Str)]) -> List<Text> {
 
 test "when two registrars create a name at once, one gets it" {
   with_server(() => {
-    prepare()
+    set_up_transferable_name()
     codes = race([("ann", "CREATE cafe.test 1 pat"), ("bo", "CREATE cafe.test 1 sam")])
     expect codes.sorted() == ["1000", "2302"]
     winner = if codes[0] == "1000" { "ann" } else { "bo" }
@@ -225,12 +167,12 @@ test "two sessions at once can't spend the same credit, or be charged for the sa
     (20, "RENEW shop.test 2028-01-01 1", "RENEW shop.test 2028-01-01 1", "2306", 12),
   )
   with_server(() => {
-    prepare()
+    set_up_transferable_name()
     restart_with(prices)
     sign_in("ann-2", "ann")
     expect_reply("operator", "CREDIT ann {credit}", "1000")
     expect race([("ann", first), ("ann-2", second)]).sorted() == ["1000", refusal]
-    expect_reply("ann", "STATEMENT", "1000", ["balance {left}"])
+    expect send("ann", "STATEMENT").starts_with("1000 ok\nbalance {left}\n")
   })
 }
 
@@ -240,7 +182,7 @@ test "a contact or a host can't be deleted just as a name starts to use it" {
     ("HOST DELETE ns.example.com", "bo", "CREATE cafe.test 1 sam ns=ns.example.com"),
   )
   with_server(() => {
-    prepare()
+    set_up_transferable_name()
     sign_in("ann-2", "ann")
     codes = race([("ann", delete), (connection, use)])
     expect codes == ["1000", "2303"] or codes == ["2305", "1000"]
@@ -249,7 +191,7 @@ test "a contact or a host can't be deleted just as a name starts to use it" {
 
 test "a rejection, a cancellation and the deadline at once end a transfer just one way" {
   with_server(() => {
-    prepare()
+    set_up_transferable_name()
     expect send("bo", "TRANSFER shop.test open-sesame").starts_with("1000 ")
     codes =
       race([("ann", "REJECT shop.test"), ("bo", "CANCEL shop.test"), ("operator", "ADVANCE 5")])
@@ -263,7 +205,7 @@ test "a rejection, a cancellation and the deadline at once end a transfer just o
 
 fn expect_whole_jump_or_none(replay: Str = "") {
   with_server(() => {
-    prepare()
+    set_up_transferable_name()
     expect send("bo", "TRANSFER shop.test open-sesame").starts_with("1000 ")
     answer = simulate(replay: replay, () => send("operator", "ADVANCE 2028-01-01"))
 
@@ -340,13 +282,14 @@ test "a look at a balance waits for a CREDIT that's still being saved" {
     set_disk_fault(:ok)
     start([])
     sign_in("ann", "ann")
-    expect_reply("ann", "STATEMENT", "1000", ["balance 5"])
+    expect send("ann", "STATEMENT")
+      == "1000 ok\nbalance 5\nentry 1 2027-01-01 credit - 5 5\nmore no"
   })
 }
 
 test "a command that can't be saved ends its session, and isn't seen by others" {
   with_server(() => {
-    prepare()
+    set_up_transferable_name()
     set_disk_fault(:full)
     answer = write_bytes("ann", "DELETE shop.test\n", 10s)
     expect answer.bytes() == "2500 the change wasn't saved\n\n"
@@ -357,7 +300,7 @@ test "a command that can't be saved ends its session, and isn't seen by others" 
 
 test "a command whose saving is in doubt isn't said to be unsaved" {
   with_server(() => {
-    prepare()
+    set_up_transferable_name()
     set_disk_fault(:error)
     expect send("ann", "DELETE shop.test") == "2500 the change may or may not have been saved"
   })
@@ -370,7 +313,7 @@ test "a reply doesn't wait for the next command to be saved" {
     ("CONTACT DELETE kim", "1000 ok\n\n"),
   )
   with_server(() => {
-    prepare()
+    set_up_transferable_name()
     set_disk_fault(:slow(5s))
     expect write_bytes("ann", "{first}\nHOST DELETE ns.example.com\n", 60s).bytes() == answer
     expect write_bytes("ann", "", 60s).bytes() == "1000 ok\n\n"
@@ -423,18 +366,15 @@ test "after a power failure at each step, the server answers as a registry that 
     "CONTACT INFO kim",
     "HOST INFO ns.shop.test",
   ]
-  with_policy(prices.replace("}", `, "max_years": 3, "grace_days": 7}`), () => {
+  policy = prices.replace("}", `, "max_years": 3, "grace_days": 7}`)
+  with_policy(policy, () => {
     var steady = Practice { policy: Policy { ..practice.priced, max_years: 3, grace_days: 7 } }
-    for account in ["ann", "bo", "operator"] { sign_in(account, account, every_feature) }
-
+    sign_in_everyone()
     for (registrar, line) in story {
       answer = send(registrar, line)
       expect answer.starts_with("1000 ") and answer == steady.send(registrar, line)
-      power_loss()
-      start([])
-      for account in ["ann", "bo", "operator"] {
-        scenarios.close(account)
-        sign_in(account, account, every_feature)
+      restart_with(policy, :power_loss)
+      for account in live.everyone {
         for query in queries { expect send(account, query) == steady.send(account, query) }
       }
     }
@@ -443,7 +383,7 @@ test "after a power failure at each step, the server answers as a registry that 
 
 test "each folder that --data names holds a registry of its own" {
   with_server(() => {
-    prepare()
+    set_up_transferable_name()
     for (folder, today) in [("other", "2027-01-01"), ("data", "2027-06-01")] {
       send_sigterm()
       start(["--listen", "127.0.0.1:8090", "--data", folder])
@@ -455,8 +395,7 @@ test "each folder that --data names holds a registry of its own" {
 
 test "a second server doesn't start on the same data, and the first carries on" {
   with_server(() => {
-    open_accounts(0)
-    expect_reply("ann", "CREATE shop.test 1 pat", "1000")
+    set_up_name()
     expect scenarios.run_command("--listen 127.0.0.1:8091").exit_code == 3
     expect_reply("ann", "CONTACT CREATE kim kim@example.com Kim", "1000")
   })
@@ -465,7 +404,7 @@ test "a second server doesn't start on the same data, and the first carries on" 
 test "no token or transfer code is saved or logged" {
   with_server(() => {
     since = checkpoint()
-    prepare()
+    set_up_transferable_name()
     set_disk_fault(:full)
     expect send("bo", "TRANSFER shop.test open-sesame").starts_with("2500 ")
     expect scenarios.count_files_containing("kim@example.com") > 0
@@ -477,18 +416,16 @@ test "no token or transfer code is saved or logged" {
 
 test "a new policy leaves the current stage to end when it was promised to" {
   with_policy(`{"renewal_days": 1}`, () => {
-    prepare()
-    send_sigterm()
-    start(["--listen", "127.0.0.1:8090"])
-    sign_in("later", "operator")
-    _ = send("later", "ADVANCE 2027-12-30")
-    expect send("later", "INFO shop.test").contains("\nstatus active\nuntil 2027-12-31\n")
+    set_up_transferable_name()
+    restart_with(none, :sigterm)
+    _ = send("operator", "ADVANCE 2027-12-30")
+    expect send("operator", "INFO shop.test").contains("\nstatus active\nuntil 2027-12-31\n")
   })
 }
 
 test "a lower quota drops notices at a registrar's next one, and for good" {
   with_server(() => {
-    prepare()
+    set_up_transferable_name()
     for _ in 0..4 {
       expect_reply("bo", "TRANSFER shop.test open-sesame", "1000")
       expect_reply("ann", "REJECT shop.test", "1000")
@@ -511,7 +448,7 @@ test "a lower quota drops notices at a registrar's next one, and for good" {
 
 test "a higher quota brings back no notice that was dropped, and makes room for new ones" {
   with_server(() => {
-    prepare()
+    set_up_transferable_name()
     for _ in 0..4 {
       expect_reply("bo", "TRANSFER shop.test open-sesame", "1000")
       expect_reply("ann", "REJECT shop.test", "1000")
@@ -535,13 +472,11 @@ test "a new policy that starts the next stage later prolongs the current one" {
     (`{"grace_days": 7}`, "2028-01-01", "2028-01-08", "grace\nuntil 2028-02-15\nthen recovery"),
   )
   with_policy(policy, () => {
-    prepare()
+    set_up_transferable_name()
     _ = send("operator", "ADVANCE {restart}")
-    send_sigterm()
-    start(["--listen", "127.0.0.1:8090"])
-    sign_in("later", "operator")
-    _ = send("later", "ADVANCE {today}")
-    expect send("later", "INFO shop.test").contains("\nstatus {forecast}\n")
+    restart_with(none, :sigterm)
+    _ = send("operator", "ADVANCE {today}")
+    expect send("operator", "INFO shop.test").contains("\nstatus {forecast}\n")
   })
 }
 
@@ -551,38 +486,29 @@ test "a name that was promised no renewal period can only be renewed if the new 
     (`{"max_years": 1, "grace_days": 1}`, "1000"),
   )
   with_policy(`{"renewal_days": 0}`, () => {
-    prepare()
-    send_sigterm()
-    scenarios.write_file("policy.json", policy)
-    start([])
-    for account in ["ann", "operator"] { sign_in("{account}-later", account) }
-
-    _ = send("operator-later", "ADVANCE 2027-12-31")
-    expect send("ann-later", "RENEW shop.test 2028-01-01 1").starts_with("2304 ")
-    _ = send("operator-later", "ADVANCE 1")
-    expect send("ann-later", "RENEW shop.test 2028-01-01 1").starts_with(code)
+    set_up_transferable_name()
+    restart_with(policy, :sigterm)
+    _ = send("operator", "ADVANCE 2027-12-31")
+    expect send("ann", "RENEW shop.test 2028-01-01 1").starts_with("2304 ")
+    _ = send("operator", "ADVANCE 1")
+    expect send("ann", "RENEW shop.test 2028-01-01 1").starts_with(code)
   })
 }
 
 test "a name outlasts its zone and its lock's feature" {
   with_server(() => {
-    prepare()
-    sign_in("locker", "ann", "lock")
-    expect send("locker", "LOCK shop.test").starts_with("1000 ")
-    send_sigterm()
-    scenarios.write_file("policy.json", `{"zones": ["example"], "features": []}`)
-    start([])
-    sign_in("later", "ann", "lock")
-    expect send("later", "RENEW shop.test 2028-01-01 1").ends_with("2029-01-01\nlocked yes")
-    expect send("later", "UNLOCK shop.test").ends_with("2029-01-01\nlocked no")
+    set_up_transferable_name()
+    prepare("ann", ["LOCK shop.test"])
+    restart_with(`{"zones": ["example"], "features": []}`, :sigterm)
+    expect send("ann", "RENEW shop.test 2028-01-01 1").ends_with("2029-01-01\nlocked yes")
+    expect send("ann", "UNLOCK shop.test").ends_with("2029-01-01\nlocked no")
   })
 }
 
 // Ann deletes shop.test, and the server restarts without its zone. The name is then released
 // tomorrow.
 fn release_without_zone() {
-  open_accounts(0)
-  expect_reply("ann", "CREATE shop.test 1 pat", "1000")
+  set_up_name()
   expect_reply("operator", "ADVANCE 2027-01-06", "1000")
   expect_reply("ann", "DELETE shop.test", "1000")
   restart_with(`{"zones": ["demo"]}`)
@@ -612,28 +538,11 @@ test "a name whose zone is back is said to become available, and does" {
   })
 }
 
-// Ann locks shop.test, and the server restarts without that feature. Then everyone signs in again.
+// Ann locks shop.test, and the server restarts without that feature.
 fn strand_lock() {
-  sign_in("locker", "ann", every_feature)
-  for line in [
-    "CONTACT CREATE pat pat@example.com Pat",
-    "CREATE shop.test 1 pat",
-    "LOCK shop.test",
-  ] {
-    expect send("locker", line).starts_with("1000 ")
-  }
-
-  send_sigterm()
-  scenarios.write_file("policy.json", `{"features": ["restore", "notices"]}`)
-  start([])
-  for account in ["ann", "bo", "operator"] { sign_in(account, account, every_feature) }
-}
-
-// Sends a line, and expects its reply to have this result code and these fields.
-fn expect_reply(connection: Str, line: Str, code: Str, fields: [Str] = []) {
-  answer = send(connection, line)
-  expect (line, answer.first_bytes(4)) == (line, code)
-  for field in fields { expect answer.lines().has(field) }
+  set_up_name()
+  prepare("ann", ["LOCK shop.test"])
+  restart_with(`{"features": ["restore", "notices"]}`, :sigterm)
 }
 
 test "a lock that the policy no longer offers binds until the name's sponsor lifts it" {
@@ -664,10 +573,9 @@ test "a name that lapsed with such a lock is restored first, and then unlocked" 
 
 test "while the policy offers locks, a session has to agree to them to lift one" {
   with_server(() => {
-    prepare()
-    sign_in("locker", "ann", every_feature)
+    set_up_transferable_name()
     sign_in("plain", "ann", "")
-    expect_reply("locker", "LOCK shop.test", "1000")
+    expect_reply("ann", "LOCK shop.test", "1000")
     expect_reply("plain", "INFO shop.test", "1000", ["next RENEW"])
     expect_reply("plain", "UNLOCK shop.test", "2103", ["locked yes"])
   })
@@ -684,18 +592,18 @@ test "the server doesn't start with a mistake in its policy or its accounts" {
     (`{"renew_price": 1.5}`, tokens),
     ("\{}", "TOKENS=ann lee:ann-0123456789abcdef"),
   )
-  scenarios.run(main, autostart: false, files: [("policy.json", policy)], () => {
+  with_stopped_server(() => {
     since = checkpoint()
-    start(["--listen", "127.0.0.1:8090", "--policy", "policy.json", accounts])
+    start_with(policy, accounts)
     expect since.exit_codes() == [2]
   })
 }
 
 test "the server doesn't start with a policy that leaves no day on which to renew" {
   policy = `{"max_years": 1, "renewal_days": 0, "grace_days": 0}`
-  scenarios.run(main, autostart: false, files: [("policy.json", policy)], () => {
+  with_stopped_server(() => {
     since = checkpoint()
-    start(["--listen", "127.0.0.1:8090", "--policy", "policy.json", tokens])
+    start_with(policy)
     expect since.exit_codes() == [2]
     for setting in ["max_years", "renewal_days", "grace_days", "auto_renew"] {
       expect since.was_logged(setting)
@@ -711,7 +619,7 @@ test "a policy that differs from that in any one setting lets a name be renewed"
     (`{"max_years": 1, "renewal_days": 0, "grace_days": 0, "auto_renew": true}`, "2028-01-01"),
   )
   with_policy(policy, () => {
-    prepare()
+    set_up_transferable_name()
     _ = send("operator", "ADVANCE {today}")
     if not policy.contains("auto_renew") {
       expect send("ann", "RENEW shop.test 2028-01-01 1").starts_with("1000 ")
@@ -723,22 +631,17 @@ test "a policy that differs from that in any one setting lets a name be renewed"
 
 // ## Money
 
-// Signs in everyone with every feature. Ann has the contact pat, and this much credit.
-fn open_accounts(credit: Int) {
-  for account in ["ann", "bo", "operator"] { sign_in(account, account, every_feature) }
-
-  expect_reply("ann", "CONTACT CREATE pat pat@example.com Pat", "1000")
-  if credit != 0 { expect_reply("operator", "CREDIT ann {credit}", "1000") }
-}
-
 test "deleting a new name refunds what was paid, though the prices and the entries are gone" {
   with_policy(prices, () => {
-    open_accounts(100)
-    expect_reply("ann", "CREATE shop.test 1 pat", "1000")
+    set_up_contacts()
+    expect_reply("operator", "CREDIT ann 100", "1000")
+    expect_reply("ann", "CREATE shop.test 1 pat", "1000", [
+      "entry 2 2027-01-01 create shop.test -10 90",
+    ])
     expect send("ann", "RENEW shop.test 2028-01-01 2")
       .ends_with("\nentry 3 2027-01-01 renew shop.test -16 74")
     expect_reply("ann", "RENEW shop.test 2028-01-01 2", "2306")
-    expect_reply("ann", "STATEMENT", "1000", ["balance 74"])
+    expect send("ann", "STATEMENT").starts_with("1000 ok\nbalance 74\n")
     restart_with(prices.replace(": 10,", `: 50, "quota": 1,`))
     expect_reply("operator", "ADVANCE 2027-01-05", "1000")
     refund = "entry 4 2027-01-05 refund shop.test 26 100"
@@ -749,9 +652,9 @@ test "deleting a new name refunds what was paid, though the prices and the entri
 
 test "a transfer is charged when it's asked for, and a rejection refunds what was paid" {
   with_policy(prices, () => {
-    open_accounts(10)
-    expect_reply("ann", "CREATE shop.test 1 pat", "1000")
-    expect_reply("ann", "CODE shop.test open-sesame", "1000")
+    set_up_contacts()
+    expect_reply("operator", "CREDIT ann 10", "1000")
+    prepare("ann", ["CREATE shop.test 1 pat", "CODE shop.test open-sesame"])
     expect_reply("operator", "ADVANCE 2027-03-02", "1000")
     expect_reply("bo", "TRANSFER shop.test wrong-guess", "2202")
     ask = "TRANSFER shop.test open-sesame"
@@ -765,7 +668,7 @@ test "a transfer is charged when it's asked for, and a rejection refunds what wa
       == "1000 ok\nbalance 7\nentry 3 2027-03-02 refund shop.test 7 7\nmore no"
     expect_reply("ann", "CODE shop.test open-sesame", "1000")
     expect_reply("operator", "CREDIT bo 2", "1000")
-    expect_reply("bo", ask, "1000")
+    expect_reply("bo", ask, "1000", ["entry 5 2027-03-02 transfer shop.test -9 0"])
     expect_reply("operator", "ADVANCE 2027-03-07", "1000")
     expect_reply("bo", "INFO shop.test", "1000", ["sponsor bo", "expires 2029-01-01"])
     expect send("bo", "STATEMENT")
@@ -776,7 +679,7 @@ test "a transfer is charged when it's asked for, and a rejection refunds what wa
 test "a name that was created for nothing is refunded nothing once there are prices" {
   with_server(() => {
     expect connect("stranger").ends_with("\nfeatures restore lock notices fees")
-    open_accounts(0)
+    set_up_contacts()
     expect send("ann", "CREATE shop.test 1 pat").ends_with("\nlocked no")
     restart_with(prices)
     expect send("ann", "DELETE shop.test")
@@ -788,8 +691,7 @@ test "a name that was created for nothing is refunded nothing once there are pri
 test "a lower quota drops entries at the next automatic renewal, and for good" {
   policy = `{"quota": 100, "auto_renew": true, "renew_price": 3}`
   with_policy(policy, () => {
-    open_accounts(0)
-    expect_reply("ann", "CREATE shop.test 1 pat", "1000")
+    set_up_name()
     expect_reply("operator", "ADVANCE 2037-01-01", "1000")
     before = send("ann", "STATEMENT")
     expect before.count("\nentry ") == 9
@@ -809,15 +711,22 @@ test "a lower quota drops entries at the next automatic renewal, and for good" {
   })
 }
 
+// Starts the server on files that an earlier build saved, and signs in everyone.
+fn with_older_data(files: [(Str, [u8])], policy: Str?, scenario: fn()) {
+  with_stopped_server(() => {
+    for (name, bytes) in files { scenarios.write_file("data/{name}", bytes) }
+
+    start_with(policy)
+    sign_in_everyone()
+    scenario()
+  })
+}
+
 // What the build before billing saved, after Ann had created pat and shop.test.
 const before_billing = embed "../test/before_billing/"
 
 test "data from before billing opens, with no balance and nothing to refund" {
-  scenarios.run(main, autostart: false, files: [("policy.json", prices)], () => {
-    for (name, bytes) in before_billing { scenarios.write_file("data/{name}", bytes) }
-
-    start(["--listen", "127.0.0.1:8090", "--policy", "policy.json", tokens])
-    sign_in("ann", "ann", every_feature)
+  with_older_data(before_billing, prices, () => {
     expect send("ann", "DELETE shop.test")
       == "1000 ok\nname shop.test\nstatus available\nnext CREATE"
     expect send("ann", "STATEMENT") == "1000 ok\nbalance 0\nmore no"
@@ -829,12 +738,7 @@ test "data from before billing opens, with no balance and nothing to refund" {
 const before_dropping = embed "../test/before_dropping/"
 
 test "in older data, a statement has the entries that it had, and goes on from there" {
-  scenarios.run(main, autostart: false, files: [("policy.json", `{"quota": 2}`)], () => {
-    for (name, bytes) in before_dropping { scenarios.write_file("data/{name}", bytes) }
-
-    start(["--listen", "127.0.0.1:8090", "--policy", "policy.json", tokens])
-    for account in ["ann", "operator"] { sign_in(account, account) }
-
+  with_older_data(before_dropping, `{"quota": 2}`, () => {
     entries = [3, 4, 5, 6].map(n => "entry {n} 2027-01-01 credit - 5 {5 * n}")
     expect send("ann", "STATEMENT") == "1000 ok\nbalance 25\n{entries[..3].join("\n")}\nmore no"
     expect_reply("operator", "CREDIT ann 5", "1000")
@@ -844,16 +748,15 @@ test "in older data, a statement has the entries that it had, and goes on from t
 
 // ## Clearing hosts
 
-// Signs in everyone with every feature. Ann has shop.test, and ns1.shop.test under it.
-fn create_host() {
-  open_accounts(0)
-  expect_reply("ann", "CREATE shop.test 1 pat", "1000")
+// Ann has shop.test, and ns1.shop.test under it.
+fn set_up_host() {
+  set_up_name()
   expect_reply("ann", "HOST CREATE ns1.shop.test 192.0.2.1", "1000")
 }
 
 test "a lapsed name's host is cleared for good on the day that its release ends, with no notice" {
   with_server(() => {
-    create_host()
+    set_up_host()
     expect_reply("ann", "UPDATE shop.test ns=ns1.shop.test", "1000")
     expect_reply("operator", "ADVANCE 2028-03-20", "1000")
     expect_reply("ann", "INFO shop.test", "1000", ["status release"])
@@ -870,7 +773,7 @@ test "a lapsed name's host is cleared for good on the day that its release ends,
 
 test "a host is cleared even if the policy has dropped its zone" {
   with_server(() => {
-    create_host()
+    set_up_host()
     expect_reply("operator", "ADVANCE 2027-01-06", "1000")
     expect_reply("ann", "DELETE shop.test", "1000")
     restart_with(`{"zones": ["demo"]}`)
@@ -884,8 +787,7 @@ test "a host is cleared even if the policy has dropped its zone" {
 test "a host isn't cleared just as another name starts to use it" {
   (connection, line) = each(("ann", "DELETE shop.test"), ("operator", "ADVANCE 2028-03-21"))
   with_server(() => {
-    create_host()
-    expect_reply("bo", "CONTACT CREATE sam sam@example.com Sam", "1000")
+    set_up_host()
     codes = race([(connection, line), ("bo", "CREATE cafe.test 5 sam ns=ns1.shop.test")])
     expect codes == ["1000", "2303"] or codes == ["1000", "1000"]
     expect_reply("bo", "HOST INFO ns1.shop.test", codes[1])
@@ -898,12 +800,7 @@ const before_clearing = embed "../test/before_clearing/"
 
 test "in older data, a host that was left behind stays, and one goes with its name" {
   (connection, line) = each(("ann", "DELETE shop.test"), ("operator", "ADVANCE 2028-03-21"))
-  scenarios.run(main, autostart: false, () => {
-    for (name, bytes) in before_clearing { scenarios.write_file("data/{name}", bytes) }
-
-    start(["--listen", "127.0.0.1:8090", tokens])
-    for account in ["ann", "operator"] { sign_in(account, account) }
-
+  with_older_data(before_clearing, none, () => {
     expect_reply("ann", "HOST INFO ns1.shop.test", "1000")
     expect_reply(connection, line, "1000")
     expect_reply("ann", "HOST INFO ns1.shop.test", "2303")

@@ -86,9 +86,13 @@ pub fn Practice.statement(edit self, registrar: Str, after: Str = "") -> List<Te
   answer.lines()[1..].map(field => Text(field))
 }
 
-// Expects the reply to have this result code and these fields, and no entry but one that's listed.
 pub fn Practice.expect_reply(edit self, registrar: Str, line: Str, code: Str, fields: [Str] = []) {
-  answer = @send(registrar, line)
+  expect_answer(line, @send(registrar, line), code, fields)
+}
+
+// Expects the line's answer to have this result code and these fields, and no entry but one that's
+// listed.
+pub fn expect_answer(line: Str, answer: Str, code: Str, fields: [Str]) {
   expect (line, answer.first_bytes(4)) == (line, code)
   for field in fields { expect answer.lines().has(field) }
 

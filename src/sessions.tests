@@ -155,7 +155,7 @@ fn Trio.new(policy: Policy, start: Str) -> Trio {
 }
 
 // Sends a request to both registries, and compares their replies with the model's.
-fn Trio.expect_reply(edit self, registrar: Str, line: Str, is_accepted: Bool) {
+fn Trio.compare_replies(edit self, registrar: Str, line: Str, is_accepted: Bool) {
   answer = @jumping.send(registrar, line)
   expect @stepping.send(registrar, line) == answer
   expect (line, answer.starts_with("1000 ok")) == (line, is_accepted)
@@ -191,7 +191,7 @@ fn Trio.expect_forecast(edit self, key: Str) {
 fn Trio.run(edit self, registrar: Str, line: Str) {
   before = @jumping.contents()
   is_accepted = @plain.run(registrar, line)
-  @expect_reply(registrar, line, is_accepted)
+  @compare_replies(registrar, line, is_accepted)
   if not is_accepted { expect @jumping.contents() == before }
 }
 
@@ -218,7 +218,7 @@ fn Trio.expect_agreement(edit self) {
     + ["LIST", "POLL", "STATEMENT 0", "STATEMENT 3"]
   for registrar in registrars {
     for query in queries {
-      @expect_reply(registrar, query, @plain.may_ask(registrar, query))
+      @compare_replies(registrar, query, @plain.may_ask(registrar, query))
     }
   }
 
