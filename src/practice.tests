@@ -58,7 +58,7 @@ pub fn Practice.send(edit self, registrar: Str, line: Str) -> Text {
   answer = match request {
     :query(query) => desk.answer(@state, @policy, session, query)
     :command(command) => desk.run(edit @state, @policy, accounts, session, command)
-    :login(_, _, _) | :logout => panic("main.tests covers signing in and out")
+    :login(_, _, _) | :logout => panic("connections.tests covers signing in and out")
   }
 
   answer.trim_end()
