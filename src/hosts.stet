@@ -13,7 +13,7 @@ pub fn create(
   addresses: Addresses,
 ) {
   if state.hosts.has(name) { fail Refusal.exists }
-  check_addresses(state, policy, registrar, name, addresses)
+  check_may_create_or_update(state, policy, registrar, name, had: [], wanted: addresses)
   if state.hosts.count_by(it => it.creator, registrar) >= policy.quota { fail Refusal.over_quota }
   state.hosts.insert(name, Host { creator: registrar, addresses })
 }
@@ -26,13 +26,7 @@ pub fn update(
   addresses: Addresses,
 ) {
   host = find_own(state, registrar, name)
-
-  // Only a host that has outlived its name has addresses without one, and its zone may be gone too.
-  if not host.addresses.is_empty() and not state.registrations.has(name.parent()) {
-    fail Refusal.no_parent
-  }
-
-  check_addresses(state, policy, registrar, name, addresses)
+  check_may_create_or_update(state, policy, registrar, name, had: host.addresses, wanted: addresses)
   state.hosts.put(name, Host { ..host, addresses })
 }
 
@@ -72,20 +66,27 @@ fn find_own(state: State, registrar: Registrar, name: HostName) -> Host {
   host
 }
 
-// The registry only publishes addresses in its own zones. There they're part of the parent name, so
-// setting them takes the same right as updating that.
-fn check_addresses(
+// Refuses a registrar that may not change what's under the host's name, and addresses that the host
+// can't be given in place of those that it had.
+fn check_may_create_or_update(
   state: State,
   policy: Policy,
   registrar: Registrar,
   name: HostName,
-  addresses: Addresses,
+  had: Addresses,
+  wanted: Addresses,
 ) {
   if state.registrations.get(name.parent()) is some(parent) {
+    // The host is part of that name, even if the policy has dropped its zone. So this takes the
+    // right to UPDATE the name, which a stranger lacks, and which a lock or a stage can suspend.
     if parent.refusal(:update, registrar, state.today, policy) is some(refusal) { fail refusal }
-    if addresses.is_empty() { fail Refusal.needs_address }
-  } else {
-    if policy.serves(name.parent()) { fail Refusal.no_parent }
-    if not addresses.is_empty() { fail Refusal.foreign_address }
+    if wanted.is_empty() { fail Refusal.needs_address }
+  } else if policy.serves(name.parent()) or not had.is_empty() {
+    // The host has to wait for its name to be registered. One that has addresses has outlived that
+    // name, and keeps them whatever the zones are now.
+    fail Refusal.no_parent
+  } else if not wanted.is_empty() {
+    // The host is in another registry's zone, which is where its addresses are published.
+    fail Refusal.foreign_address
   }
 }
