@@ -1,9 +1,8 @@
-// Each registrar's balance, and the statement of how it came about.
-//
-// A lower quota can drop millions of entries on one day, which is more rows than one change can
-// remove. So an entry is dropped by moving `last_dropped` past it, and its row may go later.
+// Each registrar's balance, and the statement of how it came about. dropping.stet says how entries
+// beyond the quota go.
 import server/store
 import ./calendar { Day }
+import ./dropping { Sweep }
 import ./names { DomainName, Registrar }
 import ./policy { Policy }
 import ./reply { Fields, Refusal }
@@ -58,10 +57,10 @@ pub fn record(
   }
 
   if amount == 0 { return }
-  now = moved(state.balance_of(registrar), policy, amount, 1)
+  now = after_adding_and_dropping(state.balance_of(registrar), policy, amount, 1)
   entry = Entry { day: state.today, kind, name, amount, balance: now.amount }
   state.entries.insert((registrar, now.last_entry), entry)
-  settle(edit state, registrar, now, max_removed: now.last_dropped)
+  save_and_sweep(edit state, registrar, now, :all)
 }
 
 // The registrar's balance has moved by the amount, which one new entry shows unless it's 0.
@@ -138,9 +137,8 @@ pub fn record_renewals(
     })
   }
 
-  // Removing two rows for each new one clears a backlog in time, and keeps each day's work small.
-  now = moved(was, policy, -renewals.size * price, renewals.size)
-  settle(edit state, registrar, now, max_removed: 2 * (renewals.size - first))
+  now = after_adding_and_dropping(was, policy, -renewals.size * price, renewals.size)
+  save_and_sweep(edit state, registrar, now, :paced(renewals.size - first))
 }
 
 // The registrar has been charged once for each, and has the entries that the quota leaves room for.
@@ -188,22 +186,24 @@ spec fn shows_renewal(
 }
 
 // The balance after that many new entries, which drop the oldest to make room for themselves.
-fn moved(was: Balance, policy: Policy, amount: Int, entries: Size) -> Balance {
+fn after_adding_and_dropping(was: Balance, policy: Policy, amount: Int, entries: Size) -> Balance {
   last_entry = was.last_entry + entries
   Balance {
     amount: was.amount + amount,
     last_entry,
-    last_dropped: max(was.last_dropped, last_entry - policy.quota),
+    last_dropped: dropping.count(was.last_dropped, last_entry, policy),
   }
 }
 
-// Saves the balance, and removes the rows of the entries that it has dropped, up to a limit.
-fn settle(edit state: State, registrar: Registrar, balance: Balance, max_removed: Int) {
+// Saves the balance, with its count of dropped entries, and sweeps their rows.
+fn save_and_sweep(edit state: State, registrar: Registrar, balance: Balance, sweep: Sweep) {
   state.balances.put(registrar, balance)
-  first_kept = balance.last_dropped + 1
-  if first_kept > 1 {
-    _ = state.entries.remove_range(:between((registrar, 1), (registrar, first_kept)), max_removed)
-  }
+  dropped = balance.last_dropped
+  if dropped == 0 { return }
+  _ = state.entries.remove_range(
+    :between((registrar, 1), (registrar, dropped + 1)),
+    sweep.limit(dropped),
+  )
 }
 
 // The registrar's balance, and one page of its entries.

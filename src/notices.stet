@@ -1,16 +1,47 @@
 // Each registrar has a queue of notices about transfers. They're kept whether or not it has agreed
-// to the feature, so that a later session can read them.
-//
-// A lower quota can drop millions of notices on one day, which is more rows than one change can
-// remove. So a notice is dropped by counting it in `dropped_notices`, and its row may go later.
+// to the feature, so that a later session can read them. dropping.stet says how notices beyond the
+// quota go.
 import server/store
 import ./calendar { Day }
+import ./dropping { Sweep }
 import ./names { DomainName, Registrar }
 import ./policy { Policy }
 import ./registration { Registration }
 import ./reply { Fields, Refusal }
 import ./rights
 import ./state { Notice, State, TransferEvent }
+
+// ## A registrar's queue
+
+type Notices = store.Table<(Registrar, Int), Notice>
+type Dropped = store.Table<Registrar, Size>
+
+// The notices that are waiting for a registrar, which are its rows but for the first `dropped`.
+// Read the table through this, or a reply could show a notice that's gone.
+type Queue { rows: read Notices, registrar: read Registrar, dropped: Size }
+
+fn Queue.new(rows: Notices, dropped: Dropped, registrar: Registrar) -> Queue {
+  Queue { rows, registrar, dropped: dropped.get(registrar) else 0 }
+}
+
+fn Queue.size(self) -> Int { @rows.count_under(@registrar) - @dropped }
+
+fn Queue.has(self, id: Int) -> Bool {
+  @rows.has((@registrar, id))
+    and @rows.all().under(@registrar).before((@registrar, id)).count() >= @dropped
+}
+
+fn Queue.oldest(self) -> (Int, Notice)? {
+  key = try @rows.all().under(@registrar).limit(@dropped + 1).keys().get(@dropped)
+  (key.1, @rows.get(key) else panic("the table has just given its key"))
+}
+
+// How many rows are dropped once the queue is cut to the quota.
+fn Queue.count_to_drop(self, policy: Policy) -> Size {
+  dropping.count(@dropped, @rows.count_under(@registrar), policy)
+}
+
+// ## Posting
 
 // `pending` is the name as it is while the transfer is pending.
 pub fn about(name: DomainName, pending: Registration, event: TransferEvent, day: Day) -> Notice {
@@ -25,9 +56,6 @@ pub fn post(edit state: State, policy: Policy, notice: Notice) {
   enqueue(edit state.notices, edit state.dropped_notices, edit state.last_notice_id, policy, notice)
 }
 
-type Notices = store.Table<(Registrar, Int), Notice>
-type Dropped = store.Table<Registrar, Size>
-
 fn enqueue(
   edit notices: Notices,
   edit dropped: Dropped,
@@ -40,19 +68,19 @@ fn enqueue(
     notices.insert((registrar, last_id), notice)
 
     // A registrar that never reads its notices mustn't hold up a transfer, so its oldest are
-    // dropped. Removing two rows for each new one clears a backlog in time.
-    excess = max(dropped.get(registrar) else 0, notices.count_under(registrar) - policy.quota)
-    drop_oldest(edit notices, edit dropped, registrar, excess, max_removed: 2)
+    // dropped.
+    count = Queue(notices, dropped, registrar).count_to_drop(policy)
+    save_and_sweep(edit notices, edit dropped, registrar, count, :paced(1))
   }
 }
 
-// Drops the notices in the registrar's first `count` rows, and removes those rows, up to a limit.
-fn drop_oldest(
+// Saves the count of the registrar's dropped notices, and sweeps their rows.
+fn save_and_sweep(
   edit notices: Notices,
   edit dropped: Dropped,
   registrar: Registrar,
   count: Size,
-  max_removed: Size,
+  sweep: Sweep,
 ) {
   claim every key: (Registrar, Int) {
     key.0 == registrar or notices.row(key) == (old notices).row(key)
@@ -61,10 +89,10 @@ fn drop_oldest(
   claim dropped.differs_only_at(old dropped, registrar)
 
   if count == 0 { return }
-  removed = min(count, max_removed)
-  for key in notices.all().under(registrar).limit(removed).keys() { notices.remove(key) }
+  swept = sweep.limit(count)
+  for key in notices.all().under(registrar).limit(swept).keys() { notices.remove(key) }
 
-  if removed < count { dropped.put(registrar, count - removed) } else { dropped.remove(registrar) }
+  if swept < count { dropped.put(registrar, count - swept) } else { dropped.remove(registrar) }
 }
 
 // All that posting reads or changes. Proofs use it to say that two ways of posting agree.
@@ -81,13 +109,13 @@ pub fn Queues.after_posting(self, policy: Policy, notice: Notice) -> Queues? {
   queues
 }
 
+// ## POLL and ACK
+
 pub fn describe_oldest(state: State, registrar: Registrar) -> Fields {
-  dropped = state.dropped_notices.get(registrar) else 0
-  keys = state.notices.all().under(registrar).limit(dropped + 1).keys()
-  (_, id) = keys.get(dropped) else return ["waiting 0"]
-  notice = state.notices.get((registrar, id)) else panic("the table has just given its key")
+  queue = Queue(state.notices, state.dropped_notices, registrar)
+  (id, notice) = queue.oldest() else return ["waiting 0"]
   [
-    "waiting {state.notices.count_under(registrar) - dropped}",
+    "waiting {queue.size()}",
     "notice {id}",
     "date {calendar.format(notice.day)}",
     "name {notice.name}",
@@ -100,17 +128,11 @@ pub fn describe_oldest(state: State, registrar: Registrar) -> Fields {
 pub fn acknowledge(edit state: State, registrar: Registrar, id: Int) {
   claim rights.respects_queues(old state, state, registrar)
 
-  dropped = state.dropped_notices.get(registrar) else 0
-  position = state.notices.all().under(registrar).before((registrar, id)).count()
-  if not state.notices.has((registrar, id)) or position < dropped { fail Refusal.no_notice }
+  queue = Queue(state.notices, state.dropped_notices, registrar)
+  if not queue.has(id) { fail Refusal.no_notice }
 
   // POLL has to walk past any rows that are left, so they all go once the queue is being read.
-  drop_oldest(
-    edit state.notices,
-    edit state.dropped_notices,
-    registrar,
-    dropped,
-    max_removed: dropped,
-  )
+  dropped = queue.dropped
+  save_and_sweep(edit state.notices, edit state.dropped_notices, registrar, dropped, :all)
   state.notices.remove((registrar, id))
 }

@@ -116,6 +116,7 @@ pub data State {
   links: store.Table<DomainName, Links, store.InMemory, LinkIndexes> = store.Table(),
   contacts: store.Table<ContactId, Contact, store.InMemory, ContactIndexes> = store.Table(),
   hosts: store.Table<HostName, Host, store.InMemory, HostIndexes> = store.Table(),
+  // This still has the rows of some dropped notices, so read it through notices.stet's Queue.
   notices: store.Table<(Registrar, Int), Notice> = store.Table(),
   last_notice_id: Int = 0,
   // How many of each registrar's oldest notices are gone, though their rows aren't yet.
