@@ -3,7 +3,7 @@ import ./calendar { Day }
 import ./ledger { Renewal }
 import ./names { DomainName, Registrar }
 import ./policy { Policy }
-import ./registration as life
+import ./registration
 import ./state { State }
 
 // Returns the years that will have been added at a price by this day, in order.
@@ -35,8 +35,8 @@ pub spec fn is_renewal(renewal: Renewal, state: State, policy: Policy, last: Day
   policy.renew_price > 0
     and renewal.day <= last
     and state.registrations.row(renewal.name.value) is some(was)
-    and life.renews_on(was, renewal.day, policy)
-    and life.jump(was, renewal.day, policy)?.sponsor == renewal.sponsor.value
+    and registration.renews_on(was, renewal.day, policy)
+    and registration.jump(was, renewal.day, policy)?.sponsor == renewal.sponsor.value
 }
 
 proof fn only_due_names_renew(state: State, policy: Policy, last: Day) {
@@ -48,7 +48,7 @@ proof fn only_due_names_renew(state: State, policy: Policy, last: Day) {
     }
   } by {
     if state.registrations.row(renewal.name.value) is some(was) {
-      life.who_pays_for_a_renewal(was, renewal.day, policy)
+      registration.who_pays_for_a_renewal(was, renewal.day, policy)
     }
   }
 }
@@ -74,19 +74,19 @@ fn of_name(state: State, policy: Policy, key: DomainName, last: Day) -> List<Ren
     result.has(renewal) == (is_renewal(renewal, state, policy, last) and renewal.name.value == key)
   }
 
-  registration = state.registrations.get(key) else panic("the index only has registered names")
+  was = state.registrations.get(key) else panic("the index only has registered names")
 
   // A pending transfer goes ahead before the name can renew itself.
-  (name, sponsor) = (Frozen.of(key), Frozen.of(registration.gaining else registration.sponsor))
+  (name, sponsor) = (Frozen.of(key), Frozen.of(was.gaining else was.sponsor))
   prove every day: Day {
-    if life.renews_on(registration, day, policy) {
-      life.jump(registration, day, policy)?.sponsor == sponsor.value
+    if registration.renews_on(was, day, policy) {
+      registration.jump(was, day, policy)?.sponsor == sponsor.value
     }
   } by {
-    life.who_pays_for_a_renewal(registration, day, policy)
+    registration.who_pays_for_a_renewal(was, day, policy)
   }
 
-  registration.auto_renewals(last, policy).map(day => Renewal { day, name, sponsor })
+  was.auto_renewals(last, policy).map(day => Renewal { day, name, sponsor })
 }
 
 spec fn by_name(a: Renewal, b: Renewal) -> Bool {

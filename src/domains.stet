@@ -191,8 +191,8 @@ fn bill(
       ledger.record(edit state, policy, registrar, :refund, name, registration.refundable)
     }
     :reject | :cancel => {
-      gaining = registration.gaining else panic("a name in transfer has a gaining registrar")
-      ledger.record(edit state, policy, gaining, :refund, name, registration.refundable)
+      asker = registration.asker()
+      ledger.record(edit state, policy, asker, :refund, name, registration.refundable)
       if registration.is_due_to_renew(state.today, policy) {
         ledger.record(
           edit state,

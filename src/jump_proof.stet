@@ -29,7 +29,7 @@ pub fn stopping_makes_no_difference(
     whole.registrations.row(name) == split.registrations.row(name)
   } by {
     if state.registrations.row(name) is some(was) {
-      life.two_jumps_are_one(was, stop, last, policy)
+      registration.two_jumps_are_one(was, stop, last, policy)
     }
   }
 
@@ -47,7 +47,7 @@ pub fn stopping_makes_no_difference(
       == (is_approval(approval, state, last) and approval.day > stop)
   } by {
     if state.registrations.row(approval.name) is some(was) {
-      life.a_jump_starts_no_transfer(was, stop, policy)
+      registration.a_jump_starts_no_transfer(was, stop, policy)
     }
   }
 
@@ -65,8 +65,10 @@ pub fn stopping_makes_no_difference(
       == (auto_renewals.is_renewal(renewal, state, policy, last) and renewal.day > stop)
   } by {
     if state.registrations.row(renewal.name.value) is some(was) {
-      life.renewals_after_a_jump(was, stop, renewal.day, policy)
-      if stop <= renewal.day { life.two_jumps_are_one(was, stop, renewal.day, policy) }
+      registration.renewals_after_a_jump(was, stop, renewal.day, policy)
+      if stop <= renewal.day {
+        registration.two_jumps_are_one(was, stop, renewal.day, policy)
+      }
     }
   }
 
@@ -94,7 +96,7 @@ proof fn clearing_in_two_parts(start: State, halfway: State, policy: Policy, sto
   require stop <= last
   require every name: DomainName {
     has_rightful_links(start, halfway, name) and match start.registrations.row(name) {
-      some(was) => halfway.registrations.row(name) == life.jump(was, stop, policy)
+      some(was) => halfway.registrations.row(name) == registration.jump(was, stop, policy)
       none => halfway.registrations.row(name) is none
     }
   }
@@ -121,7 +123,7 @@ proof fn clearing_in_two_parts(start: State, halfway: State, policy: Policy, sto
     }
   } by {
     if start.registrations.row(name) is some(was) {
-      life.release_after_a_jump(was, stop, day, policy)
+      registration.release_after_a_jump(was, stop, day, policy)
     }
   }
 }

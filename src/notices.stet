@@ -45,8 +45,7 @@ fn Queue.count_to_drop(self, policy: Policy) -> Size {
 
 // `pending` is the name as it is while the transfer is pending.
 pub fn about(name: DomainName, pending: Registration, event: TransferEvent, day: Day) -> Notice {
-  gaining = pending.gaining else panic("a name in transfer has a gaining registrar")
-  Notice { day, name, event, losing: pending.sponsor, gaining }
+  Notice { day, name, event, losing: pending.sponsor, gaining: pending.asker() }
 }
 
 // Tells both sides what has happened.

@@ -1,4 +1,6 @@
 // One name's life: its sponsor, its dates and its stage. Other modules can't write these fields.
+part registration_proof
+
 import server/store
 import ./calendar { Day, Years }
 import ./names { Registrar }
@@ -47,6 +49,11 @@ pub fn Registration.new(
   }
 
   if policy.new_days == 0 { registration.staged_by_expiry(today, policy) } else { registration }
+}
+
+// The registrar that has asked for the name, which has to be in transfer.
+pub fn Registration.asker(self) -> Registrar {
+  @gaining else panic("a name in transfer has a gaining registrar")
 }
 
 // ## What can be done
@@ -356,6 +363,31 @@ pub fn Registration.after(
 
 // ## The clock
 
+// The clock's one step, which the rest of this section repeats. Returns the registration as it will
+// be on the day that its stage ends, or none if the name is released then.
+pub fn Registration.following(self, policy: Policy) -> Registration? {
+  claim if result is some(next) { next.ends > @ends }
+
+  // The clock never takes a name more than `max_years` ahead.
+  claim if result is some(next) and next.expires != @expires {
+    calendar.is_within(policy.max_years, next.expires, @ends)
+  }
+
+  match @stage {
+    :new | :active | :renewal | :grace => @resumed(@ends, policy)
+    :transfer => @transferred(@ends, policy)
+    :recovery => @entering(:release, @ends + policy.release_days)
+    :release => none
+  }
+}
+
+// What one jump of the clock does to a name.
+pub spec fn jump(start: Registration, last: Int, policy: Policy) -> Registration? {
+  decreases last + 1 - start.ends
+
+  if last < start.ends { start } else { jump(try start.following(policy), last, policy) }
+}
+
 // Returns the registration as it will be on a later day if nobody acts, or none if the name will
 // have been released.
 pub fn Registration.on(self, day: Day, policy: Policy) -> Registration? {
@@ -403,6 +435,8 @@ pub fn Registration.on(self, day: Day, policy: Policy) -> Registration? {
 
   current
 }
+
+spec fn in_good_standing(stage: Stage) -> Bool { stage is not :recovery | :release }
 
 // Returns the day on which the name will become available if nobody acts, or none if that isn't by
 // the last.
@@ -462,134 +496,6 @@ pub spec fn renews_on(start: Registration, day: Int, policy: Policy) -> Bool {
   start.stage is not :transfer and next.expires != start.expires
 }
 
-// Only `auto_renew` does that. By then, any transfer that was pending has gone ahead.
-pub proof fn who_pays_for_a_renewal(start: Registration, day: Int, policy: Policy) {
-  decreases day + 1 - start.ends
-
-  claim if renews_on(start, day, policy) {
-    policy.auto_renew and jump(start, day, policy)?.sponsor == (start.gaining else start.sponsor)
-  }
-
-  if start.ends < day and start.following(policy) is some(next) {
-    who_pays_for_a_renewal(next, day, policy)
-  }
-}
-
-// A jump leaves a name just the renewals that come after it.
-pub proof fn renewals_after_a_jump(start: Registration, stop: Int, day: Int, policy: Policy) {
-  decreases stop + 1 - start.ends
-
-  claim (jump(start, stop, policy) is some(halfway) and renews_on(halfway, day, policy))
-    == (stop < day and renews_on(start, day, policy))
-
-  if start.ends <= stop and start.following(policy) is some(next) {
-    renewals_after_a_jump(next, stop, day, policy)
-  }
-}
-
-spec fn in_good_standing(stage: Stage) -> Bool { stage is not :recovery | :release }
-
-// What one jump of the clock does to a name.
-pub spec fn jump(start: Registration, last: Int, policy: Policy) -> Registration? {
-  decreases last + 1 - start.ends
-
-  if last < start.ends { start } else { jump(try start.following(policy), last, policy) }
-}
-
-// What moving the clock one day at a time does to a name.
-spec fn day_by_day(start: Registration, today: Int, last: Int, policy: Policy) -> Registration? {
-  decreases last - today
-
-  if last <= today { return start }
-  tomorrow = if start.ends == today + 1 { try start.following(policy) } else { start }
-  day_by_day(tomorrow, today + 1, last, policy)
-}
-
-// **Jumps.** One jump does to a name what moving the clock day by day would.
-pub proof fn a_jump_is_day_by_day(start: Registration, today: Int, last: Int, policy: Policy) {
-  require today < start.ends, today <= last
-  decreases last - today
-
-  claim jump(start, last, policy) == day_by_day(start, today, last, policy)
-
-  if today < last {
-    if start.ends > today + 1 {
-      a_jump_is_day_by_day(start, today + 1, last, policy)
-    } else if start.following(policy) is some(next) {
-      a_jump_is_day_by_day(next, today + 1, last, policy)
-    }
-  }
-}
-
-// Stopping on the way makes no difference.
-pub proof fn two_jumps_are_one(start: Registration, stop: Int, last: Int, policy: Policy) {
-  require stop <= last
-  decreases stop + 1 - start.ends
-
-  claim jump(start, last, policy) == match jump(start, stop, policy) {
-    some(halfway) => jump(halfway, last, policy)
-    none => none
-  }
-
-  if start.ends <= stop and start.following(policy) is some(next) {
-    two_jumps_are_one(next, stop, last, policy)
-  }
-}
-
-// Nor does it change the day on which a name is released.
-pub proof fn release_after_a_jump(start: Registration, stop: Int, day: Int, policy: Policy) {
-  decreases stop + 1 - start.ends
-
-  claim match jump(start, stop, policy) {
-    some(halfway) => (jump(start, day, policy) is none) == (jump(halfway, day, policy) is none)
-      and (stop < day or jump(start, day, policy) is not none)
-    none => day < stop or jump(start, day, policy) is none
-  }
-
-  if start.ends <= stop and start.following(policy) is some(next) {
-    release_after_a_jump(next, stop, day, policy)
-  }
-}
-
-// A name that's in transfer after a jump was in that same transfer before it.
-pub proof fn a_jump_starts_no_transfer(start: Registration, last: Int, policy: Policy) {
-  decreases last + 1 - start.ends
-
-  claim if jump(start, last, policy) is some(later) and later.gaining is not none {
-    later == start and last < start.ends
-  }
-
-  if start.ends <= last and start.following(policy) is some(next) {
-    a_jump_starts_no_transfer(next, last, policy)
-  }
-}
-
-// Under any policy, a name that's about to lapse can be renewed on its last day. The stage has to
-// be one that this policy gave it, since an earlier policy's runs to the end that it was promised.
-pub proof fn no_name_lapses_without_a_day_to_renew(start: Registration, day: Day, policy: Policy) {
-  claim if start.staged_by_expiry(day, policy) returns name
-      and name.following(policy)?.stage == :recovery {
-    name.refusal(:renew, name.sponsor, name.ends - 1, policy) is none
-  }
-}
-
-// Returns the registration as it will be on the day that its stage ends.
-pub fn Registration.following(self, policy: Policy) -> Registration? {
-  claim if result is some(next) { next.ends > @ends }
-
-  // The clock never takes a name more than `max_years` ahead.
-  claim if result is some(next) and next.expires != @expires {
-    calendar.is_within(policy.max_years, next.expires, @ends)
-  }
-
-  match @stage {
-    :new | :active | :renewal | :grace => @resumed(@ends, policy)
-    :transfer => @transferred(@ends, policy)
-    :recovery => @entering(:release, @ends + policy.release_days)
-    :release => none
-  }
-}
-
 // ## Steps that orders and the clock share
 
 // Carries on with the name's ordinary life, renewing it first if the policy says to.
@@ -610,11 +516,10 @@ pub fn Registration.is_due_to_renew(self, today: Day, policy: Policy) -> Bool {
 fn Registration.transferred(self, today: Day, policy: Policy) -> Registration {
   claim result.expires == @expires or calendar.is_within(policy.max_years, result.expires, today)
 
-  sponsor = @gaining else panic("a name in transfer has a gaining registrar")
   paid = if today >= @first_day_to_add(1, policy) { @extended(1) } else { copy self }
   Registration {
     ..paid.staged_by_expiry(today, policy),
-    sponsor,
+    sponsor: @asker(),
     transferable: today + policy.transfer_wait_days,
   }
 }

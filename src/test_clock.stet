@@ -7,7 +7,7 @@ import ./ledger { Renewal }
 import ./names { DomainName, HostName, Registrar, operator }
 import ./notices
 import ./policy { Policy }
-import ./registration as life
+import ./registration
 import ./release { Departures }
 import ./reply { Fields, Refusal }
 import ./state { Notice, State }
@@ -96,7 +96,7 @@ fn approvals_through(state: State, day: Day) -> List<Approval> {
   }
 
   var approvals = List<Approval>()
-  for done, (name, registration) in due {
+  for done, (name, was) in due {
     invariant every approval in approvals { is_approval(approval, state, day) }
     invariant every i in 0..done {
       every approval: Approval {
@@ -106,14 +106,8 @@ fn approvals_through(state: State, day: Day) -> List<Approval> {
       }
     }
 
-    if registration.stage is :transfer {
-      gaining = registration.gaining else panic("a name in transfer has a gaining registrar")
-      approvals.push(Approval {
-        day: registration.ends,
-        name,
-        losing: registration.sponsor,
-        gaining,
-      })
+    if was.stage is :transfer {
+      approvals.push(Approval { day: was.ends, name, losing: was.sponsor, gaining: was.asker() })
     }
   }
 
@@ -167,7 +161,7 @@ fn catch_up(edit state: State, policy: Policy) {
   // Every name makes the jump, and none is skipped.
   claim every name: DomainName {
     match (old state).registrations.row(name) {
-      some(was) => state.registrations.row(name) == life.jump(was, state.today, policy)
+      some(was) => state.registrations.row(name) == registration.jump(was, state.today, policy)
       none => state.registrations.row(name) is none
     }
   }
@@ -200,7 +194,7 @@ fn catch_up(edit state: State, policy: Policy) {
   prove every i in 0..due.size { state.registrations.row(due[i].0) == due[i].1 }
 
   var departures = Departures()
-  for done, (name, registration) in due {
+  for done, (name, was) in due {
     invariant state.today == (old state).today
     invariant every other: DomainName { has_rightful_sponsor(old state, state, other) }
     invariant every other: DomainName {
@@ -214,7 +208,7 @@ fn catch_up(edit state: State, policy: Policy) {
     }
 
     invariant every i in 0..done {
-      match life.jump(due[i].1, state.today, policy) {
+      match registration.jump(due[i].1, state.today, policy) {
         some(now) => state.registrations.row(due[i].0) == now and state.today < now.ends
         none => departures.has(due[i].0)
       }
@@ -225,11 +219,10 @@ fn catch_up(edit state: State, policy: Policy) {
         or any i in 0..done { due[i].0 == other }
     }
 
-    if registration.on(state.today, policy) is some(later) {
+    if was.on(state.today, policy) is some(later) {
       state.registrations.put(name, later)
     } else {
-      departures[name] =
-        registration.release_day(state.today, policy) else panic("it's gone by today")
+      departures[name] = was.release_day(state.today, policy) else panic("it's gone by today")
     }
   }
 
@@ -264,7 +257,7 @@ spec fn is_cleared(state: State, policy: Policy, last: Day, host: HostName) -> B
 }
 
 spec fn is_released(state: State, policy: Policy, day: Day, name: DomainName) -> Bool {
-  state.registrations.row(name) is some(was) and life.jump(was, day, policy) is none
+  state.registrations.row(name) is some(was) and registration.jump(was, day, policy) is none
 }
 
 spec fn has_rightful_sponsor(before: State, after: State, name: DomainName) -> Bool {
