@@ -15,7 +15,7 @@ import ./names { DomainName, HostName, Registrar }
 import ./session { Session }
 import ./state { Contact, State }
 import ./status
-import ./test_clock
+import ./clock
 
 // Returns the reply to a query.
 pub fn answer(state: State, policy: Policy, session: Session, query: Query) -> Text {
@@ -86,7 +86,7 @@ fn receipt(state: State, session: Session, command: Command, last_entry: Int) ->
 
 fn look_up(state: State, policy: Policy, session: Session, query: Query) -> Fields {
   match query {
-    :clock => test_clock.describe(state)
+    :clock => clock.describe(state)
     :name(name) =>
       status.summary(state, policy, session, name) + status.details(state, session.registrar, name)
     :names(after) => status.list(state, session.registrar, after)
@@ -242,8 +242,8 @@ fn apply(
   registrar = session.registrar
   match command {
     :advance(jump) => {
-      test_clock.advance(edit state, policy, registrar, jump)
-      test_clock.describe(state)
+      clock.advance(edit state, policy, registrar, jump)
+      clock.describe(state)
     }
     :create(name, years, registrant, settings) => {
       domains.create(edit state, policy, registrar, name, years, registrant, settings)

@@ -1,5 +1,5 @@
 // Proves the brief's rule about jumps, of all that the registry stores. Nothing calls this code.
-part of test_clock
+part of clock
 
 // **Jumps.** Stopping on the way makes no difference. Any jump can be split at any day, so it also
 // gives the same result as moving day by day.
@@ -38,13 +38,13 @@ pub fn stopping_makes_no_difference(
   proof clearing_in_two_parts(state, halfway, policy, stop, last)
 
   (all, early, late) = (
-    approvals_through(state, last),
-    approvals_through(state, stop),
-    approvals_through(halfway, last),
+    approvals.through(state, last),
+    approvals.through(state, stop),
+    approvals.through(halfway, last),
   )
   prove every approval: Approval {
-    is_approval(approval, halfway, last)
-      == (is_approval(approval, state, last) and approval.day > stop)
+    approvals.is_approval(approval, halfway, last)
+      == (approvals.is_approval(approval, state, last) and approval.day > stop)
   } by {
     if state.registrations.row(approval.name) is some(was) {
       registration.a_jump_starts_no_transfer(was, stop, policy)
@@ -95,7 +95,7 @@ spec fn are_the_same(a: State, b: State) -> Bool {
 proof fn clearing_in_two_parts(start: State, halfway: State, policy: Policy, stop: Day, last: Day) {
   require stop <= last
   require every name: DomainName {
-    has_rightful_links(start, halfway, name) and match start.registrations.row(name) {
+    catch_up.has_rightful_links(start, halfway, name) and match start.registrations.row(name) {
       some(was) => halfway.registrations.row(name) == registration.jump(was, stop, policy)
       none => halfway.registrations.row(name) is none
     }
@@ -103,22 +103,24 @@ proof fn clearing_in_two_parts(start: State, halfway: State, policy: Policy, sto
 
   require every host: HostName {
     (halfway.hosts.row(host) is none)
-      == (start.hosts.row(host) is none or is_cleared(start, policy, stop, host))
+      == (start.hosts.row(host) is none or catch_up.is_cleared(start, policy, stop, host))
   }
 
   claim every host: HostName {
-    is_cleared(start, policy, last, host)
-      == (is_cleared(start, policy, stop, host) or is_cleared(halfway, policy, last, host))
+    catch_up.is_cleared(start, policy, last, host)
+      == (catch_up.is_cleared(start, policy, stop, host)
+        or catch_up.is_cleared(halfway, policy, last, host))
   }
 
   prove every name: DomainName {
     every day: Day {
-      if is_released(start, policy, stop, name) {
-        not is_released(halfway, policy, day, name)
-          and (day < stop or is_released(start, policy, day, name))
+      if catch_up.is_released(start, policy, stop, name) {
+        not catch_up.is_released(halfway, policy, day, name)
+          and (day < stop or catch_up.is_released(start, policy, day, name))
       } else {
-        is_released(halfway, policy, day, name) == is_released(start, policy, day, name)
-          and (stop < day or not is_released(start, policy, day, name))
+        catch_up.is_released(halfway, policy, day, name)
+            == catch_up.is_released(start, policy, day, name)
+          and (stop < day or not catch_up.is_released(start, policy, day, name))
       }
     }
   } by {
@@ -162,8 +164,11 @@ proof fn posting_in_two_parts(
 ) {
   decreases late.size
 
-  claim if posted(start, policy, early) is some(halfway) {
-    identical(posted(start, policy, early + late), posted(halfway, policy, late))
+  claim if approvals.posted(start, policy, early) is some(halfway) {
+    identical(
+      approvals.posted(start, policy, early + late),
+      approvals.posted(halfway, policy, late),
+    )
   }
 
   if late.size > 0 {

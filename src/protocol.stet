@@ -7,7 +7,7 @@ import ./names { ContactId, DomainName, HostName }
 import ./registration { Order }
 import ./reply { Refusal }
 import ./state { Addresses, Email, Person, Servers }
-import ./test_clock { Jump }
+import ./clock { Jump }
 import ./transfer_code { TransferCode }
 
 pub type Request =
