@@ -18,17 +18,7 @@ fn Approval.as_notice(self) -> Notice {
 pub fn through(state: State, day: Day) -> List<Approval> {
   claim are_the_approvals(result, state, day)
 
-  due = state.registrations.all_by(it => it.ends).through(day).to_list()
-  prove every name: DomainName {
-    if state.registrations.row(name) is some(was) and was.ends <= day {
-      any i in 0..due.size { due[i].0 == name }
-    }
-  }
-
-  prove every i in 0..due.size {
-    state.registrations.row(due[i].0) == due[i].1 and due[i].1.ends <= day
-  }
-
+  due = state.names_due(day)
   var approvals = List<Approval>()
   for done, (name, was) in due {
     invariant every approval in approvals { is_approval(approval, state, day) }
@@ -43,6 +33,10 @@ pub fn through(state: State, day: Day) -> List<Approval> {
     if was.stage is :transfer {
       approvals.push(Approval { day: was.ends, name, losing: was.sponsor, gaining: was.asker() })
     }
+  }
+
+  prove every approval: Approval {
+    if is_approval(approval, state, day) { approvals.has(approval) }
   }
 
   // The index gives them in this order already, but the store's claims don't promise that of ties.

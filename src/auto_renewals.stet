@@ -3,7 +3,7 @@ import ./calendar { Day }
 import ./ledger { Renewal }
 import ./names { DomainName, Registrar }
 import ./policy { Policy }
-import ./registration
+import ./registration { Registration }
 import ./state { State }
 
 // Returns the years that will have been added at a price by this day, in order.
@@ -16,15 +16,21 @@ pub fn through(state: State, policy: Policy, last: Day) -> List<Renewal> {
   proof only_due_names_renew(state, policy, last)
   if not policy.auto_renew or policy.renew_price == 0 { return [] }
   var renewals = List<Renewal>()
-  due = due_names(state, last)
-  for done, name in due {
+  var due = state.names_due(last)
+  due.sort_with((a, b) => a.0 < b.0)
+
+  // No name comes twice, but the store's claims don't promise that.
+  due.dedup()
+  prove due.strictly_sorted((a, b) => a.0 < b.0)
+  for done, (name, was) in due {
     invariant renewals.strictly_sorted((a, b) => by_name(a, b))
     invariant every renewal: Renewal {
       renewals.has(renewal)
-        == (is_renewal(renewal, state, policy, last) and due[..done].has(renewal.name.value))
+        == (is_renewal(renewal, state, policy, last)
+          and any i in 0..done { due[i].0 == renewal.name.value })
     }
 
-    renewals.append(of_name(state, policy, name, last))
+    renewals.append(of_name(name, was, policy, last))
   }
 
   in_order_of_day(renewals)
@@ -33,8 +39,12 @@ pub fn through(state: State, policy: Policy, last: Day) -> List<Renewal> {
 // **Renewals.** On that day the clock adds a year to the name, which has that sponsor then.
 pub spec fn is_renewal(renewal: Renewal, state: State, policy: Policy, last: Day) -> Bool {
   policy.renew_price > 0
-    and renewal.day <= last
     and state.registrations.row(renewal.name.value) is some(was)
+    and is_renewal_of(renewal, was, policy, last)
+}
+
+spec fn is_renewal_of(renewal: Renewal, was: Registration, policy: Policy, last: Day) -> Bool {
+  renewal.day <= last
     and registration.renews_on(was, renewal.day, policy)
     and registration.jump(was, renewal.day, policy)?.sponsor == renewal.sponsor.value
 }
@@ -53,28 +63,11 @@ proof fn only_due_names_renew(state: State, policy: Policy, last: Day) {
   }
 }
 
-// Returns the names whose stage will have ended by this day, in order.
-fn due_names(state: State, last: Day) -> List<DomainName> {
-  claim result.strictly_sorted((a, b) => a < b)
-  claim every name: DomainName {
-    if state.registrations.row(name) is some(was) and was.ends <= last { result.has(name) }
-  }
-
-  var due = state.registrations.all_by(it => it.ends).through(last).keys()
-  due.sort()
-  due.dedup()
-  due
-}
-
-fn of_name(state: State, policy: Policy, key: DomainName, last: Day) -> List<Renewal> {
-  proved require policy.renew_price > 0
-
+fn of_name(key: DomainName, was: Registration, policy: Policy, last: Day) -> List<Renewal> {
   claim result.strictly_sorted((a, b) => by_name(a, b))
   claim every renewal: Renewal {
-    result.has(renewal) == (is_renewal(renewal, state, policy, last) and renewal.name.value == key)
+    result.has(renewal) == (renewal.name.value == key and is_renewal_of(renewal, was, policy, last))
   }
-
-  was = state.registrations.get(key) else panic("the index only has registered names")
 
   // A pending transfer goes ahead before the name can renew itself.
   (name, sponsor) = (Frozen.of(key), Frozen.of(was.gaining else was.sponsor))

@@ -35,15 +35,7 @@ pub fn all_names(edit state: State, policy: Policy) {
     }
   }
 
-  due = state.registrations.all_by(it => it.ends).through(state.today).to_list()
-  prove every name: DomainName {
-    if state.registrations.row(name) is some(was) and was.ends <= state.today {
-      any i in 0..due.size { due[i].0 == name }
-    }
-  }
-
-  prove every i in 0..due.size { state.registrations.row(due[i].0) == due[i].1 }
-
+  due = state.names_due(state.today)
   var departures = Departures()
   for done, (name, was) in due {
     invariant state.today == (old state).today

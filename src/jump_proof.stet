@@ -51,7 +51,7 @@ pub fn stopping_makes_no_difference(
     }
   }
 
-  proof joined_approvals(all, early, late, stop)
+  proof joined_at(stop, all, early, late, approval => approval.day, (a, b) => a < b)
   proof posting_in_two_parts(notices.queues_of(state), policy, early, late)
   prove identical(notices.queues_of(whole), notices.queues_of(split))
 
@@ -72,7 +72,7 @@ pub fn stopping_makes_no_difference(
     }
   }
 
-  proof joined_renewals(years, early_years, late_years, stop)
+  proof joined_at(stop, years, early_years, late_years, renewal => renewal.day, (a, b) => a < b)
   prove every registrar: Registrar { ledger.has_same_money(whole, split, registrar) }
 
   proof_only(are_the_same(whole, split))
@@ -130,30 +130,29 @@ proof fn clearing_in_two_parts(start: State, halfway: State, policy: Policy, sto
   }
 }
 
-proof fn joined_approvals(all: [Approval], early: [Approval], late: [Approval], stop: Int) {
-  require all.strictly_sorted((a, b) => a < b),
-    early.strictly_sorted((a, b) => a < b),
-    late.strictly_sorted((a, b) => a < b)
-  require every approval in early { approval.day <= stop and all.has(approval) }
-  require every approval in late { approval.day > stop and all.has(approval) }
-  require every approval in all { early.has(approval) or late.has(approval) }
+// A jump's events are those up to the stop, and then those after it, if they're in order of day.
+proof fn joined_at<T: Exact>(
+  stop: Int,
+  all: [T],
+  early: [T],
+  late: [T],
+  day: fn(T) -> Int,
+  before: fn(T, T) -> Bool,
+) {
+  require every a in early {
+    every b in late {
+      if day(a) < day(b) { before(a, b) }
+    }
+  }
+
+  require all.strictly_sorted(before), early.strictly_sorted(before), late.strictly_sorted(before)
+  require every event in early { day(event) <= stop and all.has(event) }
+  require every event in late { day(event) > stop and all.has(event) }
+  require every event in all { early.has(event) or late.has(event) }
 
   claim identical(all, early + late)
 
-  same_members_sorted(all, early + late, (a, b) => a < b)
-}
-
-proof fn joined_renewals(all: [Renewal], early: [Renewal], late: [Renewal], stop: Int) {
-  require all.strictly_sorted((a, b) => a < b),
-    early.strictly_sorted((a, b) => a < b),
-    late.strictly_sorted((a, b) => a < b)
-  require every renewal in early { renewal.day <= stop and all.has(renewal) }
-  require every renewal in late { renewal.day > stop and all.has(renewal) }
-  require every renewal in all { early.has(renewal) or late.has(renewal) }
-
-  claim identical(all, early + late)
-
-  same_members_sorted(all, early + late, (a, b) => a < b)
+  same_members_sorted(all, early + late, before)
 }
 
 proof fn posting_in_two_parts(

@@ -275,6 +275,22 @@ pub fn State.links_of(self, name: DomainName) -> Links {
   @links.get(name) else panic("every registered name has links")
 }
 
+// Returns the names whose stage will have ended by this day, which are all that a jump to it moves
+// on.
+pub fn State.names_due(self, day: Day) -> List<(DomainName, Registration)> {
+  claim every i in 0..result.size {
+    @registrations.row(result[i].0) == result[i].1 and result[i].1.ends <= day
+  }
+
+  claim every name: DomainName {
+    if @registrations.row(name) is some(was) and was.ends <= day {
+      any i in 0..result.size { result[i].0 == name }
+    }
+  }
+
+  @registrations.all_by(it => it.ends).through(day).to_list()
+}
+
 // The name becomes available, and frees what it referred to.
 pub fn State.remove_name(edit self, name: DomainName) {
   @registrations.remove(name)
