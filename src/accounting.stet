@@ -1,5 +1,6 @@
 // What a command does to each registrar's money. desk.apply claims all of these, and only proofs
 // use them. They call none of the code that works out a price, or a slip there would change both.
+import ./ledger
 import ./names { DomainName, Registrar }
 import ./policy { Policy }
 import ./protocol { Command }
@@ -22,6 +23,11 @@ pub spec fn cost(state: State, policy: Policy, command: Command) -> Int {
 pub spec fn can_pay(state: State, policy: Policy, sender: Registrar, command: Command) -> Bool {
   price = cost(state, policy, command)
   price == 0 or price <= state.balance_of(sender).amount
+}
+
+// Only the operator gives credit, and only to an account that can sign in.
+pub spec fn may_credit(sender: Registrar, account: Str, accounts: [Registrar]) -> Bool {
+  Text(sender) == "operator" and any known in accounts { Text(known) == account }
 }
 
 // What the registrar has paid for the name and can still get back.
@@ -52,6 +58,20 @@ pub spec fn movement(
   }
 }
 
+// **Balances.** Each moves by just what the command charges, refunds or credits, in one entry.
+pub spec fn moves_balances(
+  before: State,
+  after: State,
+  policy: Policy,
+  sender: Registrar,
+  command: Command,
+) -> Bool {
+  every registrar: Registrar {
+    amount = movement(before, after, policy, sender, command, registrar)
+    ledger.has_recorded(before, after, policy, registrar, amount)
+  }
+}
+
 // A deposit only grows by what its registrar pays while the name is new or in transfer, and it's
 // gone once it has been refunded. So nobody gets back more than they paid, or gets it twice.
 pub spec fn keeps_deposit(
@@ -68,4 +88,19 @@ pub spec fn keeps_deposit(
   if command is :order(_, :delete | :reject | :cancel | :approve) { return now == 0 }
   is_undoable = after.registrations.row(name)?.stage is some(:new | :transfer)
   now == was + if registrar == sender and is_undoable { cost(before, policy, command) } else { 0 }
+}
+
+// **Refunds.** What can be refunded is what was paid, for every name and registrar.
+pub spec fn keeps_deposits(
+  before: State,
+  after: State,
+  policy: Policy,
+  sender: Registrar,
+  command: Command,
+) -> Bool {
+  every name: DomainName {
+    every registrar: Registrar {
+      keeps_deposit(before, after, policy, sender, command, name, registrar)
+    }
+  }
 }

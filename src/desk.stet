@@ -1,21 +1,21 @@
 // Carries out a signed-in registrar's requests, and words the replies. Nothing here waits.
 import ./accounting
-import ./calendar
+import ./clock
 import ./contacts
 import ./domains
 import ./hosts
 import ./ledger
+import ./names { HostName, Registrar }
 import ./notices
 import ./policy { Policy }
+import ./promises
 import ./protocol { Command, Query }
 import ./release
 import ./reply { Fields, Refusal }
 import ./rights
-import ./names { DomainName, HostName, Registrar }
 import ./session { Session }
 import ./state { Contact, State }
 import ./status
-import ./clock
 
 // Returns the reply to a query.
 pub fn answer(state: State, policy: Policy, session: Session, query: Query) -> Text {
@@ -113,127 +113,47 @@ fn apply(
 
   // **What's next.** A command on a registered name is refused if `next` doesn't list it. If `next`
   // does, it's only refused for its arguments, the quota or its price.
-  claim if command is :order(name, order) and (old state).registrations.row(name) is some(was) {
-    if status.offers(was.redacted(), session, order.action(), (old state).today, policy) {
-      succeeds or fails :wrong_expiry | :term_too_long | :wrong_code | :over_quota | :no_credit
-    } else {
-      fails
-    }
+  spec is_listed = promises.is_listed(old state, policy, session, command)
+  claim if is_listed == false { fails }
+  claim if is_listed == true and command is :order(_, _) {
+    succeeds or fails :wrong_expiry | :term_too_long | :wrong_code | :over_quota | :no_credit
   }
 
-  claim if command is :update(name, _) and (old state).registrations.row(name) is some(was) {
-    if status.offers(was.redacted(), session, :update, (old state).today, policy) {
-      succeeds or fails :no_contact | :not_yours | :no_host
-    } else {
-      fails
-    }
-  }
-
-  // **Renewal.** Whatever the policy, a name in renewal gets another year if its sponsor asks and
-  // can pay.
-  claim if command is :order(name, :renew(expires, 1))
-      and (old state).registrations.row(name) is some(was)
-      and was.stage is :renewal
-      and was.sponsor == session.registrar
-      and was.expires == expires
-      and accounting.can_pay(old state, policy, session.registrar, command) {
-    succeeds and state.registrations.row(name)?.expires == calendar.add_years(expires, 1)
-  }
-
-  // No other command moves any name's expiry date past `max_years`.
-  claim every name: DomainName {
-    if succeeds
-        and command is not :advance(_)
-        and (old state).registrations.row(name) is some(was)
-        and state.registrations.row(name) is some(now)
-        and now.expires != was.expires {
-      calendar.is_within(policy.max_years, now.expires, state.today)
-        or (was.stage is :renewal and command is :order(subject, :renew(_, 1)) and subject == name)
-    }
-  }
-
-  // **Locks.** Whatever the policy, a sponsor that asked for the feature at sign-in can lift its
-  // lock. Such a session only lacks the feature if the policy does.
-  claim if command is :order(name, :unlock)
-      and (old state).registrations.row(name) is some(was)
-      and was.is_locked
-      and was.stage is :new | :active | :renewal | :grace
-      and was.sponsor == session.registrar
-      and (session.features.has(:lock) or not policy.features.has(:lock)) {
-    succeeds and state.registrations.row(name)?.is_locked == false
+  claim if is_listed == true and command is :update(_, _) {
+    succeeds or fails :no_contact | :not_yours | :no_host
   }
 
   // A name is only asked for with its code. Every wrong guess gets the same refusal, however close.
-  claim if command is :order(name, :transfer(guess))
-      and (old state).registrations.row(name) is some(was)
-      and not was.has_code(guess) {
-    if status.offers(was.redacted(), session, :transfer, (old state).today, policy) {
-      fails :wrong_code
-    } else {
-      fails
-    }
+  claim if promises.is_wrong_guess(old state, command) {
+    if is_listed == true { fails :wrong_code } else { fails }
   }
 
-  // **Features.** An optional command only works in a session that agreed to its feature, except
-  // that a lock can be lifted if the policy doesn't offer that one.
-  claim if succeeds {
-    match command {
-      :order(_, :restore) => session.features.has(:restore)
-      :order(_, :lock) => session.features.has(:lock)
-      :order(_, :unlock) => session.features.has(:lock) or not policy.features.has(:lock)
-      :acknowledge(_) => session.features.has(:notices)
-      else => true
-    }
+  // **Terms** and **Locks.** No policy stops a sponsor from keeping its name, or lifting its lock.
+  claim if promises.is_due_renewal(old state, policy, session, command) {
+    succeeds and promises.has_added_a_year(state, command)
+  }
+
+  claim if promises.is_rightful_unlock(old state, policy, session, command) {
+    succeeds and promises.has_unlocked(state, command)
   }
 
   // **Credit.** A command is only refused for money if it costs more than its sender has, and then
-  // it's never accepted. Only the operator gives credit, and only to an account that can sign in.
-  claim if accounting.can_pay(old state, policy, session.registrar, command) {
-    never fails :no_credit
-  } else {
-    fails
-  }
-
+  // it's never accepted.
+  spec can_pay = accounting.can_pay(old state, policy, session.registrar, command)
+  claim if can_pay { never fails :no_credit } else { fails }
   claim if command is :credit(account, _) {
-    succeeds
-      == (Text(session.registrar) == "operator"
-        and any known in accounts { Text(known) == account })
+    succeeds == accounting.may_credit(session.registrar, account, accounts)
   }
 
-  // **Balances.** Each moves by just what the command charges, refunds or credits, in one entry.
-  claim every registrar: Registrar {
-    if succeeds and command is not :advance(_) {
-      amount = accounting.movement(old state, state, policy, session.registrar, command, registrar)
-      ledger.has_recorded(old state, state, policy, registrar, amount)
-    }
-  }
+  // **Features** and **Clearing.**
+  claim if succeeds { promises.has_feature_for(policy, session, command) }
+  claim if succeeds { promises.loses_no_other_host(old state, state, command) }
 
-  // **Refunds.** What can be refunded is what was paid.
-  claim every name: DomainName {
-    every registrar: Registrar {
-      if succeeds and command is not :advance(_) {
-        accounting.keeps_deposit(
-          old state,
-          state,
-          policy,
-          session.registrar,
-          command,
-          name,
-          registrar,
-        )
-      }
-    }
-  }
-
-  // **Clearing.** Other than by HOST DELETE, a host only goes as the name that it's under does.
-  claim every host: HostName {
-    if succeeds
-        and (old state).hosts.row(host) is not none
-        and state.hosts.row(host) is none
-        and not (command is :delete_host(deleted) and deleted == host) {
-      (old state).registrations.row(host.parent()) is not none
-        and state.registrations.row(host.parent()) is none
-    }
+  // **Terms, Balances** and **Refunds.** A jump has claims of its own.
+  claim if succeeds and command is not :advance(_) {
+    promises.keeps_to_max_years(old state, state, policy, command)
+      and accounting.moves_balances(old state, state, policy, session.registrar, command)
+      and accounting.keeps_deposits(old state, state, policy, session.registrar, command)
   }
 
   // The reply to a command on a name has no fields but those that INFO starts with, and a receipt.

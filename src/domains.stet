@@ -131,11 +131,8 @@ pub fn carry_out(
     fails
   }
 
-  claim every payer: Registrar {
-    if succeeds {
-      amount = accounting.movement(old state, state, policy, registrar, :order(name, order), payer)
-      ledger.has_recorded(old state, state, policy, payer, amount)
-    }
+  claim if succeeds {
+    accounting.moves_balances(old state, state, policy, registrar, :order(name, order))
   }
 
   claim every payer: Registrar {

@@ -92,15 +92,19 @@ spec fn users_go_by(state: State, departures: Departures, host: HostName, day: D
   }
 }
 
-// A host only goes as the name that it's under does, and if no name is left using it. No other host
-// changes.
+// No host has changed, except those that went with their names.
 pub spec fn clears_only_what_is_left(before: State, after: State) -> Bool {
   every host: HostName {
     identical(after.hosts.row(host), before.hosts.row(host))
-      or (after.hosts.row(host) is none
-        and host.parent() returns _
-        and before.registrations.row(host.parent()) is not none
-        and after.registrations.row(host.parent()) is none
-        and every user: DomainName { not after.uses_host(user, host) })
+      or went_with_its_name(before, after, host)
   }
+}
+
+// The host has gone as the name that it's under did, and no name is left using it.
+pub spec fn went_with_its_name(before: State, after: State, host: HostName) -> Bool {
+  after.hosts.row(host) is none
+    and host.parent() returns _
+    and before.registrations.row(host.parent()) is not none
+    and after.registrations.row(host.parent()) is none
+    and every user: DomainName { not after.uses_host(user, host) }
 }
