@@ -1,4 +1,6 @@
-// The stored data, and the rules that every change to it has to follow.
+// The stored data. state_rules.stet has the rules that every change to it has to follow.
+part state_rules
+
 import addr
 import server/saved_state
 import server/store
@@ -129,106 +131,6 @@ pub State is store.Tables
 
 pub const database = saved_state.Database<State>.new()
 
-pub State is saved_state.Stored {
-  // This runs after every change, and nothing is saved if a rule is broken.
-  fn rules(before: State, after: State, edit tx: saved_state.Tx) {
-    kept_clock = tx.keeps_rule("the clock never goes back", after.today >= before.today)
-    proved require kept_clock
-
-    sponsors_stay = after.registrations.all_changes(before.registrations, (_, earlier, later) => {
-      match (earlier, later) {
-        (some(was), some(now)) => now.sponsor == was.sponsor or was.gaining == now.sponsor
-        else => true
-      }
-    })
-
-    kept_sponsors =
-      tx.keeps_rule("a name only passes to the registrar that asked for it", sponsors_stay)
-    proved require kept_sponsors
-
-    is_paired = after.registrations.all_changes(
-      before.registrations,
-      (name, _, _) => after.is_paired(name),
-    ) and after.links.all_changes(before.links, (name, _, _) => after.is_paired(name))
-    tx.guard_rule("a name has links exactly while it's registered", is_paired)
-
-    targets_exist = after.links.all_changes(before.links, (_, _, later) => {
-      links = later else return true
-      links.contacts().all(((_, id)) => after.contacts.has(id))
-        and links.servers.all(host => after.hosts.has(host))
-    })
-
-    tx.guard_rule("a name only uses contacts and hosts that exist", targets_exist)
-
-    contacts_stay = after.contacts.all_changes(before.contacts, (id, _, _) => {
-      after.contacts.has(id) or after.names_using_contact(id) == 0
-    })
-
-    kept_contacts = tx.keeps_rule("a contact that's in use isn't deleted", contacts_stay)
-    proved require kept_contacts
-
-    // `targets_exist` has covered any new user. This finds the others in `before`, since an index
-    // that the change has edited is slow to search, and a jump may clear a million hosts.
-    hosts_stay = after.hosts.all_changes(before.hosts, (name, _, _) => {
-      after.hosts.has(name)
-        or before.users_of_host(name).all(user => after.links.get(user)?.servers.has(name) != true)
-    })
-
-    kept_hosts = tx.keeps_rule("a host that's in use isn't deleted", hosts_stay)
-    proved require kept_hosts
-
-    creators_stay = after.hosts.all_changes(before.hosts, (_, earlier, later) => {
-      earlier is none or later is none or earlier?.creator == later?.creator
-    })
-      and after.contacts.all_changes(before.contacts, (_, earlier, later) => {
-        earlier is none or later is none or earlier?.sponsor == later?.sponsor
-      })
-
-    kept_creators = tx.keeps_rule("a contact or a host keeps its creator", creators_stay)
-    proved require kept_creators
-
-    contacts_are_own = after.links.all_changes(before.links, (name, earlier, later) => {
-      links = later else return true
-      after.may_fill_role(name, earlier?.registrant, links.registrant)
-        and after.may_fill_role(name, earlier?.admin, links.admin)
-        and after.may_fill_role(name, earlier?.tech, links.tech)
-    })
-
-    kept_own = tx.keeps_rule("a name is only given its sponsor's contacts", contacts_are_own)
-    proved require kept_own
-
-    frozen_names_stay = after.links.all_changes(before.links, (name, _, later) => {
-      later is none or not before.is_frozen(name)
-    })
-      and after.hosts.all_changes(before.hosts, (host, _, later) => {
-        later is none or not before.is_frozen(host.parent())
-      })
-
-    kept_frozen = tx.keeps_rule(
-      "a frozen name isn't updated, and nor are the hosts under it",
-      frozen_names_stay,
-    )
-    proved require kept_frozen
-
-    addresses_stay = after.hosts.all_changes(before.hosts, (host, earlier, later) => {
-      (some(was), some(now)) = (earlier, later) else return true
-      now.addresses == was.addresses or before.registrations.has(host.parent())
-    })
-
-    kept_addresses =
-      tx.keeps_rule("a host keeps its addresses while its name isn't registered", addresses_stay)
-    proved require kept_addresses
-
-    is_up_to_date = after.registrations.all_by(it => it.ends).through(after.today).count() == 0
-    tx.guard_rule("no name stays in a stage that has ended", is_up_to_date)
-
-    if not tx.skips_proof {
-      proved require if before.is_valid() { after.is_valid() }
-      proved require if before.is_up_to_date() { after.is_up_to_date() }
-    }
-  }
-}
-
 // **In use.** Every contact and host that a name has exists. This reads the names themselves, and
 // not the index of uses.
 pub spec fn State.is_valid(self) -> Bool {
@@ -254,21 +156,6 @@ pub spec fn State.is_up_to_date(self) -> Bool {
 }
 
 pub proof fn a_new_registry_is_valid() { claim State {}.is_valid() and State {}.is_up_to_date() }
-
-fn State.is_paired(self, name: DomainName) -> Bool { @registrations.has(name) == @links.has(name) }
-
-// A role may keep the contact that it had, which after a transfer is the old sponsor's.
-fn State.may_fill_role(self, name: DomainName, earlier: ContactId?, later: ContactId?) -> Bool {
-  id = later else return true
-  earlier == id
-    or (@contacts.get(id) is some(contact) and @registrations.get(name)?.sponsor == contact.sponsor)
-}
-
-// This doesn't ask `Registration.refusal`, or a slip there would change the rule too.
-fn State.is_frozen(self, name: DomainName) -> Bool {
-  @registrations.get(name) is some(registration)
-    and (registration.is_locked or registration.stage is :transfer | :recovery | :release)
-}
 
 // The name has to be registered.
 pub fn State.links_of(self, name: DomainName) -> Links {
