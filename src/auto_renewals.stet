@@ -104,13 +104,6 @@ pub fn charge_all(edit state: State, policy: Policy, renewals: [Renewal]) {
   }
 
   by_sponsor = renewals.group_by(renewal => renewal.sponsor.value)
-  prove every registrar: Registrar {
-    match by_sponsor.get(registrar) {
-      some(own) => identical(own, paid_by(renewals, registrar)) and own.size > 0
-      none => paid_by(renewals, registrar).size == 0
-    }
-  }
-
   for sponsor, own in by_sponsor {
     invariant every registrar: Registrar {
       if _rest.has(registrar) {

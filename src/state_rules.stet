@@ -23,7 +23,7 @@ pub State is saved_state.Stored {
       proved require if before.is_up_to_date() { after.is_up_to_date() }
     }
 
-    // The rest hold whatever was stored. Each is stated here, since a helper that stated several
+    // The rest are proved from any rows. Each is stated here, since a helper that stated several
     // would have to prove them for any two states, and not just for those that a change leads to.
     check_and_prove(edit tx, "the clock never goes back", after.today >= before.today)
     check_and_prove(
