@@ -30,7 +30,7 @@ const vocabulary: List<Text> = [
 ]
 
 test "any line gets a single reply, which begins with a result code" (verb: u8, picks: List<u8>) {
-  first = verbs[2 + Int(verb) % (verbs.size - 2)]  // main.tests covers LOGIN and LOGOUT.
+  first = verbs[2 + Int(verb) % (verbs.size - 2)]  // connections.tests has LOGIN and LOGOUT.
   rest = picks.first_items(5).map(pick => vocabulary[Int(pick) % vocabulary.size])
   var registry = Practice.with_name()
   answer = registry.send(each("ann", "operator"), "{first} {rest.join(" ")}")
